@@ -1,0 +1,104 @@
+// What the head of marking supplies, and who may reread what.
+import json { Json }
+
+// A person's or a grade's name, or an essay's id. They're compared exactly as they're written.
+pub type Name = Text where not it.is_blank(), "can't be blank"
+pub type EssayId = Name
+
+pub type Score = Int where it >= 0
+pub type Minutes = Int where it >= 0
+pub type Count = Int where it >= 0
+pub type Positive = Int where it >= 1
+
+pub data Essay { student: Name, marker: Name, score: Score }
+
+// An essay that was read twice in the past. Those where the two scores agreed belong here too.
+pub data Disagreement { marker: Name, first_score: Score, second_score: Score }
+
+pub data Exam {
+  max_score: Positive,
+  boundaries: Map<Name, Score>,  // The lowest score that earns each grade.
+  minutes_per_reading: Positive,
+  checks_per_marker: Count = 3,
+  spare_minutes: Map<Name, Minutes>,  // All of the staff, even those with no time.
+  teachers: Map<Name, List<Name>>,    // By student.
+  essays: Map<EssayId, Essay>,
+  appeals: List<EssayId> = [],  // Earliest first.
+  disagreements: List<Disagreement> = [],
+}
+
+pub Exam is Json
+
+pub type Problem =
+  | no_boundaries
+  | boundary_too_high(grade: Name)
+  | shared_boundary(grade: Name, other: Name)
+  | unknown_teacher(student: Name, teacher: Name)
+  | unknown_marker(essay: EssayId, marker: Name)
+  | unknown_student(essay: EssayId, student: Name)
+  | score_too_high(essay: EssayId)
+  | unknown_appeal(essay: EssayId)
+  | unknown_past_marker(index: Int, marker: Name)
+  | past_score_too_high(index: Int)
+
+pub Problem is Shown {
+  fn text(self) -> LogLine {
+    match self {
+      :no_boundaries => "no grade begins above 0, so no score could change a grade"
+      :boundary_too_high(grade) => "grade {grade} begins above max_score"
+      :shared_boundary(grade, other) => "grades {grade} and {other} begin at the same score"
+      :unknown_teacher(student, teacher) =>
+        "student {student}: teacher {teacher} isn't in spare_minutes"
+      :unknown_marker(essay, marker) => "essay {essay}: marker {marker} isn't in spare_minutes"
+      :unknown_student(essay, student) => "essay {essay}: student {student} isn't in teachers"
+      :score_too_high(essay) => "essay {essay}: the score is above max_score"
+      :unknown_appeal(essay) => "appeal {essay} isn't in essays"
+      :unknown_past_marker(index, marker) =>
+        "disagreements[{index}]: marker {marker} isn't in spare_minutes"
+      :past_score_too_high(index) => "disagreements[{index}]: a score is above max_score"
+    }
+  }
+}
+
+// Every name has to be known, since a misspelled one would hide a conflict of interest.
+pub fn Exam.validate(self) fails Problem {
+  @validate_boundaries()
+
+  for student, teachers in @teachers {
+    for teacher in teachers {
+      if not @spare_minutes.has(teacher) { fail :unknown_teacher(student, teacher) }
+    }
+  }
+
+  for id, essay in @essays {
+    if not @spare_minutes.has(essay.marker) { fail :unknown_marker(id, essay.marker) }
+    if not @teachers.has(essay.student) { fail :unknown_student(id, essay.student) }
+    if essay.score > @max_score { fail :score_too_high(id) }
+  }
+
+  for id in @appeals {
+    if not @essays.has(id) { fail :unknown_appeal(id) }
+  }
+
+  for index, past in @disagreements {
+    if not @spare_minutes.has(past.marker) { fail :unknown_past_marker(index, past.marker) }
+    if max(past.first_score, past.second_score) > @max_score { fail :past_score_too_high(index) }
+  }
+}
+
+fn Exam.validate_boundaries(self) fails Problem {
+  if not @boundaries.any((_, lowest) => lowest > 0) { fail :no_boundaries }
+
+  var grade_at = Map<Int, Name>()
+  for grade, lowest in @boundaries {
+    if lowest > @max_score { fail :boundary_too_high(grade) }
+    if grade_at.put(lowest, grade) is some(earlier) { fail :shared_boundary(earlier, grade) }
+  }
+}
+
+// Whether `reader` neither marked the essay nor teaches the student who wrote it.
+pub fn Exam.may_reread(self, reader: Str, id: Str) -> Bool {
+  essay = @essays.get(id) else return false
+  teachers = @teachers.get(essay.student) else return false
+  reader != essay.marker and not teachers.any(teacher => teacher == reader)
+}

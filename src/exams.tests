@@ -1,0 +1,64 @@
+import ./samples { add_essay, exam_with_staff }
+
+fn valid_exam() -> Exam {
+  var exam = exam_with_staff([("Ann", 10), ("Bo", 10), ("Cy", 0), ("Di", 0)])
+  add_essay(edit exam, "e1", "Ann", 100, teachers: ["Bo", "Di"])
+  exam.appeals = ["e1"]
+  exam.disagreements = [Disagreement { marker: "Cy", first_score: 0, second_score: 100 }]
+  exam
+}
+
+fn validate_after(change: fn(edit Exam)) {
+  var exam = valid_exam()
+  change(edit exam)
+  exam.validate()
+}
+
+test "neither the marker nor any of the student's teachers may reread an essay" {
+  exam = valid_exam()
+  expect exam.spare_minutes.keys().filter(name => exam.may_reread(name, "e1")) == ["Cy"]
+  expect not exam.may_reread("Cy", "no such essay")
+}
+
+test "an exam may use the whole range of scores" {
+  validate_after(exam => {
+    exam.boundaries["U"] = 0
+    exam.boundaries["A*"] = 100
+  })
+}
+
+test "a misspelled name is refused" {
+  expect validate_after(exam => add_essay(edit exam, "e2", "ann", 50)) fails :unknown_marker(
+    "e2",
+    "ann",
+  )
+  expect validate_after(exam => add_essay(edit exam, "e2", "Ann", 50, teachers: [
+    "Bo ",
+  ])) fails :unknown_teacher("author of e2", "Bo ")
+  expect validate_after(exam => exam.essays["e1"].student = "Sam") fails :unknown_student(
+    "e1",
+    "Sam",
+  )
+  expect validate_after(exam => exam.appeals.push("E1")) fails :unknown_appeal("E1")
+  expect validate_after(exam => exam.disagreements[0].marker = "Ed") fails :unknown_past_marker(
+    0,
+    "Ed",
+  )
+}
+
+test "a score above the maximum is refused" {
+  expect validate_after(exam => exam.essays["e1"].score = 101) fails :score_too_high("e1")
+  expect validate_after(exam => exam.disagreements[0].first_score = 101) fails :past_score_too_high(
+    0
+  )
+  expect validate_after(
+    exam => exam.disagreements[0].second_score = 101
+  ) fails :past_score_too_high(0)
+}
+
+test "boundaries that can't tell grades apart are refused" {
+  expect validate_after(exam => exam.boundaries.clear()) fails :no_boundaries
+  expect validate_after(exam => exam.boundaries = Map.of_pairs([("U", 0)])) fails :no_boundaries
+  expect validate_after(exam => exam.boundaries["A"] = 101) fails :boundary_too_high("A")
+  expect validate_after(exam => exam.boundaries["C"] = 60) fails :shared_boundary("B", "C")
+}
