@@ -96,8 +96,17 @@ fn Exam.validate_boundaries(self) fails Problem {
   }
 }
 
-// Whether `reader` neither marked the essay nor teaches the student who wrote it.
+// The essay exists, and `reader` neither marked it nor teaches the student who wrote it.
+pub spec fn Exam.is_impartial(self, reader: Str, id: Str) -> Bool {
+  @essays.get(id) is some(essay)
+    and essay.marker != reader
+    and @teachers.get(essay.student) is some(teachers)
+    and every teacher in teachers { teacher != reader }
+}
+
 pub fn Exam.may_reread(self, reader: Str, id: Str) -> Bool {
+  claim result == @is_impartial(reader, id)
+
   essay = @essays.get(id) else return false
   teachers = @teachers.get(essay.student) else return false
   reader != essay.marker and not teachers.any(teacher => teacher == reader)

@@ -1,0 +1,37 @@
+import ./samples { add_essay, exam_with_staff }
+
+test "an essay isn't given to its marker or its student's teacher, however much time they have" {
+  var exam = exam_with_staff([("Ann", 900), ("Bo", 900), ("Cy", 10)])
+  for id in ["e1", "e2"] { add_essay(edit exam, id, "Ann", 50, teachers: ["Bo"]) }
+
+  var rota = Rota(exam)
+  expect rota.place("e1") and not rota.place("e2")
+  expect rota.reader_of == Map.of_pairs([("e1", "Cy")])
+}
+
+test "only whole readings fit in somebody's spare time" {
+  minutes = each(0, 9, 10, 19, 20, 29)
+  var exam = exam_with_staff([("Ann", 0), ("Bo", minutes)])
+  for id in ["e1", "e2", "e3"] { add_essay(edit exam, id, "Ann", 50) }
+
+  var rota = Rota(exam)
+  for id, _ in exam.essays { _ = rota.place(id) }
+  expect rota.reader_of.size == minutes / 10
+}
+
+test "placing an essay again takes no more time" {
+  var exam = exam_with_staff([("Ann", 0), ("Bo", 20)])
+  for id in ["e1", "e2"] { add_essay(edit exam, id, "Ann", 50) }
+
+  var rota = Rota(exam)
+  expect rota.place("e1") and rota.place("e1") and rota.place("e2")
+}
+
+test "the reader with the most time left goes first, and ties go by name" {
+  var exam = exam_with_staff([("Ann", 0), ("Di", 20), ("Cy", 10), ("Bo", 10)])
+  for id in ["e1", "e2", "e3", "e4"] { add_essay(edit exam, id, "Ann", 50) }
+
+  var rota = Rota(exam)
+  for id, _ in exam.essays { expect rota.place(id) }
+  expect exam.essays.map((id, _) => rota.reader_of[id]) == ["Di", "Bo", "Cy", "Di"]
+}
