@@ -35,3 +35,25 @@ test "the reader with the most time left goes first, and ties go by name" {
   for id, _ in exam.essays { expect rota.place(id) }
   expect exam.essays.map((id, _) => rota.reader_of[id]) == ["Di", "Bo", "Cy", "Di"]
 }
+
+test "essays are passed along a chain of readers to make room" {
+  var exam = exam_with_staff([("Ann", 0), ("Bo", 10), ("Cy", 10), ("Di", 10)])
+  add_essay(edit exam, "Bo or Cy", "Ann", 50, teachers: ["Di"])
+  add_essay(edit exam, "Cy or Di", "Ann", 50, teachers: ["Bo"])
+  add_essay(edit exam, "only Bo", "Ann", 50, teachers: ["Cy", "Di"])
+
+  var rota = Rota(exam)
+  for id, _ in exam.essays { expect rota.place(id) }
+  expect exam.essays.map((id, _) => rota.reader_of[id]) == ["Cy", "Di", "Bo"]
+}
+
+test "an essay that doesn't fit displaces nothing, and doesn't stop others from fitting" {
+  var exam = exam_with_staff([("Ann", 0), ("Bo", 10), ("Cy", 10), ("Di", 10)])
+  for id in ["e1", "e2"] { add_essay(edit exam, id, "Ann", 50, teachers: ["Cy", "Di"]) }
+  add_essay(edit exam, "e3", "Ann", 50)
+  add_essay(edit exam, "e4", "Ann", 50, teachers: ["Di"])
+
+  var rota = Rota(exam)
+  expect exam.essays.map((id, _) => rota.place(id)) == [true, false, true, true]
+  expect rota.reader_of == Map.of_pairs([("e1", "Bo"), ("e3", "Di"), ("e4", "Cy")])
+}
