@@ -1,0 +1,75 @@
+import ./exams { Disagreement }
+import ./samples { add_essay, exam_with_staff }
+
+// Each essay's id is its marker and score, as in "Ann 59".
+fn exam_of(essays: [(Str, Int)]) -> Exam {
+  var exam = exam_with_staff([("Ann", 0), ("Bo", 0)])
+  for (marker, score) in essays { add_essay(edit exam, "{marker} {score}", marker, score) }
+  exam
+}
+
+fn add_record(edit exam: Exam, marker: Str, shifts: [Int]) {
+  for shift in shifts {
+    exam.disagreements.push(Disagreement { marker, first_score: 50, second_score: 50 + shift })
+  }
+}
+
+test "with no record, essays are ranked by closeness to a boundary, and then by id" {
+  risks = rank_essays(exam_of([("Ann", 50), ("Ann", 100), ("Ann", 62), ("Bo", 79), ("Ann", 80)]))
+  expect risks.map((id, risk) => (risk.rank, id))
+    == [(1, "Bo 79"), (2, "Ann 80"), (3, "Ann 62"), (4, "Ann 50"), (5, "Ann 100")]
+  expect rank_essays(exam_of([("Bo", 59), ("Ann", 60)])).keys() == ["Ann 60", "Bo 59"]
+}
+
+test "a score on a boundary has that grade, and can only lose it" {
+  (score, boundary, marks) = each((59, "B", 1), (60, "B", -1), (0, "C", 40), (100, "A", -21))
+  var exam = exam_of([("Ann", score)])
+  exam.boundaries["U"] = 0
+  risk = rank_essays(exam)["Ann {score}"]
+  expect risk.nearest_boundary == boundary and risk.marks_to_cross == marks
+}
+
+test "a harsh marker's essays are most at risk below a boundary, and a generous one's above" {
+  var exam = exam_of([("Ann", 57), ("Ann", 61), ("Bo", 58), ("Bo", 62)])
+  add_record(edit exam, "Ann", [3, 4, 5, 4, 4, 3])
+  add_record(edit exam, "Bo", [-3, -4, -5, -4, -4, -4])
+  expect rank_essays(exam).keys() == ["Bo 62", "Ann 57", "Ann 61", "Bo 58"]
+}
+
+test "an erratic marker's essay can outrank a closer one of a steady marker's" {
+  var exam = exam_of([("Ann", 57), ("Bo", 56)])
+  add_record(edit exam, "Ann", [0, 0, 1, -1, 0, 0, 0, 0, 0, 0, 0, 0])
+  add_record(edit exam, "Bo", [8, -8, 9, -9])
+  expect rank_essays(exam).keys() == ["Bo 56", "Ann 57"]
+}
+
+test "closeness still decides when the chances are too small to tell apart" {
+  var exam = exam_of([("Ann", 10), ("Ann", 20)])
+  add_record(edit exam, "Ann", List.filled(1000, 0))
+  expect rank_essays(exam).map((id, risk) => (id, risk.chance))
+    == [("Ann 20", 0.0), ("Ann 10", 0.0)]
+}
+
+// These figures come from Python's statistics.NormalDist.
+test "the chances match an independent calculation" {
+  var exam = exam_of([("Ann", 57), ("Bo", 50)])
+  expect rank_essays(exam).map((_, risk) => risk.chance.to_fixed(6)) == ["0.308770", "0.046581"]
+
+  add_record(edit exam, "Ann", [2, 6, -1, 5])
+  expect rank_essays(exam).map((_, risk) => risk.chance.to_fixed(6)) == ["0.402409", "0.029093"]
+}
+
+test "a chance is from 0 to 1, however large the scores" (
+  score: Score,
+  boundary: Score,
+  record: List<(Score, Score)>,
+) {
+  var exam = exam_of([("Ann", score)])
+  exam.max_score = Int.max_value()
+  exam.boundaries["another"] = boundary
+  for (first_score, second_score) in record {
+    exam.disagreements.push(Disagreement { marker: "Ann", first_score, second_score })
+  }
+
+  expect 0.0 <= rank_essays(exam)["Ann {score}"].chance <= 1.0
+}
