@@ -1,0 +1,67 @@
+import ./samples { add_essay, exam_with_staff }
+
+// Each reading's id and reasons, as in "e1: appeal grade_risk".
+fn choices(plan: Plan) -> List<Text> {
+  plan.readings.map((id, reading) => "{id}: {reading.reasons.map(r => label(r)).join(" ")}")
+}
+
+fn label(reason: Reason) -> Text {
+  match reason {
+    :appeal => "appeal"
+    :grade_risk(_) => "grade_risk"
+  }
+}
+
+// Ann marked an essay for each score, with an id such as "e59", and only Bo can reread them.
+fn exam_of(scores: [Int], readings: Int) -> Exam {
+  var exam = exam_with_staff([("Ann", 60), ("Bo", readings * 10)])
+  for score in scores { add_essay(edit exam, "e{score}", "Ann", score) }
+  exam
+}
+
+test "spare time goes to the essays that are nearest a boundary" {
+  plan = make_plan(exam_of([50, 59, 70, 81, 95], readings: 2))
+  expect choices(plan) == ["e59: grade_risk", "e81: grade_risk"]
+  expect plan.assigned_minutes == Map.of_pairs([("Ann", 0), ("Bo", 20)])
+}
+
+test "an appeal comes before an essay on a boundary" {
+  var exam = exam_of([5, 59], readings: 1)
+  exam.appeals = ["e5"]
+  expect choices(make_plan(exam)) == ["e5: appeal"]
+}
+
+test "an essay that's appealed twice and is on a boundary uses one reading" {
+  var exam = exam_of([5, 59, 62], readings: 2)
+  exam.appeals = ["e59", "e59"]
+  expect choices(make_plan(exam)) == ["e59: appeal grade_risk", "e62: grade_risk"]
+}
+
+test "when appeals don't all fit, the earliest win and the rest are listed once" {
+  var exam = exam_of([5, 10, 59], readings: 1)
+  add_essay(edit exam, "by Bo's student", "Ann", 30, teachers: ["Bo"])
+  exam.appeals = ["by Bo's student", "e5", "e59", "e10", "e59"]
+
+  plan = make_plan(exam)
+  expect choices(plan) == ["e5: appeal"]
+  expect plan.waiting_appeals.map(appeal => (appeal.essay, appeal.obstacle))
+    == [("by Bo's student", :no_impartial_reader), ("e59", :no_time), ("e10", :no_time)]
+}
+
+test "time that no waiting appeal can use is still spent" {
+  var exam = exam_of([5], readings: 0)
+  add_essay(edit exam, "Bo's", "Bo", 59)
+  exam.appeals = ["e5"]
+  expect choices(make_plan(exam)) == ["Bo's: grade_risk"]
+}
+
+test "an exam with no essays or no staff has an empty plan" {
+  expect make_plan(exam_of([], readings: 1)).readings.is_empty()
+  expect make_plan(exam_with_staff([])).readings.is_empty()
+}
+
+test "a faulty exam gets no plan" {
+  var exam = exam_of([50], readings: 1)
+  exam.appeals = ["e51"]
+  expect make_plan(exam) fails :unknown_appeal("e51")
+}
