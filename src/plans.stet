@@ -40,11 +40,10 @@ pub fn make_plan(exam: Exam) -> Plan fails exams.Problem {
 }
 
 fn explain_readings(rota: Rota, ranking: Map<EssayId, Risk>) -> Map<EssayId, Reading> {
-  appealed = Set.of(rota.exam.appeals)
   var readings = Map<EssayId, Reading>()
   for id in rota.reader_of.keys().sorted() {
     var reasons = List<Reason>()
-    if appealed.has(id) { reasons.push(:appeal) }
+    if rota.appealed.has(id) { reasons.push(:appeal) }
 
     // An essay that was chosen anyway has this reason too, if it ranks among the first n, where n
     // is the number of readings.
@@ -63,7 +62,7 @@ fn assigned_minutes(rota: Rota) -> Map<Name, Int> {
 }
 
 fn waiting_appeals(rota: Rota) -> List<WaitingAppeal> {
-  waiting = Set.of(rota.exam.appeals).filter(id => not rota.reader_of.has(id))
+  waiting = rota.appealed.filter(id => not rota.reader_of.has(id))
   waiting.map(id => WaitingAppeal { essay: id, obstacle: obstacle(rota.exam, [id]) })
 }
 

@@ -57,3 +57,27 @@ test "an essay that doesn't fit displaces nothing, and doesn't stop others from 
   expect exam.essays.map((id, _) => rota.place(id)) == [true, false, true, true]
   expect rota.reader_of == Map.of_pairs([("e1", "Bo"), ("e3", "Di"), ("e4", "Cy")])
 }
+
+test "of several choices, only the first that fits is read" {
+  var exam = exam_with_staff([("Ann", 0), ("Bo", 30)])
+  add_essay(edit exam, "e1", "Ann", 50, teachers: ["Bo"])
+  for id in ["e2", "e3"] { add_essay(edit exam, id, "Ann", 50) }
+
+  var rota = Rota(exam)
+  expect rota.place_one_of(["e1", "e2", "e3"], (_, _) => [])
+  expect rota.reader_of.keys() == ["e2"]
+}
+
+test "an essay gives way to a substitute, unless it's appealed" {
+  is_appealed = each(false, true)
+  var exam = exam_with_staff([("Ann", 0), ("Bo", 10), ("Cy", 10)])
+  for id in ["first", "later"] { add_essay(edit exam, id, "Ann", 50, teachers: ["Cy"]) }
+  add_essay(edit exam, "substitute", "Ann", 50, teachers: ["Bo"])
+  if is_appealed { exam.appeals = ["first"] }
+
+  var rota = Rota(exam)
+  expect rota.place("first")
+  expect rota.place_one_of(["later"], (_, _) => ["substitute"]) == not is_appealed
+  expected = if is_appealed { "first" } else { "later substitute" }
+  expect rota.reader_of.keys().sorted().join(" ") == expected
+}
