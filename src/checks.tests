@@ -1,0 +1,70 @@
+import ./samples { add_essay, exam_with_staff }
+
+// The essays that are read once the appeals and the checks are placed.
+fn chosen(exam: Exam) -> List<EssayId> {
+  var rota = Rota(exam)
+  for id in exam.appeals { _ = rota.place(id) }
+  Checks(exam, risks.rank_essays(exam)).place(edit rota)
+  rota.reader_of.keys().sorted()
+}
+
+// Only Head has time. Each essay's id is its marker and score, as in "Ann 59".
+fn exam_of(ann: [Int], bo: [Int], readings: Int) -> Exam {
+  var exam = exam_with_staff([("Ann", 0), ("Bo", 0), ("Head", readings * 10)], checks_per_marker: 3)
+  for score in ann { add_essay(edit exam, "Ann {score}", "Ann", score) }
+  for score in bo { add_essay(edit exam, "Bo {score}", "Bo", score) }
+  exam
+}
+
+test "a marker's work is cut into bands by score, with no more bands than essays" {
+  exam = exam_of([90, 10, 50, 30, 70, 20, 60], [44, 33], readings: 0)
+  bands = Checks(exam, risks.rank_essays(exam)).bands().map(((band, ids)) => {
+    "{band.marker} {band.number}/{band.out_of}: {ids.size} in {band.lowest_score}-{band.highest_score}"
+  })
+
+  expect bands == [
+    "Ann 1/3: 2 in 10-20",
+    "Ann 2/3: 2 in 30-50",
+    "Ann 3/3: 3 in 60-90",
+    "Bo 1/2: 1 in 33-33",
+    "Bo 2/2: 1 in 44-44",
+  ]
+}
+
+test "each band is checked by its essay that's most at risk" {
+  expect chosen(exam_of([10, 20, 41, 50, 79, 95], [], readings: 9))
+    == ["Ann 20", "Ann 41", "Ann 79"]
+}
+
+test "every marker gets a check before anybody gets a second" {
+  expect chosen(exam_of([39, 58, 82], [10], readings: 2)) == ["Ann 39", "Bo 10"]
+}
+
+test "a single check goes to the marker with more essays" {
+  expect chosen(exam_of([39], [10, 20], readings: 1)) == ["Bo 20"]
+}
+
+test "an appeal is its band's check, and its marker's turn" {
+  var exam = exam_of([10, 20, 41, 50, 79, 95], [10], readings: 2)
+  exam.appeals = ["Ann 95"]
+  expect chosen(exam) == ["Ann 95", "Bo 10"]
+
+  exam.spare_minutes["Head"] = 90
+  expect chosen(exam) == ["Ann 20", "Ann 41", "Ann 95", "Bo 10"]
+}
+
+test "one marker's check moves to another essay, if that lets a second marker be checked" {
+  var exam = exam_with_staff([("Ann", 0), ("Bo", 10), ("Cy", 10)], checks_per_marker: each(1, 2))
+  add_essay(edit exam, "Ann 59", "Ann", 59, teachers: ["Bo"])
+  add_essay(edit exam, "Ann 10", "Ann", 10)
+  add_essay(edit exam, "Bo 50", "Bo", 50)
+  expect chosen(exam) == ["Ann 10", "Bo 50"]
+}
+
+test "any number of checks may be asked for" {
+  var exam = exam_of([10, 20], [30], readings: 9)
+  exam.checks_per_marker = 0
+  expect chosen(exam).is_empty()
+  exam.checks_per_marker = Int.max_value()
+  expect chosen(exam) == ["Ann 10", "Ann 20", "Bo 30"]
+}
