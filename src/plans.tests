@@ -8,6 +8,7 @@ fn choices(plan: Plan) -> List<Text> {
 fn label(reason: Reason) -> Text {
   match reason {
     :appeal => "appeal"
+    :marker_check(band) => "check {band.number}/{band.out_of}"
     :grade_risk(_) => "grade_risk"
   }
 }
@@ -64,4 +65,29 @@ test "a faulty exam gets no plan" {
   var exam = exam_of([50], readings: 1)
   exam.appeals = ["e51"]
   expect make_plan(exam) fails :unknown_appeal("e51")
+}
+
+test "a marker's checks come before a second essay on a boundary" {
+  var exam = exam_of([5, 10, 59, 60], readings: 2)
+  exam.checks_per_marker = 2
+  expect choices(make_plan(exam)) == ["e10: check 1/2", "e59: check 2/2 grade_risk"]
+}
+
+test "one reading can be an appeal, a check and a grade at risk" {
+  var exam = exam_of([5, 59, 62], readings: 2)
+  exam.checks_per_marker = 1
+  exam.appeals = ["e59"]
+  expect choices(make_plan(exam)) == ["e59: appeal check 1/1 grade_risk", "e62: grade_risk"]
+}
+
+test "appeals come before checks, and the checks that are missed are listed" {
+  var exam = exam_of([5, 10, 50, 59], readings: 2)
+  add_essay(edit exam, "by Ann's student", "Bo", 30, teachers: ["Ann"])
+  exam.checks_per_marker = 2
+  exam.appeals = ["e5", "e10"]
+
+  plan = make_plan(exam)
+  expect choices(plan) == ["e10: appeal check 1/2", "e5: appeal"]
+  expect plan.missed_checks.map(missed => (missed.band.marker, missed.band.number, missed.obstacle))
+    == [("Ann", 2, :no_time), ("Bo", 1, :no_impartial_reader)]
 }
