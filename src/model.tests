@@ -1,0 +1,125 @@
+// Compares plans for small exams with a search through every way to hand out the essays.
+import random
+import ./exams { Disagreement, Exam }
+import ./plans { Plan }
+import ./risks
+import ./samples { add_essay, exam_with_staff }
+
+// Time is short and conflicts are common, so that the choice of readers matters.
+fn small_exam(seed: Int) -> Exam {
+  var rng = random.new(seed)
+  staff: List<Str> = ["Ann", "Bo", "Cy", "Di", "Ed"]
+  var exam = exam_with_staff(staff.map(name => (name, rng.below(28))), rng.below(4))
+  marker_count = 1 + rng.below(4)
+  conflict_chance = rng.float() * 0.8
+  appeal_chance = rng.float() * 0.7
+  for number in 0..3 + rng.below(6) {
+    teachers = staff.filter(_ => rng.chance(conflict_chance))
+    add_essay(edit exam, "e{number}", staff[rng.below(marker_count)], 35 + rng.below(30), teachers)
+    if rng.chance(appeal_chance) { exam.appeals.push("e{number}") }
+  }
+
+  rng.shuffle(edit exam.appeals)
+  for _ in 0..rng.below(4) {
+    marker = staff[rng.below(marker_count)]
+    exam.disagreements.push(Disagreement { marker, first_score: 9, second_score: rng.below(19) })
+  }
+
+  exam
+}
+
+fn has_conflict(exam: Exam, reader: Str, id: Str) -> Bool {
+  essay = exam.essays[id]
+  essay.marker == reader or exam.teachers[essay.student].any(teacher => teacher == reader)
+}
+
+// Whether somebody can be found for every one of these essays.
+fn fits(exam: Exam, ids: [Text], take taken: List<Text> = []) -> Bool {
+  id = ids.first() else return true
+  exam.spare_minutes.any((reader, spare) => {
+    not has_conflict(exam, reader, id)
+      and (taken.count(name => name == reader) + 1) * exam.minutes_per_reading <= spare
+      and fits(exam, ids[1..], taken + [reader])
+  })
+}
+
+// Adds each of `wanted` in turn, if it fits.
+fn add_greedily(exam: Exam, take chosen: List<Text>, wanted: [Text]) -> List<Text> {
+  for id in wanted {
+    if not chosen.has(id) and fits(exam, chosen + [id]) { chosen.push(id) }
+  }
+
+  chosen
+}
+
+fn subsets(ids: [Text]) -> List<List<Text>> {
+  id = ids.first() else return [[]]
+  rest = subsets(ids[1..])
+  rest + rest.map(subset => subset + [id])
+}
+
+fn bands_of(exam: Exam, marker: Str) -> List<List<Text>> {
+  marked = exam.essays.filter((_, essay) => essay.marker == marker)
+  ids = marked.keys().sorted_by(id => (marked[id].score, id[..]))
+  count = min(exam.checks_per_marker, ids.size)
+  List.filled_by(count, i => copy ids[i * ids.size / count..(i + 1) * ids.size / count])
+}
+
+// How many bands each marker has checked, fewest first. So the greater list is the fairer one.
+fn coverage(exam: Exam, chosen: [Text]) -> List<Int> {
+  exam.spare_minutes
+    .map((marker, _) => bands_of(exam, marker).count(band => band.any(id => chosen.has(id))))
+    .sorted()
+}
+
+fn expect_rules(exam: Exam, plan: Plan) {
+  for id, reading in plan.readings {
+    expect exam.spare_minutes.has(reading.reader) and not has_conflict(exam, reading.reader, id)
+    expect not reading.reasons.is_empty()
+    expect reading.reasons.has(:appeal) == exam.appeals.has(id)
+  }
+
+  for name, spare in exam.spare_minutes {
+    minutes = plan.readings.count((_, reading) => reading.reader == name) * exam.minutes_per_reading
+    expect plan.assigned_minutes[name] == minutes and minutes <= spare
+  }
+}
+
+fn expect_best_choices(exam: Exam, plan: Plan) {
+  appeals = add_greedily(exam, [], exam.appeals)
+  expect plan.waiting_appeals.map(appeal => appeal.essay)
+    == exam.appeals.filter(id => not appeals.has(id))
+
+  reserved = plan.readings
+    .filter((_, reading) => reading.reasons.any(reason => reason is :appeal | :marker_check(_)))
+    .keys()
+  checked = coverage(exam, reserved)
+  for others in subsets(exam.essays.keys().filter(id => not appeals.has(id))) {
+    if not fits(exam, appeals + others) { continue }
+    rival = coverage(exam, appeals + others)
+    expect checked >= rival and checked.sum() >= rival.sum()
+  }
+
+  // No reading is reserved beyond those that check another band.
+  expect reserved.size == appeals.size + checked.sum() - coverage(exam, appeals).sum()
+  expect plan.missed_checks.size == coverage(exam, exam.essays.keys()).sum() - checked.sum()
+  expect plan.readings.keys()
+    == add_greedily(exam, reserved, risks.rank_essays(exam).keys()).sorted()
+}
+
+test "a plan keeps the rules, and no other choice of essays or readers is better" {
+  set_time_limit(120s)
+  for seed in 0..3000 {
+    exam = small_exam(seed)
+    plan = plans.make_plan(exam)
+    expect_rules(exam, plan)
+    expect_best_choices(exam, plan)
+  }
+}
+
+test "the same holds for exams that change from run to run" (seed: Int) {
+  exam = small_exam(seed)
+  plan = plans.make_plan(exam)
+  expect_rules(exam, plan)
+  expect_best_choices(exam, plan)
+}
