@@ -1,0 +1,75 @@
+// Writes a plan for people to read.
+import unicode
+import ./checks { Band }
+import ./exams { Exam }
+import ./plans { Obstacle, Plan, Reason }
+import ./risks { Risk }
+
+pub fn report(exam: Exam, plan: Plan) -> Text {
+  sections = [
+    "{plan.readings.size} of {exam.essays.size.with_noun("essay", "essays")} will be read again.\n",
+    section("Appeals that have no reader", ["Essay", "Why"], waiting_rows(plan)),
+    section("Checks that have no reader", ["Marker", "Band", "Why"], missed_rows(plan)),
+    section("Readings", ["Reader", "Essay", "Marker", "Score", "Why"], reading_rows(exam, plan)),
+    section("Minutes", ["Reader", "Assigned", "Spare"], minute_rows(exam, plan)),
+  ]
+  sections.filter(text => not text.is_empty()).join("\n")
+}
+
+// A table under a title, or nothing if it has no rows.
+fn section(title: Str, take headings: List<Text>, take rows: List<List<Text>>) -> Text {
+  if rows.is_empty() { return "" }
+  "{title}\n{unicode.format_table([headings] + rows, [])}"
+}
+
+fn waiting_rows(plan: Plan) -> List<List<Text>> {
+  plan.waiting_appeals.map(appeal => [appeal.essay, describe_obstacle(appeal.obstacle)])
+}
+
+fn missed_rows(plan: Plan) -> List<List<Text>> {
+  plan.missed_checks.map(missed => {
+    [missed.band.marker, describe_band(missed.band), describe_obstacle(missed.obstacle)]
+  })
+}
+
+// Each reader's essays are together, ready to hand out.
+fn reading_rows(exam: Exam, plan: Plan) -> List<List<Text>> {
+  rows: List<List<Text>> = plan.readings.map((id, reading) => {
+    essay = exam.essays[id]
+    reasons = reading.reasons.map(reason => describe_reason(reason)).join("; ")
+    [reading.reader, id, essay.marker, "{essay.score}", reasons]
+  })
+
+  rows.sorted()
+}
+
+fn minute_rows(exam: Exam, plan: Plan) -> List<List<Text>> {
+  exam.spare_minutes.map((name, spare) => [name, "{plan.assigned_minutes[name]}", "{spare}"])
+}
+
+table describe_obstacle(obstacle: Obstacle) -> Str {
+  :no_impartial_reader => "everybody is the marker or a teacher of the student"
+  :no_time             => "nobody who may read it has time left"
+}
+
+fn describe_reason(reason: Reason) -> Text {
+  match reason {
+    :appeal => "appeal"
+    :marker_check(band) => "check {describe_band(band)}"
+    :grade_risk(risk) => describe_risk(risk)
+  }
+}
+
+fn describe_band(band: Band) -> Text {
+  "{band.number} of {band.out_of} (scores {band.lowest_score}-{band.highest_score})"
+}
+
+fn describe_risk(risk: Risk) -> Text {
+  crossing = if risk.marks_to_cross > 0 {
+    "+{risk.marks_to_cross} gains"
+  } else {
+    "{risk.marks_to_cross} loses"
+  }
+
+  "{(risk.chance * 100.0).to_fixed(0)}% risk ({crossing} {risk.nearest_boundary})"
+}

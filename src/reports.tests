@@ -1,0 +1,46 @@
+import ./samples { add_essay, exam_with_staff }
+
+fn report_of(exam: Exam) -> Text { report(exam, plans.make_plan(exam)) }
+
+test "a report puts what didn't fit first, and groups the readings by reader" {
+  var exam = exam_with_staff([("Bo", 15), ("Ann", 10)], checks_per_marker: 2)
+  add_essay(edit exam, "e1", "Ann", 59)
+  add_essay(edit exam, "e2", "Ann", 30, teachers: ["Bo"])
+  add_essay(edit exam, "e3", "Bo", 81)
+  add_essay(edit exam, "e4", "Ann", 70)
+  exam.appeals = ["e1", "e2", "e4"]
+  expect report_of(exam) == """
+    2 of 4 essays will be read again.
+
+    Appeals that have no reader
+    Essay  Why
+    e2     everybody is the marker or a teacher of the student
+    e4     nobody who may read it has time left
+
+    Checks that have no reader
+    Marker  Band                   Why
+    Ann     1 of 2 (scores 30-30)  everybody is the marker or a teacher of the student
+
+    Readings
+    Reader  Essay  Marker  Score  Why
+    Ann     e3     Bo      81     check 1 of 1 (scores 81-81); 38% risk (-2 loses A)
+    Bo      e1     Ann     59     appeal; check 2 of 2 (scores 59-70); 46% risk (+1 gains B)
+
+    Minutes
+    Reader  Assigned  Spare
+    Bo      10        15
+    Ann     10        10
+
+    """
+}
+
+test "empty sections are left out" {
+  expect report_of(exam_with_staff([])) == "0 of 0 essays will be read again.\n"
+}
+
+test "a name can't add a line or control the terminal" {
+  var exam = exam_with_staff([("Ann", 0), ("Bo\n\u{1b}[2J", 10)])
+  add_essay(edit exam, "e1", "Ann", 59)
+  text = report_of(exam)
+  expect not text.contains("Bo\n") and not text.contains("\u{1b}")
+}
