@@ -16,6 +16,7 @@ pub type Rota {
   // failed to free any of a reader's time, no later one could, so they aren't asked again.
   pub readonly flexible: Set<Name>,
 }
+  claim every id: EssayId { @appealed.has(id) == @exam.appeals.has(id) }
   claim every id, reader in @reader_of { @exam.is_impartial(reader, id) }
   claim every reader, left in @openings { left > 0 and @flexible.has(reader) }
   claim every reader, pile in @piles {
@@ -31,7 +32,27 @@ pub spec fn capacity(exam: Exam, reader: Str) -> Int {
   (exam.spare_minutes.get(reader) else 0) / exam.minutes_per_reading
 }
 
+// What no later step undoes: an appeal keeps its reading, and a reader who has stopped being
+// flexible keeps exactly the essays that they have.
+pub spec fn Rota.builds_on(self, earlier: Rota) -> Bool {
+  identical(@exam, earlier.exam)
+    and every id, _ in earlier.reader_of {
+      if @exam.appeals.has(id) { @reader_of.has(id) }
+    }
+    and every reader in @flexible { earlier.flexible.has(reader) }
+    and every id, reader in @reader_of {
+      earlier.flexible.has(reader) or earlier.reader_of.get(id) == reader
+    }
+}
+
+// Everybody who may reread the essay is full, and will stay so.
+pub spec fn Rota.has_ruled_out(self, id: Str) -> Bool {
+  every reader in @flexible { not @exam.is_impartial(reader, id) }
+}
+
 pub fn Rota.new(exam: Exam) -> Rota {
+  claim identical(result.exam, exam) and result.reader_of.is_empty()
+
   var openings = Map<Name, Int>()
   for reader, minutes in exam.spare_minutes {
     if minutes >= exam.minutes_per_reading { openings[reader] = minutes / exam.minutes_per_reading }
@@ -45,6 +66,9 @@ pub fn Rota.new(exam: Exam) -> Rota {
 // Finds a reader for an essay, unless it has one already, and returns whether it has one now. Other
 // essays may change readers to make room, but none loses its reading.
 pub fn Rota.place(edit self, id: EssayId) -> Bool {
+  claim @builds_on(old self)
+  claim if result { @reader_of.has(id) } else { @has_ruled_out(id) }
+
   @reader_of.has(id) or @place_one_of([id], (_, _) => [])
 }
 
@@ -58,6 +82,15 @@ pub fn Rota.place_one_of(
   choices: [EssayId],
   substitutes: pure fn(Rota, EssayId) -> List<EssayId>,
 ) -> Bool {
+  claim @builds_on(old self)
+  claim if result {
+    any id in choices { @reader_of.has(id) and not (old @reader_of).has(id) }
+  }
+
+  claim if not result {
+    every id in choices { @reader_of.has(id) or @has_ruled_out(id) }
+  }
+
   var search = Search { unasked: @flexible, offered: Set() }
   unread = search.offer(choices, @reader_of)
   if @make_room(unread, edit search, substitutes) is some(opening) {
@@ -74,9 +107,36 @@ type Search { unasked: Set<Name>, offered: Set<EssayId> }
 
 // Returns those of `ids` that are unread and new to this search.
 fn Search.offer(edit self, ids: [EssayId], reader_of: Map<EssayId, Name>) -> List<EssayId> {
+  claim identical(@unasked, old @unasked)
+  claim every id: EssayId {
+    result.has(id) == (ids.has(id) and not reader_of.has(id) and not (old @offered).has(id))
+  }
+
+  claim every id: EssayId {
+    @offered.has(id) == ((old @offered).has(id) or result.has(id))
+  }
+
   fresh = ids.filter(id => not reader_of.has(id) and not @offered.has(id))
   @offered.extend(fresh)
   fresh
+}
+
+// A search only moves on, and leaves unasked all who have time.
+spec fn Search.follows(self, earlier: Search, rota: Rota) -> Bool {
+  every reader in @unasked { earlier.unasked.has(reader) }
+    and every reader in earlier.unasked { @unasked.has(reader) or not rota.openings.has(reader) }
+    and every id in earlier.offered { @offered.has(id) }
+}
+
+// The rota has changed only where `search` hadn't been. The calls that are waiting on this one rely
+// on that: their readers keep their essays, and the essays that they mean to place stay unread.
+spec fn Rota.respects(self, earlier: Rota, search: Search, giver: Name?) -> Bool {
+  @builds_on(earlier)
+    and identical(@flexible, earlier.flexible)
+    and every id, reader in earlier.reader_of {
+      search.unasked.has(reader) or giver == reader or @reader_of.get(id) == reader
+    }
+    and every id in search.offered { earlier.reader_of.has(id) or not @reader_of.has(id) }
 }
 
 data Opening { essay: EssayId, reader: Name }
@@ -90,15 +150,41 @@ fn Rota.make_room(
   edit search: Search,
   substitutes: pure fn(Rota, EssayId) -> List<EssayId>,
 ) -> Opening? {
-  for essay in choices {
+  proved require every reader in search.unasked { @flexible.has(reader) }
+  claim if result is some(opening) {
+    choices.has(opening.essay)
+      and @exam.is_impartial(opening.reader, opening.essay)
+      and @openings.has(opening.reader)
+      and @respects(old self, old search, none)
+  } else {
+    identical(self, old self) and search.follows(old search, self) and every id in choices {
+      every reader in search.unasked { not @exam.is_impartial(reader, id) }
+    }
+  }
+
+  for at, essay in choices {
+    invariant identical(self, old self) and search.follows(old search, self)
+    invariant every id in choices[..at] {
+      every reader in search.unasked { not @exam.is_impartial(reader, id) }
+    }
+
     if @least_busy_reader(essay) is some(reader) { return Opening { essay, reader } }
 
     // Taking them all at once leaves deeper calls only the essay's marker and teachers to ask,
     // which keeps the recursion shallow.
     readers = search.unasked.filter(reader => @exam.may_reread(reader, essay))
     search.unasked.remove_all(readers)
+    spec asked = search
     for reader in readers {
-      if @free_time_of(reader, edit search, substitutes) { return Opening { essay, reader } }
+      invariant identical(self, old self) and search.follows(asked, self)
+
+      spec current = search
+      prove current.follows(old search, self) and (old search).unasked.has(reader)
+      if @free_time_of(reader, edit search, substitutes) {
+        prove @respects(old self, current, reader)
+        prove @respects(old self, old search, none)
+        return Opening { essay, reader }
+      }
     }
   }
 
@@ -113,12 +199,41 @@ fn Rota.free_time_of(
   edit search: Search,
   substitutes: pure fn(Rota, EssayId) -> List<EssayId>,
 ) -> Bool {
+  proved require every other in search.unasked { @flexible.has(other) }
+  proved require @flexible.has(reader) and not search.unasked.has(reader)
+  claim if result {
+    @openings.has(reader) and @respects(old self, old search, reader)
+  } else {
+    identical(self, old self) and search.follows(old search, self)
+  }
+
   for held in @piles[reader].keys() {
+    invariant identical(self, old self) and search.follows(old search, self)
+
     var choices: List<EssayId> = [held]
     if not @appealed.has(held) { choices += search.offer(substitutes(self, held), @reader_of) }
+    spec current = search
+    prove current.follows(old search, self) and @reader_of.get(held) == reader
+    prove every id in choices {
+      id == held
+        or (current.offered.has(id)
+          and not (old search).offered.has(id)
+          and not @reader_of.has(id)
+          and not @appealed.has(held))
+    }
+
     opening = @make_room(choices, edit search, substitutes) else continue
+    prove @respects(old self, old search, none)
+    prove @reader_of.get(held) == reader
+    prove opening.essay == held
+      or (not @reader_of.has(opening.essay)
+        and not (old @reader_of).has(opening.essay)
+        and not (old search).offered.has(opening.essay)
+        and not @appealed.has(held))
     @release(held)
     @assign(opening.essay, opening.reader)
+    prove @openings.has(reader)
+    prove @builds_on(old self)
     return true
   }
 
@@ -128,6 +243,12 @@ fn Rota.free_time_of(
 // Of those who may reread the essay and have time to, the one with time for the most readings.
 // Ties go by name.
 fn Rota.least_busy_reader(self, id: EssayId) -> Name? {
+  claim if result is some(reader) {
+    @openings.has(reader) and @exam.is_impartial(reader, id)
+  } else {
+    every reader, _ in @openings { not @exam.is_impartial(reader, id) }
+  }
+
   var best: Name? = none, most = 0
   for reader, left in @openings {
     is_better = if best is some(name) { (-left, reader[..]) < (-most, name[..]) } else { true }
@@ -151,6 +272,8 @@ fn Rota.assign(edit self, id: EssayId, reader: Name) {
 }
 
 fn Rota.release(edit self, id: EssayId) {
+  proved require @reader_of.get(id) is some(holder) and @flexible.has(holder)
+
   reader = @reader_of.swap_remove(id) else panic("only an essay that has a reader is released")
   @piles[reader].swap_remove(id)
   @openings.increment(reader)
