@@ -44,10 +44,16 @@ fn Spread.new(exam: Exam, marker: Name, by_risk: [EssayId]) -> Spread {
 // Checks as many bands as the rota has room for. It goes in rounds, so that every marker who can
 // have one check gets it before anybody gets a second. Readings that it has already count.
 pub fn Checks.place(self, edit rota: Rota) {
+  claim rota.builds_on(old rota)
+
   var waiting = @by_marker.keys(), round = 1
   while not waiting.is_empty() {
+    invariant rota.builds_on(old rota)
+
     var served = List<Name>()
     for marker in waiting {
+      invariant rota.builds_on(old rota)
+
       spread = @by_marker[marker]
       checked = spread.checked_bands(rota)
       if checked.size >= round

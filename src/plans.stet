@@ -25,25 +25,123 @@ pub data Plan {
 
 pub Plan is Json
 
+// The minutes of reading that somebody has been given.
+pub spec fn minutes_given(exam: Exam, readings: Map<EssayId, Reading>, name: Str) -> Int {
+  readings.values().count(reading => reading.reader == name) * exam.minutes_per_reading
+}
+
+// Somebody has no time for another reading, and reads nothing but appeals.
+pub spec fn is_full_of_appeals(exam: Exam, readings: Map<EssayId, Reading>, name: Str) -> Bool {
+  minutes_given(exam, readings, name) + exam.minutes_per_reading
+      > (exam.spare_minutes.get(name) else 0)
+    and every id, reading in readings {
+      if reading.reader == name { exam.appeals.has(id) }
+    }
+}
+
 // Places the appeals, earliest first, then the checks on each marker, and then the essays whose
 // grades are likeliest to change. One that doesn't fit is passed over, since a later one may suit
 // other readers.
 pub fn make_plan(exam: Exam) -> Plan fails exams.Problem {
+  // Nobody rereads an essay that they marked, or that their own student wrote.
+  claim if succeeds {
+    every id, reading in result.readings { exam.is_impartial(reading.reader, id) }
+  }
+
+  // Nobody is given more minutes than they have.
+  claim if succeeds {
+    every name: Name {
+      minutes_given(exam, result.readings, name) <= (exam.spare_minutes.get(name) else 0)
+    }
+  }
+
+  // Every reading has a reason, and an appeal is always given as one.
+  claim if succeeds {
+    every id, reading in result.readings {
+      reading.reasons.size > 0 and reading.reasons.has(:appeal) == exam.appeals.has(id)
+    }
+  }
+
+  // An appeal waits only if everybody who could read it is fully taken up with other appeals.
+  claim if succeeds {
+    every id in exam.appeals {
+      result.readings.has(id) or every name: Name {
+        if exam.is_impartial(name, id) { is_full_of_appeals(exam, result.readings, name) }
+      }
+    }
+  }
+
+  // No appeal is dropped without a word.
+  claim if succeeds {
+    every id in exam.appeals {
+      result.waiting_appeals.any(waiting => waiting.essay == id) == not result.readings.has(id)
+    }
+  }
+
   exam.validate()
   ranking = risks.rank_essays(exam)
   marker_checks = Checks(exam, ranking)
 
   var rota = Rota(exam)
-  for id in exam.appeals { _ = rota.place(id) }
+  place_all(edit rota, exam.appeals)
+  spec after_appeals = rota
+  prove after_appeals.has_only_appeals()
   marker_checks.place(edit rota)
   (band_checked_by, missed_checks) = review_checks(rota, marker_checks)
-  for id, _ in ranking { _ = rota.place(id) }
+  place_all(edit rota, ranking.keys())
+  prove rota.builds_on(after_appeals)
+
+  readings = explain_readings(rota, band_checked_by, ranking)
+  prove every name: Name {
+    minutes_given(exam, readings, name) <= (exam.spare_minutes.get(name) else 0)
+      and (rota.flexible.has(name)
+        or minutes_given(exam, readings, name) + exam.minutes_per_reading
+          > (exam.spare_minutes.get(name) else 0))
+  } by {
+    rotas.fits_spare_time(rota, name)
+  }
+
+  prove every id, reading in readings { rota.reader_of.get(id) == reading.reader }
+  prove every id, reader in rota.reader_of {
+    after_appeals.flexible.has(reader) or exam.appeals.has(id)
+  }
+
+  prove every id, reading in readings {
+    after_appeals.flexible.has(reading.reader) or exam.appeals.has(id)
+  }
+
+  prove every name: Name {
+    after_appeals.flexible.has(name) or is_full_of_appeals(exam, readings, name)
+  }
+
+  prove every id in exam.appeals { readings.has(id) or after_appeals.has_ruled_out(id) }
 
   Plan {
-    readings: explain_readings(rota, band_checked_by, ranking),
+    readings,
     assigned_minutes: assigned_minutes(rota),
     waiting_appeals: waiting_appeals(rota),
     missed_checks,
+  }
+}
+
+fn place_all(edit rota: Rota, ids: [EssayId]) {
+  claim rota.builds_on(old rota)
+  claim if (old rota).has_only_appeals() and ids == rota.exam.appeals { rota.has_only_appeals() }
+  claim every id in ids {
+    if rota.exam.appeals.has(id) { rota.reader_of.has(id) or rota.has_ruled_out(id) }
+  }
+
+  for at, id in ids {
+    invariant rota.builds_on(old rota)
+    invariant if (old rota).has_only_appeals() and ids == rota.exam.appeals {
+      rota.has_only_appeals()
+    }
+
+    invariant every other in ids[..at] {
+      if rota.exam.appeals.has(other) { rota.reader_of.has(other) or rota.has_ruled_out(other) }
+    }
+
+    _ = rota.place(id)
   }
 }
 
@@ -65,20 +163,50 @@ fn explain_readings(
   band_checked_by: Map<EssayId, Band>,
   ranking: Map<EssayId, Risk>,
 ) -> Map<EssayId, Reading> {
-  var readings = Map<EssayId, Reading>()
-  for id in rota.reader_of.keys().sorted() {
-    var reasons = List<Reason>()
-    if rota.appealed.has(id) { reasons.push(:appeal) }
-    if band_checked_by.get(id) is some(band) { reasons.push(:marker_check(band)) }
+  claim every id: EssayId { result.get(id)?.reader == rota.reader_of.get(id) }
+  claim every name: Name {
+    result.values().count(reading => reading.reader == name)
+      == rota.reader_of.values().count(reader => reader == name)
+  }
 
-    // An essay that was chosen anyway has this reason too, if it ranks among the first n, where n
-    // is the number of readings.
-    risk = ranking[id]
-    if reasons.is_empty() or risk.rank <= rota.reader_of.size { reasons.push(:grade_risk(risk)) }
-    readings[id] = Reading { reader: rota.reader_of[id], reasons }
+  claim every id, reading in result {
+    reading.reasons.size > 0 and reading.reasons.has(:appeal) == rota.appealed.has(id)
+  }
+
+  var readings = Map<EssayId, Reading>()
+  entries = rota.reader_of.entry_list().sorted_by(entry => entry.key[..])
+  prove entries.all_distinct(entry => entry.key)
+  for at, entry in entries {
+    invariant every id, reading in readings {
+      rota.reader_of.get(id) == reading.reader
+        and reading.reasons.size > 0
+        and reading.reasons.has(:appeal) == rota.appealed.has(id)
+    }
+
+    invariant every i, other in entries { readings.has(other.key) == (i < at) }
+    invariant every name: Name {
+      readings.values().count(reading => reading.reader == name)
+        == entries[..at].count(other => other.value == name)
+    }
+
+    reasons = reasons_for(entry.key, rota, band_checked_by.get(entry.key), ranking[entry.key])
+    readings[entry.key] = Reading { reader: entry.value, reasons }
   }
 
   readings
+}
+
+fn reasons_for(id: EssayId, rota: Rota, checked_band: Band?, risk: Risk) -> List<Reason> {
+  claim result.size > 0 and result.has(:appeal) == rota.appealed.has(id)
+
+  var reasons = List<Reason>()
+  if rota.appealed.has(id) { reasons.push(:appeal) }
+  if checked_band is some(band) { reasons.push(:marker_check(band)) }
+
+  // An essay that was chosen anyway has this reason too, if it ranks among the first n, where n is
+  // the number of readings.
+  if reasons.is_empty() or risk.rank <= rota.reader_of.size { reasons.push(:grade_risk(risk)) }
+  reasons
 }
 
 fn assigned_minutes(rota: Rota) -> Map<Name, Int> {
@@ -88,6 +216,10 @@ fn assigned_minutes(rota: Rota) -> Map<Name, Int> {
 }
 
 fn waiting_appeals(rota: Rota) -> List<WaitingAppeal> {
+  claim every id in rota.exam.appeals {
+    result.any(appeal => appeal.essay == id) == not rota.reader_of.has(id)
+  }
+
   waiting = rota.appealed.filter(id => not rota.reader_of.has(id))
   waiting.map(id => WaitingAppeal { essay: id, obstacle: obstacle(rota.exam, [id]) })
 }

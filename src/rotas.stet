@@ -50,6 +50,18 @@ pub spec fn Rota.has_ruled_out(self, id: Str) -> Bool {
   every reader in @flexible { not @exam.is_impartial(reader, id) }
 }
 
+pub spec fn Rota.has_only_appeals(self) -> Bool {
+  every id, _ in @reader_of { @exam.appeals.has(id) }
+}
+
+// The rota's claim about readings, in minutes.
+pub proof fn fits_spare_time(rota: Rota, reader: Name) {
+  spec given = rota.reader_of.values().count(name => name == reader) * rota.exam.minutes_per_reading
+  spec spare = rota.exam.spare_minutes.get(reader) else 0
+  claim given <= spare
+  claim rota.flexible.has(reader) or given + rota.exam.minutes_per_reading > spare
+}
+
 pub fn Rota.new(exam: Exam) -> Rota {
   claim identical(result.exam, exam) and result.reader_of.is_empty()
 
@@ -68,6 +80,7 @@ pub fn Rota.new(exam: Exam) -> Rota {
 pub fn Rota.place(edit self, id: EssayId) -> Bool {
   claim @builds_on(old self)
   claim if result { @reader_of.has(id) } else { @has_ruled_out(id) }
+  claim if (old self).has_only_appeals() and @exam.appeals.has(id) { @has_only_appeals() }
 
   @reader_of.has(id) or @place_one_of([id], (_, _) => [])
 }
@@ -89,6 +102,10 @@ pub fn Rota.place_one_of(
 
   claim if not result {
     every id in choices { @reader_of.has(id) or @has_ruled_out(id) }
+  }
+
+  claim if (old self).has_only_appeals() and choices.all(id => @exam.appeals.has(id)) {
+    @has_only_appeals()
   }
 
   var search = Search { unasked: @flexible, offered: Set() }
@@ -133,6 +150,7 @@ spec fn Search.follows(self, earlier: Search, rota: Rota) -> Bool {
 spec fn Rota.respects(self, earlier: Rota, search: Search, giver: Name?) -> Bool {
   @builds_on(earlier)
     and identical(@flexible, earlier.flexible)
+    and (@has_only_appeals() or not earlier.has_only_appeals())
     and every id, reader in earlier.reader_of {
       search.unasked.has(reader) or giver == reader or @reader_of.get(id) == reader
     }
