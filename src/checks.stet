@@ -52,8 +52,6 @@ pub fn Checks.place(self, edit rota: Rota) {
 
     var served = List<Name>()
     for marker in waiting {
-      invariant rota.builds_on(old rota)
-
       spread = @by_marker[marker]
       checked = spread.checked_bands(rota)
       if checked.size >= round

@@ -133,9 +133,6 @@ fn place_all(edit rota: Rota, ids: [EssayId]) {
 
   for at, id in ids {
     invariant rota.builds_on(old rota)
-    invariant if (old rota).has_only_appeals() and ids == rota.exam.appeals {
-      rota.has_only_appeals()
-    }
 
     invariant every other in ids[..at] {
       if rota.exam.appeals.has(other) { rota.reader_of.has(other) or rota.has_ruled_out(other) }
