@@ -1,4 +1,6 @@
 // Shares out the second readings. `make_plan` is the library's entry point.
+part proofs/plans
+
 import json { Json }
 import ./checks { Band, Checks }
 import ./exams { EssayId, Exam, Name }
@@ -30,13 +32,23 @@ pub spec fn minutes_given(exam: Exam, readings: Map<EssayId, Reading>, name: Str
   readings.values().count(reading => reading.reader == name) * exam.minutes_per_reading
 }
 
-// Somebody has no time for another reading, and reads nothing but appeals.
-pub spec fn is_full_of_appeals(exam: Exam, readings: Map<EssayId, Reading>, name: Str) -> Bool {
+// Somebody has no time for another reading.
+pub spec fn is_full(exam: Exam, readings: Map<EssayId, Reading>, name: Str) -> Bool {
   minutes_given(exam, readings, name) + exam.minutes_per_reading
-      > (exam.spare_minutes.get(name) else 0)
-    and every id, reading in readings {
-      if reading.reader == name { exam.appeals.has(id) }
-    }
+    > (exam.spare_minutes.get(name) else 0)
+}
+
+pub spec fn is_full_of_appeals(exam: Exam, readings: Map<EssayId, Reading>, name: Str) -> Bool {
+  is_full(exam, readings, name) and every id, reading in readings {
+    if reading.reader == name { exam.appeals.has(id) }
+  }
+}
+
+spec fn has_same_readers(rota: Rota, readings: Map<EssayId, Reading>) -> Bool {
+  every id: EssayId { readings.get(id)?.reader == rota.reader_of.get(id) } and every name: Name {
+    readings.values().count(reading => reading.reader == name)
+      == rota.reader_of.values().count(reader => reader == name)
+  }
 }
 
 // Places the appeals, earliest first, then the checks on each marker, and then the essays whose
@@ -85,36 +97,13 @@ pub fn make_plan(exam: Exam) -> Plan fails exams.Problem {
   var rota = Rota(exam)
   place_all(edit rota, exam.appeals)
   spec after_appeals = rota
-  prove after_appeals.has_only_appeals()
   marker_checks.place(edit rota)
   (band_checked_by, missed_checks) = review_checks(rota, marker_checks)
   place_all(edit rota, ranking.keys())
-  prove rota.builds_on(after_appeals)
 
   readings = explain_readings(rota, band_checked_by, ranking)
-  prove every name: Name {
-    minutes_given(exam, readings, name) <= (exam.spare_minutes.get(name) else 0)
-      and (rota.flexible.has(name)
-        or minutes_given(exam, readings, name) + exam.minutes_per_reading
-          > (exam.spare_minutes.get(name) else 0))
-  } by {
-    rotas.fits_spare_time(rota, name)
-  }
-
-  prove every id, reading in readings { rota.reader_of.get(id) == reading.reader }
-  prove every id, reader in rota.reader_of {
-    after_appeals.flexible.has(reader) or exam.appeals.has(id)
-  }
-
-  prove every id, reading in readings {
-    after_appeals.flexible.has(reading.reader) or exam.appeals.has(id)
-  }
-
-  prove every name: Name {
-    after_appeals.flexible.has(name) or is_full_of_appeals(exam, readings, name)
-  }
-
-  prove every id in exam.appeals { readings.has(id) or after_appeals.has_ruled_out(id) }
+  proof minutes_fit(rota, readings)
+  proof appeals_came_first(after_appeals, rota, readings)
 
   Plan {
     readings,
@@ -160,12 +149,7 @@ fn explain_readings(
   band_checked_by: Map<EssayId, Band>,
   ranking: Map<EssayId, Risk>,
 ) -> Map<EssayId, Reading> {
-  claim every id: EssayId { result.get(id)?.reader == rota.reader_of.get(id) }
-  claim every name: Name {
-    result.values().count(reading => reading.reader == name)
-      == rota.reader_of.values().count(reader => reader == name)
-  }
-
+  claim has_same_readers(rota, result)
   claim every id, reading in result {
     reading.reasons.size > 0 and reading.reasons.has(:appeal) == rota.appealed.has(id)
   }

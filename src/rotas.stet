@@ -33,7 +33,7 @@ pub spec fn capacity(exam: Exam, reader: Str) -> Int {
 }
 
 // What no later step undoes: an appeal keeps its reading, and a reader who has stopped being
-// flexible keeps exactly the essays that they have.
+// flexible stays so, and is given no other essay.
 pub spec fn Rota.builds_on(self, earlier: Rota) -> Bool {
   identical(@exam, earlier.exam)
     and every id, _ in earlier.reader_of {
@@ -147,6 +147,7 @@ spec fn Search.follows(self, earlier: Search, rota: Rota) -> Bool {
 
 // The rota has changed only where `search` hadn't been. The calls that are waiting on this one rely
 // on that: their readers keep their essays, and the essays that they mean to place stay unread.
+// `giver` is the one exception, the reader who is passing an essay on.
 spec fn Rota.respects(self, earlier: Rota, search: Search, giver: Name?) -> Bool {
   @builds_on(earlier)
     and identical(@flexible, earlier.flexible)

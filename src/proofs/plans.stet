@@ -1,0 +1,34 @@
+// Carries what's known of the rota over to the finished plan.
+part of plans
+
+// Nobody is over their time, and those who aren't flexible are full.
+proof fn minutes_fit(rota: Rota, readings: Map<EssayId, Reading>) {
+  require has_same_readers(rota, readings)
+
+  spec exam = rota.exam
+  claim every name: Name {
+    minutes_given(exam, readings, name) <= (exam.spare_minutes.get(name) else 0)
+      and (rota.flexible.has(name) or is_full(exam, readings, name))
+  } by {
+    rotas.fits_spare_time(rota, name)
+  }
+}
+
+// Once the appeals were placed, a reader who wasn't flexible was full of them, and stayed so.
+proof fn appeals_came_first(after_appeals: Rota, rota: Rota, readings: Map<EssayId, Reading>) {
+  require after_appeals.has_only_appeals(), rota.builds_on(after_appeals)
+  require has_same_readers(rota, readings)
+  claim every name: Name {
+    after_appeals.flexible.has(name) or is_full_of_appeals(rota.exam, readings, name)
+  }
+
+  minutes_fit(rota, readings)
+  prove every id, reading in readings { rota.reader_of.get(id) == reading.reader }
+  prove every id, reader in rota.reader_of {
+    after_appeals.flexible.has(reader) or rota.exam.appeals.has(id)
+  }
+
+  prove every id, reading in readings {
+    after_appeals.flexible.has(reading.reader) or rota.exam.appeals.has(id)
+  }
+}
