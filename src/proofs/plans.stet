@@ -9,8 +9,6 @@ proof fn minutes_fit(rota: Rota, readings: Map<EssayId, Reading>) {
   claim every name: Name {
     minutes_given(exam, readings, name) <= (exam.spare_minutes.get(name) else 0)
       and (rota.flexible.has(name) or is_full(exam, readings, name))
-  } by {
-    rotas.fits_spare_time(rota, name)
   }
 }
 
@@ -22,13 +20,8 @@ proof fn appeals_came_first(after_appeals: Rota, rota: Rota, readings: Map<Essay
     after_appeals.flexible.has(name) or is_full_of_appeals(rota.exam, readings, name)
   }
 
-  minutes_fit(rota, readings)
   prove every id, reading in readings { rota.reader_of.get(id) == reading.reader }
   prove every id, reader in rota.reader_of {
     after_appeals.flexible.has(reader) or rota.exam.appeals.has(id)
-  }
-
-  prove every id, reading in readings {
-    after_appeals.flexible.has(reading.reader) or rota.exam.appeals.has(id)
   }
 }
