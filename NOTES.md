@@ -17,3 +17,25 @@
 4. An appeal never waits while somebody who could read it has time, or reads an essay with no appeal.
 5. No appeal or marker goes without a reading that a different choice of readers would have allowed.
 6. The time that's left goes to the essays whose grades are likeliest to change.
+
+## Other rules
+- Names and ids are compared exactly. An unknown or blank name, an unknown field, a repeated key or a
+  score above the maximum refuses the whole exam.
+- An exam needs a boundary above 0, and no two grades may share one. Scores below the lowest boundary
+  count as one more grade.
+- Several appeals for one essay count as one, at the place of the first.
+- A marker's bands hold equal numbers of essays, as nearly as can be, with equal scores split by id.
+  A marker with fewer essays than `checks_per_marker` has a band for each.
+- An appeal that's read counts as the check of its band.
+- Checks go in rounds, so that every marker who can have one gets it before anybody is given a second.
+  Within a round, markers with more essays go first, and then it goes by name.
+- A check is the essay most at risk in the marker's unchecked bands that fits. It may later give way
+  to another of their essays, to make room for another check.
+- A second score is modeled as the first plus a normal shift, with the mean and spread of the first
+  marker's record. The record is blended with four typical essays, whose spread is the school's, and
+  the school's is blended in the same way with 5% of `max_score`. Who read second isn't considered.
+- Equal risks go to the essay that's closer to a boundary, and then to the lower id, compared as text.
+- All the time that can be used is spent, however small the remaining risks are.
+- An appeal or a check also has its risk as a reason if it ranks among the first n essays, where n is
+  the number of readings in the plan.
+- An essay first goes to the impartial reader with time for the most readings, and then by name.
