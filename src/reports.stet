@@ -6,8 +6,9 @@ import ./plans { Obstacle, Plan, Reason }
 import ./risks { Risk }
 
 pub fn report(exam: Exam, plan: Plan) -> Text {
+  essays = exam.essays.size.with_noun("essay", "essays")
   sections = [
-    "{plan.readings.size} of {exam.essays.size.with_noun("essay", "essays")} will be read again.\n",
+    "{plan.readings.size.with_commas()} of {essays} will be read again.\n",
     section("Appeals that have no reader", ["Essay", "Why"], waiting_rows(plan)),
     section("Checks that have no reader", ["Marker", "Band", "Why"], missed_rows(plan)),
     section("Readings", ["Reader", "Essay", "Marker", "Score", "Why"], reading_rows(exam, plan)),

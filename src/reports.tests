@@ -44,3 +44,9 @@ test "a name can't add a line or control the terminal" {
   text = report_of(exam)
   expect not text.contains("Bo\n") and not text.contains("\u{1b}")
 }
+
+test "both counts in the first line have commas" {
+  var exam = exam_with_staff([("Ann", 0), ("Bo", 10_000)])
+  for number in 0..1_001 { add_essay(edit exam, "e{number}", "Ann", 59) }
+  expect report_of(exam).starts_with("1,000 of 1,001 essays")
+}
