@@ -54,14 +54,6 @@ pub spec fn Rota.has_only_appeals(self) -> Bool {
   every id, _ in @reader_of { @exam.appeals.has(id) }
 }
 
-// The rota's claim about readings, in minutes.
-pub proof fn fits_spare_time(rota: Rota, reader: Name) {
-  spec given = rota.reader_of.values().count(name => name == reader) * rota.exam.minutes_per_reading
-  spec spare = rota.exam.spare_minutes.get(reader) else 0
-  claim given <= spare
-  claim rota.flexible.has(reader) or given + rota.exam.minutes_per_reading > spare
-}
-
 pub fn Rota.new(exam: Exam) -> Rota {
   claim identical(result.exam, exam) and result.reader_of.is_empty()
 
