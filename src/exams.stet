@@ -60,8 +60,59 @@ pub Problem is Shown {
   }
 }
 
+// Every name is known, every score is on the scale, and the boundaries tell the grades apart.
+pub spec fn Exam.is_sound(self) -> Bool {
+  @has_sound_boundaries()
+    and every _, teachers in @teachers {
+      every teacher in teachers { @spare_minutes.has(teacher) }
+    }
+    and every _, essay in @essays {
+      @spare_minutes.has(essay.marker)
+        and @teachers.has(essay.student)
+        and essay.score <= @max_score
+    }
+    and every id in @appeals { @essays.has(id) }
+    and every past in @disagreements {
+      @spare_minutes.has(past.marker)
+        and past.first_score <= @max_score
+        and past.second_score <= @max_score
+    }
+}
+
+pub spec fn Exam.has_sound_boundaries(self) -> Bool {
+  any _, lowest in @boundaries { lowest > 0 } and every grade, lowest in @boundaries {
+    lowest <= @max_score and every other, start in @boundaries { other == grade or start != lowest }
+  }
+}
+
+// The exam really has this fault, in the place that it names.
+pub spec fn Exam.has_problem(self, problem: Problem) -> Bool {
+  match problem {
+    :no_boundaries => every _, lowest in @boundaries { lowest == 0 }
+    :boundary_too_high(grade) => @boundaries.get(grade) is some(lowest) and lowest > @max_score
+    :shared_boundary(grade, other) =>
+      grade != other and @boundaries.has(grade) and @boundaries.get(grade) == @boundaries.get(other)
+    :unknown_teacher(student, teacher) => @teachers.get(student) is some(teachers)
+      and teachers.has(teacher)
+      and not @spare_minutes.has(teacher)
+    :unknown_marker(id, marker) =>
+      @essays.get(id)?.marker == marker and not @spare_minutes.has(marker)
+    :unknown_student(id, student) =>
+      @essays.get(id)?.student == student and not @teachers.has(student)
+    :score_too_high(id) => @essays.get(id) is some(essay) and essay.score > @max_score
+    :unknown_appeal(id) => @appeals.has(id) and not @essays.has(id)
+    :unknown_past_marker(index, marker) =>
+      @disagreements.get(index)?.marker == marker and not @spare_minutes.has(marker)
+    :past_score_too_high(index) => @disagreements.get(index) is some(past)
+      and (past.first_score > @max_score or past.second_score > @max_score)
+  }
+}
+
 // Every name has to be known, since a misspelled one would hide a conflict of interest.
 pub fn Exam.validate(self) fails Problem {
+  claim succeeds == @is_sound()
+  claim if fails problem { @has_problem(problem) }
+
   @validate_boundaries()
 
   for student, teachers in @teachers {
@@ -87,10 +138,21 @@ pub fn Exam.validate(self) fails Problem {
 }
 
 fn Exam.validate_boundaries(self) fails Problem {
+  claim succeeds == @has_sound_boundaries()
+  claim if fails problem { @has_problem(problem) }
+
   if not @boundaries.any((_, lowest) => lowest > 0) { fail :no_boundaries }
 
   var grade_at = Map<Int, Name>()
   for grade, lowest in @boundaries {
+    invariant every start, other in grade_at {
+      @boundaries.get(other) == start and not _rest.has(other)
+    }
+
+    invariant every other, start in @boundaries {
+      _rest.has(other) or (start <= @max_score and grade_at.get(start) == other)
+    }
+
     if lowest > @max_score { fail :boundary_too_high(grade) }
     if grade_at.put(lowest, grade) is some(earlier) { fail :shared_boundary(earlier, grade) }
   }

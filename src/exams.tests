@@ -62,3 +62,18 @@ test "boundaries that can't tell grades apart are refused" {
   expect validate_after(exam => exam.boundaries["A"] = 101) fails :boundary_too_high("A")
   expect validate_after(exam => exam.boundaries["C"] = 60) fails :shared_boundary("B", "C")
 }
+
+fn message_of(problem: Problem) -> Text { "{problem}" }
+
+test message_of {
+  :no_boundaries                => "no grade begins above 0, so no score could change a grade"
+  :boundary_too_high("A")       => "grade A begins above max_score"
+  :shared_boundary("B", "C")    => "grades B and C begin at the same score"
+  :unknown_teacher("Sam", "Ed") => "student Sam: teacher Ed isn't in spare_minutes"
+  :unknown_marker("e1", "Ed")   => "essay e1: marker Ed isn't in spare_minutes"
+  :unknown_student("e1", "Sam") => "essay e1: student Sam isn't in teachers"
+  :score_too_high("e1")         => "essay e1: the score is above max_score"
+  :unknown_appeal("e1")         => "appeal e1 isn't in essays"
+  :unknown_past_marker(2, "Ed") => "disagreements[2]: marker Ed isn't in spare_minutes"
+  :past_score_too_high(2)       => "disagreements[2]: a score is above max_score"
+}

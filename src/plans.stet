@@ -55,6 +55,10 @@ spec fn has_same_readers(rota: Rota, readings: Map<EssayId, Reading>) -> Bool {
 // grades are likeliest to change. One that doesn't fit is passed over, since a later one may suit
 // other readers.
 pub fn make_plan(exam: Exam) -> Plan fails exams.Problem {
+  // A sound exam is never refused, and a faulty one always is, for a fault that it really has.
+  claim succeeds == exam.is_sound()
+  claim if fails problem { exam.has_problem(problem) }
+
   // Nobody rereads an essay that they marked, or that their own student wrote.
   claim if succeeds {
     every id, reading in result.readings { exam.is_impartial(reading.reader, id) }
