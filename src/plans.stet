@@ -71,6 +71,16 @@ pub fn make_plan(exam: Exam) -> Plan fails exams.Problem {
     }
   }
 
+  // The totals that are reported are those minutes, for all of the staff and nobody else.
+  claim if succeeds {
+    every name: Name {
+      result.assigned_minutes.has(name) == exam.spare_minutes.has(name)
+    }
+      and every name, minutes in result.assigned_minutes {
+        minutes == minutes_given(exam, result.readings, name)
+      }
+  }
+
   // Every reading has a reason, and an appeal is always given as one.
   claim if succeeds {
     every id, reading in result.readings {
@@ -195,8 +205,23 @@ fn reasons_for(id: EssayId, rota: Rota, checked_band: Band?, risk: Risk) -> List
 }
 
 fn assigned_minutes(rota: Rota) -> Map<Name, Int> {
+  claim every name: Name { result.has(name) == rota.exam.spare_minutes.has(name) }
+  claim every name, minutes in result {
+    minutes
+      == rota.reader_of.values().count(reader => reader == name) * rota.exam.minutes_per_reading
+  }
+
+  readers = rota.reader_of.values()
   var minutes = Map.of(rota.exam.spare_minutes.keys(), name => (name, 0))
-  for _, reader in rota.reader_of { minutes[reader] += rota.exam.minutes_per_reading }
+  for at, reader in readers {
+    invariant every name: Name { minutes.has(name) == rota.exam.spare_minutes.has(name) }
+    invariant every name, total in minutes {
+      total == readers[..at].count(other => other == name) * rota.exam.minutes_per_reading
+    }
+
+    minutes[reader] += rota.exam.minutes_per_reading
+  }
+
   minutes
 }
 
