@@ -1,8 +1,8 @@
 // Compares plans for small exams with a search through every way to hand out the essays.
 import random
 import ./exams { Disagreement, Exam }
+import ./plain_risks
 import ./plans { Plan }
-import ./risks
 import ./samples { add_essay, exam_with_staff }
 
 // Time is short and conflicts are common, so that the choice of readers matters.
@@ -104,7 +104,7 @@ fn expect_best_choices(exam: Exam, plan: Plan) {
   expect reserved.size == appeals.size + checked.sum() - coverage(exam, appeals).sum()
   expect plan.missed_checks.size == coverage(exam, exam.essays.keys()).sum() - checked.sum()
   expect plan.readings.keys()
-    == add_greedily(exam, reserved, risks.rank_essays(exam).keys()).sorted()
+    == add_greedily(exam, reserved, plain_risks.order_of_risk(exam)).sorted()
 }
 
 test "a plan keeps the rules, and no other choice of essays or readers is better" {

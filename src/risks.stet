@@ -10,8 +10,8 @@ import ./exams { Essay, EssayId, Exam, Name, Score }
 // come from the whole school's record.
 const typical_essays = 4.0
 
-// Until the school has a record, two scores typically differ by this share of the maximum.
-const default_spread = 0.05
+// Until the school has a record, two scores typically differ by one mark in this many, which is 5%.
+const marks_per_default_spread = 20.0
 
 pub data Risk {
   rank: Int,               // 1 for the essay whose grade is likeliest to change.
@@ -22,8 +22,13 @@ pub data Risk {
 
 pub Risk is Json
 
-// How a marker's scores have moved when they were read again, in marks.
-data Shift { mean: F64, spread: F64 }
+// A division that's put off. Whole numbers are exact as floats, up to 2^53, so a chance that's
+// worked out with a single division is the same for equal risks, and rounding doesn't break their
+// tie.
+data Fraction { top: F64, bottom: F64 }
+
+// How scores have moved when they were read again, in marks, over `count` essays.
+data Shift { count: F64, total: F64, mean_square: Fraction }
 
 // The least shift that would take a score over the boundary where `grade` begins.
 data Crossing { grade: Name, marks: Int }
@@ -64,8 +69,15 @@ fn adjacent_crossings(boundaries: Map<Name, Score>, score: Score) -> List<Crossi
 // The chance that a score moves by `marks` or further in that direction. Scores are whole, so a
 // shift that's within half a mark of it counts.
 fn Shift.chance_of(self, marks: Int) -> F64 {
-  distance = F64(marks.abs()) - 0.5 - F64(marks.sign()) * @mean
-  (distance / (@spread * F64(2).sqrt())).erfc() / 2.0
+  // These are `count` times the distance from the mean, and `count` squared times the variance.
+  distance = @count * (F64(marks.abs()) - 0.5) - F64(marks.sign()) * @total
+  variance = Fraction {
+    top: @count.powi(2) * @mean_square.top - @total.powi(2) * @mean_square.bottom,
+    bottom: @mean_square.bottom,
+  }
+
+  deviations_squared = distance.powi(2) * variance.bottom / variance.top
+  (deviations_squared / 2.0).sqrt().copysign(distance).erfc() / 2.0
 }
 
 fn shifts_by_marker(exam: Exam) -> Map<Name, Shift> {
@@ -75,22 +87,30 @@ fn shifts_by_marker(exam: Exam) -> Map<Name, Shift> {
   }
 
   // One marker's harshness says nothing of another's, so the school's mean counts as spread.
-  everyone = estimate(records.values().join([]), default_spread * F64(exam.max_score))
-  school_spread = everyone.spread.hypot(everyone.mean)
-  Map.of_pairs(records.map((name, record) => (name, estimate(record, school_spread))))
+  default_square = Fraction {
+    top: F64(exam.max_score).powi(2),
+    bottom: marks_per_default_spread.powi(2),
+  }
+
+  school_square = estimate(records.values().join([]), default_square).mean_square
+  Map.of_pairs(records.map((name, record) => (name, estimate(record, school_square))))
 }
 
-// Blends a record with `typical_essays` whose shifts have a mean of 0 and the given spread.
-fn estimate(record: [Int], typical_spread: F64) -> Shift {
-  // Rounding depends on the order of a sum, and mustn't make equal records differ.
-  shifts = record.sorted().map(marks => F64(marks))
-  weight = F64(shifts.size) + typical_essays
+// Blends a record with `typical_essays` whose shifts have a mean of 0 and the given mean square.
+fn estimate(record: [Int], typical_square: Fraction) -> Shift {
+  // With huge scores, rounding depends on the order of a sum, and mustn't make equal records
+  // differ.
+  var total = 0.0, squares = 0.0
+  for marks in record.sorted() {
+    total += F64(marks)
+    squares += F64(marks).powi(2)
+  }
 
-  var total = 0.0
-  for shift in shifts { total += shift }
-  mean = total / weight
+  count = F64(record.size) + typical_essays
+  mean_square = Fraction {
+    top: squares * typical_square.bottom + typical_essays * typical_square.top,
+    bottom: count * typical_square.bottom,
+  }
 
-  var squares = typical_essays * (typical_spread.powi(2) + mean.powi(2))
-  for shift in shifts { squares += (shift - mean).powi(2) }
-  Shift { mean, spread: (squares / weight).sqrt() }
+  Shift { count, total, mean_square }
 }

@@ -1,4 +1,6 @@
+import random
 import ./exams { Disagreement }
+import ./plain_risks
 import ./samples { add_essay, exam_with_staff }
 
 // Each essay's id is its marker and score, as in "Ann 59".
@@ -50,6 +52,21 @@ test "closeness still decides when the chances are too small to tell apart" {
     == [("Ann 20", 0.0), ("Ann 10", 0.0)]
 }
 
+// Both are 41/14 of a mark from changing grade, with the same spread.
+test "rounding doesn't decide between equal risks that come from different records" {
+  var exam = exam_of([("Ann", 26), ("Bo", 31)])
+  exam.max_score = 32
+  exam.boundaries = Map.of_pairs([("Pass", 30)])
+  add_record(edit exam, "Ann", [0, -1, 5])
+  add_record(edit exam, "Bo", [5, 3, 2])
+  exam.spare_minutes["Cy"] = 0
+  add_record(edit exam, "Cy", List.filled(each(0..4), each(0..4)))
+
+  risks = rank_essays(exam)
+  expect risks["Ann 26"].chance == risks["Bo 31"].chance
+  expect risks.keys() == ["Bo 31", "Ann 26"]
+}
+
 // These figures come from Python's statistics.NormalDist.
 test "the chances match an independent calculation" {
   var exam = exam_of([("Ann", 57), ("Bo", 50)])
@@ -72,4 +89,56 @@ test "a chance is from 0 to 1, however large the scores" (
   }
 
   expect 0.0 <= rank_essays(exam)["Ann {score}"].chance <= 1.0
+}
+
+// Any scale, with grades as narrow as one mark, listed in any order. The markers' records are short
+// and their shifts small, so that essays often tie.
+fn varied_exam(seed: Int) -> Exam {
+  var rng = random.new(seed)
+  staff: List<Str> = ["Ann", "Bo", "Cy"]
+  var exam = exam_with_staff(staff.map(name => (name, 0)))
+  exam.max_score = 1 + rng.below(40)
+  var starts = Set.of([1 + rng.below(exam.max_score)])
+  for _ in 0..rng.below(6) { starts.add(rng.below(exam.max_score + 1)) }
+  exam.boundaries = Map.of(starts.keys(), start => ("from {start}", start))
+
+  for _ in 0..12 {
+    id = "e{rng.below(100)}"
+    add_essay(edit exam, id, staff[rng.below(3)], rng.below(exam.max_score + 1))
+  }
+
+  widest_shift = 1 + rng.below(1 + rng.below(exam.max_score))
+  for _ in 0..rng.below(12) {
+    exam.disagreements.push(Disagreement {
+      marker: staff[rng.below(3)],
+      first_score: rng.below(widest_shift + 1),
+      second_score: rng.below(widest_shift + 1),
+    })
+  }
+
+  exam
+}
+
+fn expect_plain_risks(exam: Exam) {
+  risks = rank_essays(exam)
+  expect risks.keys() == plain_risks.order_of_risk(exam)
+  for index, entry in risks.entry_list() {
+    (id, risk) = (entry.key, entry.value)
+    expect risk.rank == index + 1
+    expect (risk.chance - plain_risks.chance(exam, id)).abs() <= risk.chance * 1e-10 + 1e-300
+    expect risk.marks_to_cross == plain_risks.marks_to_cross(exam, id)
+
+    score = exam.essays[id].score
+    expect exam.boundaries[risk.nearest_boundary]
+      == score + risk.marks_to_cross + if risk.marks_to_cross < 0 { 1 } else { 0 }
+  }
+}
+
+test "the chances and their order match a plain calculation" {
+  set_time_limit(120s)
+  for seed in 0..2000 { expect_plain_risks(varied_exam(seed)) }
+}
+
+test "they match for exams that change from run to run" (seed: Int) {
+  expect_plain_risks(varied_exam(seed))
 }
