@@ -33,18 +33,74 @@ data Shift { count: F64, total: F64, mean_square: Fraction }
 // The least shift that would take a score over the boundary where `grade` begins.
 data Crossing { grade: Name, marks: Int }
 
-// Returns every essay's risk, in order of rank. Among equal chances, the essay that's closer to a
-// boundary comes first, and then the lower id. The exam has to be valid.
+// The least shift that takes `score` to the other side of the boundary at `lowest`.
+pub spec fn marks_across(lowest: Int, score: Int) -> Int {
+  if score >= lowest { (lowest - 1) - score } else { lowest - score }
+}
+
+// The risk names a boundary that this score could cross, and how far off it is. None is nearer.
+pub spec fn Risk.has_nearest_boundary(self, exam: Exam, score: Int) -> Bool {
+  exam.boundaries.get(@nearest_boundary) is some(lowest)
+    and lowest > 0
+    and @marks_to_cross == marks_across(lowest, score)
+    and every _, other in exam.boundaries {
+      other == 0 or @marks_to_cross.abs() <= marks_across(other, score).abs()
+    }
+}
+
+// The greater chance goes first, then the essay that's closer to a boundary, and then the lower id.
+pub spec fn may_precede(id: Str, risk: Risk, later_id: Str, later: Risk) -> Bool {
+  not (later.chance > risk.chance)
+    and if later.chance == risk.chance {
+      risk.marks_to_cross.abs() < later.marks_to_cross.abs()
+        or (risk.marks_to_cross.abs() == later.marks_to_cross.abs() and id < later_id)
+    }
+}
+
+// Returns every essay's risk, in order of rank. The exam has to be valid.
 pub fn rank_essays(exam: Exam) -> Map<EssayId, Risk> {
+  claim every id: EssayId { result.has(id) == exam.essays.has(id) }
+  claim every index, entry in result.entry_list() { entry.value.rank == index + 1 }
+  claim every id, risk in result { risk.has_nearest_boundary(exam, exam.essays[id].score) }
+  claim every id, risk in result {
+    every later_id, later in result {
+      if risk.rank < later.rank { may_precede(id, risk, later_id, later) }
+    }
+  }
+
   shifts = shifts_by_marker(exam)
   var risks = exam.essays.map((id, essay) => (id, assess(exam, essay, shifts[essay.marker])))
   risks.sort_by(((id, risk)) => (-risk.chance, risk.marks_to_cross.abs(), id[..]))
+  spec sorted = risks
+  prove sorted.all_distinct(entry => entry.0)
+  prove every entry in sorted {
+    exam.essays.has(entry.0) and entry.1.has_nearest_boundary(exam, exam.essays[entry.0].score)
+  }
+
+  prove every id, _ in exam.essays {
+    any entry in sorted { entry.0 == id }
+  }
+
+  prove every j in 0..sorted.size {
+    every i in 0..j {
+      may_precede(sorted[i].0, sorted[i].1, sorted[j].0, sorted[j].1)
+    }
+  }
+
   for index, edit entry in risks { entry.1.rank = index + 1 }
-  Map.of_pairs(risks)
+  prove risks.size == sorted.size
+  prove every i, entry in risks {
+    entry.0 == sorted[i].0 and identical(entry.1, Risk { ..sorted[i].1, rank: i + 1 })
+  }
+
+  prove risks.all_distinct(entry => entry.0)
+  Map.of(risks, entry => entry)
 }
 
 // Leaves the rank for the caller to fill in.
 fn assess(exam: Exam, essay: Essay, shift: Shift) -> Risk {
+  claim result.has_nearest_boundary(exam, essay.score)
+
   crossings = adjacent_crossings(exam.boundaries, essay.score)
   nearest = crossings.min_by(crossing => crossing.marks.abs())
     else panic("a valid exam has a boundary above 0")
@@ -56,13 +112,44 @@ fn assess(exam: Exam, essay: Essay, shift: Shift) -> Risk {
 
 // The ways out of a score's grade: up to the next one, and down out of its own.
 fn adjacent_crossings(boundaries: Map<Name, Score>, score: Score) -> List<Crossing> {
+  claim every crossing in result {
+    boundaries.get(crossing.grade) is some(lowest)
+      and lowest > 0
+      and crossing.marks == marks_across(lowest, score)
+  }
+
+  claim every _, lowest in boundaries {
+    lowest == 0
+      or any crossing in result { crossing.marks.abs() <= marks_across(lowest, score).abs() }
+  }
+
   // No score can fall below a boundary at 0.
   crossings = boundaries.filter((_, lowest) => lowest > 0).map((grade, lowest) => {
     Crossing { grade, marks: if score < lowest { lowest - score } else { lowest - 1 - score } }
   })
 
+  prove every crossing in crossings {
+    boundaries.get(crossing.grade) is some(lowest)
+      and lowest > 0
+      and crossing.marks == marks_across(lowest, score)
+  }
+
+  prove every _, lowest in boundaries {
+    lowest == 0 or any crossing in crossings { crossing.marks == marks_across(lowest, score) }
+  }
+
   rise = crossings.filter(crossing => crossing.marks > 0).sorted_by(crossing => crossing.marks)
   fall = crossings.filter(crossing => crossing.marks < 0).sorted_by(crossing => -crossing.marks)
+  prove every crossing in rise { crossings.has(crossing) and crossing.marks > 0 }
+  prove every crossing in fall { crossings.has(crossing) and crossing.marks < 0 }
+  prove every crossing in crossings {
+    if crossing.marks > 0 { rise.size > 0 and rise[0].marks <= crossing.marks }
+  }
+
+  prove every crossing in crossings {
+    if crossing.marks < 0 { fall.size > 0 and fall[0].marks >= crossing.marks }
+  }
+
   rise.first_items(1) + fall.first_items(1)
 }
 
