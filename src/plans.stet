@@ -44,11 +44,24 @@ pub spec fn is_full_of_appeals(exam: Exam, readings: Map<EssayId, Reading>, name
   }
 }
 
+// The reasons give this risk and no other. They leave it out only if the essay was chosen anyway,
+// and doesn't rank among the first `reading_count`.
+pub spec fn records_risk(reasons: [Reason], risk: Risk, reading_count: Int) -> Bool {
+  is_chosen_anyway = reasons.any(reason => reason is :appeal | :marker_check(_))
+  reasons.any(reason => reason is :grade_risk(_))
+      == (risk.rank <= reading_count or not is_chosen_anyway)
+    and every reason in reasons {
+      if reason is :grade_risk(given) { identical(given, risk) }
+    }
+}
+
 spec fn has_same_readers(rota: Rota, readings: Map<EssayId, Reading>) -> Bool {
-  every id: EssayId { readings.get(id)?.reader == rota.reader_of.get(id) } and every name: Name {
-    readings.values().count(reading => reading.reader == name)
-      == rota.reader_of.values().count(reader => reader == name)
-  }
+  readings.size == rota.reader_of.size
+    and every id: EssayId { readings.get(id)?.reader == rota.reader_of.get(id) }
+    and every name: Name {
+      readings.values().count(reading => reading.reader == name)
+        == rota.reader_of.values().count(reader => reader == name)
+    }
 }
 
 // Places the appeals, earliest first, then the checks on each marker, and then the essays whose
@@ -85,6 +98,13 @@ pub fn make_plan(exam: Exam) -> Plan fails exams.Problem {
   claim if succeeds {
     every id, reading in result.readings {
       reading.reasons.size > 0 and reading.reasons.has(:appeal) == exam.appeals.has(id)
+    }
+  }
+
+  // The risk beside an essay is its own, and is given exactly when it's a reason.
+  claim if succeeds {
+    every id, reading in result.readings {
+      records_risk(reading.reasons, risks.rank_essays(exam)[id], result.readings.size)
     }
   }
 
@@ -168,6 +188,10 @@ fn explain_readings(
     reading.reasons.size > 0 and reading.reasons.has(:appeal) == rota.appealed.has(id)
   }
 
+  claim every id, reading in result {
+    ranking.has(id) and records_risk(reading.reasons, ranking[id], rota.reader_of.size)
+  }
+
   var readings = Map<EssayId, Reading>()
   entries = rota.reader_of.entry_list().sorted_by(entry => entry.key[..])
   prove entries.all_distinct(entry => entry.key)
@@ -178,6 +202,11 @@ fn explain_readings(
         and reading.reasons.has(:appeal) == rota.appealed.has(id)
     }
 
+    invariant every id, reading in readings {
+      ranking.has(id) and records_risk(reading.reasons, ranking[id], rota.reader_of.size)
+    }
+
+    invariant readings.size == at
     invariant every i, other in entries { readings.has(other.key) == (i < at) }
     invariant every name: Name {
       readings.values().count(reading => reading.reader == name)
@@ -193,6 +222,7 @@ fn explain_readings(
 
 fn reasons_for(id: EssayId, rota: Rota, checked_band: Band?, risk: Risk) -> List<Reason> {
   claim result.size > 0 and result.has(:appeal) == rota.appealed.has(id)
+  claim records_risk(result, risk, rota.reader_of.size)
 
   var reasons = List<Reason>()
   if rota.appealed.has(id) { reasons.push(:appeal) }

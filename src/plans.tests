@@ -91,3 +91,11 @@ test "appeals come before checks, and the checks that are missed are listed" {
   expect plan.missed_checks.map(missed => (missed.band.marker, missed.band.number, missed.obstacle))
     == [("Ann", 2, :no_time), ("Bo", 1, :no_impartial_reader)]
 }
+
+test "an appeal has its risk as a reason only if it ranks among as many essays as are read" {
+  var exam = exam_of([55, 57, 59], readings: 2)
+  exam.appeals = ["e57"]
+  expect choices(make_plan(exam)) == ["e57: appeal grade_risk", "e59: grade_risk"]
+  exam.appeals = ["e55"]
+  expect choices(make_plan(exam)) == ["e55: appeal", "e59: grade_risk"]
+}
