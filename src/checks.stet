@@ -2,6 +2,8 @@
 //
 // A marker's essays are sorted by score and cut into bands of equal size, and a band is checked
 // once any of its essays is reread.
+part proofs/checks
+
 import json { Json }
 import ./exams { EssayId, Exam, Name, Score }
 import ./risks { Risk }
@@ -12,28 +14,154 @@ pub data Band { marker: Name, number: Int, out_of: Int, lowest_score: Score, hig
 
 pub Band is Json
 
+pub spec fn is_marked_by(exam: Exam, id: Str, marker: Str) -> Bool {
+  exam.essays.get(id) is some(essay) and essay.marker == marker
+}
+
+// How many essays somebody marked.
+pub spec fn workload(exam: Exam, marker: Str) -> Int {
+  exam.essays.keys().count(id => is_marked_by(exam, id, marker))
+}
+
+// Two essays have the same marker, and `id` comes no later by score, and then by id.
+pub spec fn is_at_or_below(exam: Exam, id: Str, other_id: Str) -> Bool {
+  exam.essays.get(id) is some(essay)
+    and exam.essays.get(other_id) is some(other)
+    and essay.marker == other.marker
+    and (essay.score < other.score or (essay.score == other.score and id <= other_id))
+}
+
+// An essay's place among its marker's, counting from 1 at the lowest score.
+pub spec fn place_by_score(exam: Exam, id: Str) -> Int {
+  exam.essays.keys().count(other => is_at_or_below(exam, other, id))
+}
+
+pub spec fn band_count(exam: Exam, marker: Str) -> Int {
+  min(exam.checks_per_marker, workload(exam, marker))
+}
+
+// The band that an essay belongs in: the fifth of nine is in band 2 of 3, as 5/9 rounds up to 2/3.
+pub spec fn band_number(exam: Exam, id: Str) -> Int {
+  opaque
+
+  essay = exam.essays.get(id) else return 0
+  size = max(workload(exam, essay.marker), 1)
+  (place_by_score(exam, id) * band_count(exam, essay.marker)).ceil_div(size)
+}
+
+pub spec fn Band.holds(self, exam: Exam, id: Str) -> Bool {
+  is_marked_by(exam, id, @marker) and band_number(exam, id) == @number
+}
+
+// It's one of the exam's bands, and its scores run from its lowest essay's to its highest's.
+pub spec fn Band.is_of(self, exam: Exam) -> Bool {
+  opaque
+
+  1 <= @number <= @out_of
+    and @out_of == band_count(exam, @marker)
+    and every id, essay in exam.essays {
+      if @holds(exam, id) { @lowest_score <= essay.score <= @highest_score }
+    }
+    and any id, essay in exam.essays { @holds(exam, id) and essay.score == @lowest_score }
+    and any id, essay in exam.essays { @holds(exam, id) and essay.score == @highest_score }
+}
+
+pub spec fn Band.has_members(self, exam: Exam, ids: [EssayId]) -> Bool {
+  @is_of(exam) and every id: EssayId { ids.has(id) == @holds(exam, id) }
+}
+
 // One marker's work. `band_of` has each essay's position in `bands`, in order of risk.
 type Spread { bands: List<Band>, band_of: Map<EssayId, Int> }
 
-pub type Checks { by_marker: Map<Name, Spread> }
+spec fn Spread.is_of(self, exam: Exam, marker: Str) -> Bool {
+  every index, band in @bands {
+    band.is_of(exam) and band.marker == marker and band.number == index + 1
+  }
+    and every id: EssayId { @band_of.has(id) == is_marked_by(exam, id, marker) }
+    and every id, index in @band_of {
+      0 <= index < @bands.size and band_number(exam, id) == index + 1
+    }
+}
+
+pub type Checks { pub readonly exam: read Exam, by_marker: Map<Name, Spread> }
+  claim every marker, spread in @by_marker { spread.is_of(@exam, marker) }
+  claim every _, essay in @exam.essays {
+    @by_marker.has(essay.marker) == (@exam.checks_per_marker > 0)
+  }
 
 // The markers with the most essays come first, as their errors reach the most students.
 pub fn Checks.new(exam: Exam, ranking: Map<EssayId, Risk>) -> Checks {
-  if exam.checks_per_marker == 0 { return Checks { by_marker: Map() } }
+  proved require every id: EssayId { ranking.has(id) == exam.essays.has(id) }
+  claim identical(result.exam, exam)
+
+  if exam.checks_per_marker == 0 { return Checks { exam, by_marker: Map() } }
 
   var work = ranking.keys().group_by(id => exam.essays[id].marker).into_list()
+  prove every entry in work { is_work_of(exam, entry.0, entry.1) }
+  prove every _, essay in exam.essays {
+    any entry in work { entry.0 == essay.marker }
+  }
+
   work.sort_by(((marker, ids)) => (-ids.size, marker[..]))
-  Checks { by_marker: Map.of(work, ((marker, ids)) => (marker, Spread(exam, marker, ids))) }
+  prove every entry in work { is_work_of(exam, entry.0, entry.1) }
+  prove every _, essay in exam.essays {
+    any entry in work { entry.0 == essay.marker }
+  }
+
+  var by_marker = Map<Name, Spread>()
+  for at, (marker, ids) in work {
+    invariant every name, spread in by_marker { spread.is_of(exam, name) }
+    invariant every entry in work[..at] { by_marker.has(entry.0) }
+
+    by_marker[marker] = Spread(exam, marker, ids)
+  }
+
+  Checks { exam, by_marker }
+}
+
+// These are all of a marker's essays, once each.
+spec fn is_work_of(exam: Exam, marker: Str, ids: [EssayId]) -> Bool {
+  ids.all_distinct(id => id) and every id: EssayId { ids.has(id) == is_marked_by(exam, id, marker) }
 }
 
 fn Spread.new(exam: Exam, marker: Name, by_risk: [EssayId]) -> Spread {
+  proved require exam.checks_per_marker > 0 and is_work_of(exam, marker, by_risk)
+  claim result.is_of(exam, marker)
+
   by_score = by_risk.map(id => (exam.essays[id].score, id)).sorted()
+  prove by_score.all_distinct(entry => entry.1)
+  prove is_work_by_score(exam, marker, by_score)
+  proof size_is_workload(exam, marker, by_score)
   out_of = min(exam.checks_per_marker, by_score.size)
 
   var bands = List<Band>(), band_of = Map.of(by_risk, id => (id, 0))
   for index in 0..out_of {
-    members = by_score[index * by_score.size / out_of..(index + 1) * by_score.size / out_of]
-    for (_, id) in members { band_of[id] = index }
+    invariant bands.size == index
+    invariant every at, band in bands {
+      band.is_of(exam) and band.marker == marker and band.number == at + 1
+    }
+
+    invariant every id: EssayId { band_of.has(id) == is_marked_by(exam, id, marker) }
+    invariant every at, entry in by_score {
+      if at < index * by_score.size / out_of {
+        0 <= band_of[entry.1] < index and band_number(exam, entry.1) == band_of[entry.1] + 1
+      }
+    }
+
+    proof cuts_leave_no_band_empty(by_score.size, out_of, index)
+    proof cuts_make_band(exam, marker, by_score, out_of, index)
+    (start, end) = (index * by_score.size / out_of, (index + 1) * by_score.size / out_of)
+    members = by_score[start..end]
+    spec before = band_of
+    for done, (_, id) in members {
+      invariant every other: EssayId { band_of.has(other) == is_marked_by(exam, other, marker) }
+      invariant every at, entry in by_score {
+        band_of[entry.1] == if start <= at < start + done { index } else { before[entry.1] }
+      }
+
+      band_of[id] = index
+    }
+
     (lowest_score, highest_score) = (members[0].0, members[members.size - 1].0)
     bands.push(Band { marker, number: index + 1, out_of, lowest_score, highest_score })
   }
@@ -83,9 +211,45 @@ fn Spread.essays_outside(self, bands: Set<Int>) -> List<EssayId> {
 
 // Every band, with its essays in order of risk.
 pub fn Checks.bands(self) -> List<(Band, List<EssayId>)> {
-  @by_marker.values().flat_map(spread => {
-    var bands = spread.bands.map(band => (band, List<EssayId>()))
-    for id, index in spread.band_of { bands[index].1.push(id) }
-    bands
-  })
+  claim every entry in result { entry.0.has_members(@exam, entry.1) }
+  claim every id, _ in @exam.essays {
+    @exam.checks_per_marker == 0 or any entry in result { entry.0.holds(@exam, id) }
+  }
+
+  var all = List<(Band, List<EssayId>)>()
+  for marker, spread in @by_marker {
+    invariant every entry in all { entry.0.has_members(@exam, entry.1) }
+    invariant every id, essay in @exam.essays {
+      @exam.checks_per_marker == 0
+        or _rest.has(essay.marker)
+        or any entry in all { entry.0.holds(@exam, id) }
+    }
+
+    all.append(spread.bands_with_members(@exam, marker))
+  }
+
+  all
+}
+
+fn Spread.bands_with_members(self, exam: Exam, marker: Name) -> List<(Band, List<EssayId>)> {
+  proved require @is_of(exam, marker)
+  claim every entry in result { entry.0.has_members(exam, entry.1) }
+  claim every id, essay in exam.essays {
+    essay.marker != marker or any entry in result { entry.0.holds(exam, id) }
+  }
+
+  var bands = @bands.map(band => (band, List<EssayId>()))
+  for id, index in @band_of {
+    invariant bands.size == @bands.size
+    invariant every at, entry in bands {
+      entry.0 == @bands[at] and every other: EssayId {
+        entry.1.has(other) == (@band_of.get(other) == at and not _rest.has(other))
+      }
+    }
+
+    bands[index].1.push(id)
+  }
+
+  prove every id, index in @band_of { bands[index].0.holds(exam, id) }
+  bands
 }

@@ -1,0 +1,86 @@
+// Connects a marker's sorted essays with the counts that define their bands.
+part of checks
+
+// A list that has each essay of some kind once is as long as their count.
+proof fn counts_essays(exam: Exam, ids: [EssayId], is_counted: fn(EssayId) -> Bool) {
+  require ids.all_distinct(id => id)
+  require every id in ids { exam.essays.has(id) and is_counted(id) }
+  require every id, _ in exam.essays {
+    if is_counted(id) { ids.has(id) }
+  }
+
+  claim ids.size == exam.essays.keys().count(is_counted)
+
+  spec counted = exam.essays.keys().filter(is_counted)
+  prove counted.all_distinct(id => id)
+  pigeonhole(ids, id => id, counted)
+  pigeonhole(counted, id => id, ids)
+}
+
+// These are all of a marker's essays, once each, in order of score and then of id.
+spec fn is_work_by_score(exam: Exam, marker: Str, work: [(Score, EssayId)]) -> Bool {
+  every entry in work {
+    is_marked_by(exam, entry.1, marker) and exam.essays[entry.1].score == entry.0
+  }
+    and every id, essay in exam.essays {
+      if essay.marker == marker {
+        any entry in work { entry.1 == id }
+      }
+    }
+    and every j in 0..work.size {
+      every i in 0..j { work[i] < work[j] }
+    }
+}
+
+proof fn size_is_workload(exam: Exam, marker: Str, work: [(Score, EssayId)]) {
+  require is_work_by_score(exam, marker, work)
+  claim work.size == workload(exam, marker)
+
+  counts_essays(exam, work.map(entry => entry.1), id => is_marked_by(exam, id, marker))
+}
+
+proof fn index_is_place(exam: Exam, marker: Str, work: [(Score, EssayId)], at: Int) {
+  require is_work_by_score(exam, marker, work), 0 <= at < work.size
+  claim place_by_score(exam, work[at].1) == at + 1
+
+  spec ids = work[..at + 1].map(entry => entry.1)
+  prove every i, entry in work { is_at_or_below(exam, entry.1, work[at].1) == (i <= at) }
+  prove every i, entry in work {
+    if i <= at { ids[i] == entry.1 }
+  }
+
+  spec last = work[at].1
+  counts_essays(exam, ids, id => is_at_or_below(exam, id, last))
+}
+
+// Cutting `size` essays at these positions gives each the band that its place calls for.
+proof fn cuts_match_places(size: Int, out_of: Int, index: Int, at: Int) {
+  require 0 <= index < out_of <= size, 0 <= at < size
+  claim (index * size / out_of <= at < (index + 1) * size / out_of)
+    == (((at + 1) * out_of).ceil_div(size) == index + 1)
+}
+
+proof fn cuts_leave_no_band_empty(size: Int, out_of: Int, index: Int) {
+  require 0 <= index < out_of <= size
+  claim 0 <= index * size / out_of < (index + 1) * size / out_of <= size
+}
+
+// The essays between two cuts are exactly those of that band.
+proof fn cuts_make_band(
+  exam: Exam,
+  marker: Str,
+  work: [(Score, EssayId)],
+  out_of: Int,
+  index: Int,
+) {
+  require is_work_by_score(exam, marker, work), 0 <= index < out_of
+  require out_of == min(exam.checks_per_marker, work.size)
+  claim every at, entry in work {
+    (band_number(exam, entry.1) == index + 1)
+      == (index * work.size / out_of <= at < (index + 1) * work.size / out_of)
+  } by {
+    size_is_workload(exam, marker, work)
+    index_is_place(exam, marker, work, at)
+    cuts_match_places(work.size, out_of, index, at)
+  }
+}
