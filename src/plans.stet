@@ -117,6 +117,15 @@ pub fn make_plan(exam: Exam) -> Plan fails exams.Problem {
     }
   }
 
+  // No time goes unused that an unread essay could have had.
+  claim if succeeds {
+    every id, _ in exam.essays {
+      result.readings.has(id) or every name: Name {
+        if exam.is_impartial(name, id) { is_full(exam, result.readings, name) }
+      }
+    }
+  }
+
   // No appeal is dropped without a word.
   claim if succeeds {
     every id in exam.appeals {
@@ -148,18 +157,13 @@ pub fn make_plan(exam: Exam) -> Plan fails exams.Problem {
 }
 
 fn place_all(edit rota: Rota, ids: [EssayId]) {
-  claim rota.builds_on(old rota)
+  claim rota.builds_on(old rota) and rota.keeps_readings_of(old rota)
   claim if (old rota).has_only_appeals() and ids == rota.exam.appeals { rota.has_only_appeals() }
-  claim every id in ids {
-    if rota.exam.appeals.has(id) { rota.reader_of.has(id) or rota.has_ruled_out(id) }
-  }
+  claim every id in ids { rota.reader_of.has(id) or rota.has_ruled_out(id) }
 
   for at, id in ids {
-    invariant rota.builds_on(old rota)
-
-    invariant every other in ids[..at] {
-      if rota.exam.appeals.has(other) { rota.reader_of.has(other) or rota.has_ruled_out(other) }
-    }
+    invariant rota.builds_on(old rota) and rota.keeps_readings_of(old rota)
+    invariant every other in ids[..at] { rota.reader_of.has(other) or rota.has_ruled_out(other) }
 
     _ = rota.place(id)
   }

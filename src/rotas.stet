@@ -45,6 +45,23 @@ pub spec fn Rota.builds_on(self, earlier: Rota) -> Bool {
     }
 }
 
+pub spec fn Rota.keeps_readings_of(self, earlier: Rota) -> Bool {
+  every id, _ in earlier.reader_of { @reader_of.has(id) }
+}
+
+// An essay has lost its reading only if one of its substitutes has gained one.
+pub spec fn Rota.makes_up_for_losses(
+  self,
+  earlier: Rota,
+  substitutes: fn(Rota, EssayId) -> List<EssayId>,
+) -> Bool {
+  every id, _ in earlier.reader_of {
+    @reader_of.has(id) or any other in substitutes(earlier, id) {
+      @reader_of.has(other) and not earlier.reader_of.has(other)
+    }
+  }
+}
+
 // Everybody who may reread the essay is full, and will stay so.
 pub spec fn Rota.has_ruled_out(self, id: Str) -> Bool {
   every reader in @flexible { not @exam.is_impartial(reader, id) }
@@ -70,7 +87,7 @@ pub fn Rota.new(exam: Exam) -> Rota {
 // Finds a reader for an essay, unless it has one already, and returns whether it has one now. Other
 // essays may change readers to make room, but none loses its reading.
 pub fn Rota.place(edit self, id: EssayId) -> Bool {
-  claim @builds_on(old self)
+  claim @builds_on(old self) and @keeps_readings_of(old self)
   claim if result { @reader_of.has(id) } else { @has_ruled_out(id) }
   claim if (old self).has_only_appeals() and @exam.appeals.has(id) { @has_only_appeals() }
 
@@ -87,7 +104,7 @@ pub fn Rota.place_one_of(
   choices: [EssayId],
   substitutes: pure fn(Rota, EssayId) -> List<EssayId>,
 ) -> Bool {
-  claim @builds_on(old self)
+  claim @builds_on(old self) and @makes_up_for_losses(old self, substitutes)
   claim if result {
     any id in choices { @reader_of.has(id) and not (old @reader_of).has(id) }
   }
@@ -167,6 +184,7 @@ fn Rota.make_room(
       and @exam.is_impartial(opening.reader, opening.essay)
       and @openings.has(opening.reader)
       and @respects(old self, old search, none)
+      and @makes_up_for_losses(old self, substitutes)
   } else {
     identical(self, old self) and search.follows(old search, self) and every id in choices {
       every reader in search.unasked { not @exam.is_impartial(reader, id) }
@@ -213,7 +231,9 @@ fn Rota.free_time_of(
   proved require every other in search.unasked { @flexible.has(other) }
   proved require @flexible.has(reader) and not search.unasked.has(reader)
   claim if result {
-    @openings.has(reader) and @respects(old self, old search, reader)
+    @openings.has(reader)
+      and @respects(old self, old search, reader)
+      and @makes_up_for_losses(old self, substitutes)
   } else {
     identical(self, old self) and search.follows(old search, self)
   }
@@ -241,8 +261,14 @@ fn Rota.free_time_of(
         and not (old @reader_of).has(opening.essay)
         and not (old search).offered.has(opening.essay)
         and not @appealed.has(held))
+    prove opening.essay == held or substitutes(old self, held).has(opening.essay)
+    prove @makes_up_for_losses(old self, substitutes)
+    spec with_room = self
     @release(held)
     @assign(opening.essay, opening.reader)
+    prove every id, _ in with_room.reader_of { id == held or @reader_of.has(id) }
+    prove @reader_of.has(opening.essay) and (old @reader_of).has(held)
+    prove @makes_up_for_losses(old self, substitutes)
     prove @openings.has(reader)
     prove @builds_on(old self)
     return true
