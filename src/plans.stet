@@ -55,6 +55,19 @@ pub spec fn records_risk(reasons: [Reason], risk: Risk, reading_count: Int) -> B
     }
 }
 
+// Any band that the reasons give is one of the exam's, and has this essay in it.
+pub spec fn records_own_band(exam: Exam, id: Str, reasons: [Reason]) -> Bool {
+  every reason in reasons {
+    if reason is :marker_check(band) { band.is_of(exam) and band.holds(exam, id) }
+  }
+}
+
+spec fn records_band(reasons: [Reason], checked_band: Band?) -> Bool {
+  every reason in reasons {
+    if reason is :marker_check(band) { checked_band == band }
+  } and if checked_band is some(band) { reasons.has(:marker_check(band)) }
+}
+
 spec fn has_same_readers(rota: Rota, readings: Map<EssayId, Reading>) -> Bool {
   readings.size == rota.reader_of.size
     and every id: EssayId { readings.get(id)?.reader == rota.reader_of.get(id) }
@@ -106,6 +119,11 @@ pub fn make_plan(exam: Exam) -> Plan fails exams.Problem {
     every id, reading in result.readings {
       records_risk(reading.reasons, risks.rank_essays(exam)[id], result.readings.size)
     }
+  }
+
+  // A check's band is the essay's own.
+  claim if succeeds {
+    every id, reading in result.readings { records_own_band(exam, id, reading.reasons) }
   }
 
   // An appeal waits only if everybody who could read it is fully taken up with other appeals.
@@ -171,8 +189,15 @@ fn place_all(edit rota: Rota, ids: [EssayId]) {
 
 // Returns the one essay that stands as each band's check, and the bands that have none.
 fn review_checks(rota: Rota, marker_checks: Checks) -> (Map<EssayId, Band>, List<MissedCheck>) {
+  proved require identical(marker_checks.exam, rota.exam)
+  claim every id, band in result.0 { band.is_of(rota.exam) and band.holds(rota.exam, id) }
+
   var made = Map<EssayId, Band>(), missed = List<MissedCheck>()
   for (band, ids) in marker_checks.bands() {
+    invariant every id, checked in made {
+      checked.is_of(rota.exam) and checked.holds(rota.exam, id)
+    }
+
     match ids.first_where(id => rota.reader_of.has(id)) {
       some(id) => made[id] = band
       none => missed.push(MissedCheck { band, obstacle: obstacle(rota.exam, ids) })
@@ -196,6 +221,8 @@ fn explain_readings(
     ranking.has(id) and records_risk(reading.reasons, ranking[id], rota.reader_of.size)
   }
 
+  claim every id, reading in result { records_band(reading.reasons, band_checked_by.get(id)) }
+
   var readings = Map<EssayId, Reading>()
   entries = rota.reader_of.entry_list().sorted_by(entry => entry.key[..])
   prove entries.all_distinct(entry => entry.key)
@@ -208,6 +235,10 @@ fn explain_readings(
 
     invariant every id, reading in readings {
       ranking.has(id) and records_risk(reading.reasons, ranking[id], rota.reader_of.size)
+    }
+
+    invariant every id, reading in readings {
+      records_band(reading.reasons, band_checked_by.get(id))
     }
 
     invariant readings.size == at
@@ -226,7 +257,7 @@ fn explain_readings(
 
 fn reasons_for(id: EssayId, rota: Rota, checked_band: Band?, risk: Risk) -> List<Reason> {
   claim result.size > 0 and result.has(:appeal) == rota.appealed.has(id)
-  claim records_risk(result, risk, rota.reader_of.size)
+  claim records_risk(result, risk, rota.reader_of.size) and records_band(result, checked_band)
 
   var reasons = List<Reason>()
   if rota.appealed.has(id) { reasons.push(:appeal) }
