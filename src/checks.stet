@@ -169,23 +169,46 @@ fn Spread.new(exam: Exam, marker: Name, by_risk: [EssayId]) -> Spread {
   Spread { bands, band_of }
 }
 
+pub spec fn share_a_band(exam: Exam, id: Str, other_id: Str) -> Bool {
+  exam.essays.get(id) is some(essay)
+    and is_marked_by(exam, other_id, essay.marker)
+    and band_number(exam, id) == band_number(exam, other_id)
+}
+
+// Some essay in this one's band is read.
+pub spec fn is_covered(rota: Rota, id: Str) -> Bool {
+  any other, _ in rota.reader_of { share_a_band(rota.exam, id, other) }
+}
+
+// Each of a marker's bands is checked, or else none of its essays can ever be read.
+pub spec fn is_settled(rota: Rota, marker: Str) -> Bool {
+  every id, essay in rota.exam.essays {
+    if essay.marker == marker { is_covered(rota, id) or rota.has_ruled_out(id) }
+  }
+}
+
 // Checks as many bands as the rota has room for. It goes in rounds, so that every marker who can
 // have one check gets it before anybody gets a second. Readings that it has already count.
 pub fn Checks.place(self, edit rota: Rota) {
+  proved require identical(@exam, rota.exam)
   claim rota.builds_on(old rota)
+  claim every _, essay in @exam.essays {
+    @exam.checks_per_marker == 0 or is_settled(rota, essay.marker)
+  }
 
   var waiting = @by_marker.keys(), round = 1
   while not waiting.is_empty() {
     invariant rota.builds_on(old rota)
+    invariant every marker, _ in @by_marker { waiting.has(marker) or is_settled(rota, marker) }
 
     var served = List<Name>()
-    for marker in waiting {
-      spread = @by_marker[marker]
-      checked = spread.checked_bands(rota)
-      if checked.size >= round
-          or rota.place_one_of(spread.essays_outside(checked), (now, id) => @substitutes(now, id)) {
-        served.push(marker)
+    for at, marker in waiting {
+      invariant rota.builds_on(old rota)
+      invariant every other, _ in @by_marker {
+        served.has(other) or waiting[at..].has(other) or is_settled(rota, other)
       }
+
+      if @take_turn(marker, round, edit rota) { served.push(marker) }
     }
 
     waiting = served
@@ -193,8 +216,58 @@ pub fn Checks.place(self, edit rota: Rota) {
   }
 }
 
+// Checks another of a marker's bands, unless they have enough for this round already. Returns false
+// if there's none that it can check.
+fn Checks.take_turn(self, marker: Name, round: Int, edit rota: Rota) -> Bool {
+  proved require identical(@exam, rota.exam)
+  claim rota.builds_on(old rota)
+  claim result or is_settled(rota, marker)
+  claim every other: Name {
+    if is_settled(old rota, other) { is_settled(rota, other) }
+  }
+
+  spread = @by_marker[marker]
+  checked = spread.checked_bands(rota)
+  if checked.size >= round { return true }
+
+  spec before = rota
+  choices = spread.essays_outside(checked)
+  prove spread.is_of(@exam, marker)
+  prove every id, essay in @exam.essays {
+    if essay.marker == marker { choices.has(id) == not is_covered(before, id) }
+  }
+
+  is_placed = rota.place_one_of(choices, (now, id) => @substitutes(now, id))
+  prove every id, _ in before.reader_of {
+    rota.reader_of.has(id) or any other, _ in rota.reader_of {
+      not before.reader_of.has(other) and may_replace(before, other, id)
+    }
+  }
+
+  prove every other: Name {
+    if is_settled(before, other) { is_settled(rota, other) }
+  } by {
+    stays_settled(before, rota, other)
+  }
+
+  prove is_placed or every id in choices { not rota.reader_of.has(id) and rota.has_ruled_out(id) }
+  prove is_placed or every id, _ in @exam.essays { is_covered(before, id) == is_covered(rota, id) }
+  is_placed
+}
+
+// Reading `other` in place of `id` leaves their marker with as many bands checked.
+spec fn may_replace(rota: Rota, other: Str, id: Str) -> Bool {
+  rota.exam.essays.get(id) is some(essay)
+    and is_marked_by(rota.exam, other, essay.marker)
+    and (share_a_band(rota.exam, id, other) or not is_covered(rota, other))
+}
+
 // The essays that could be read instead of `id`, and leave its marker with as many bands checked.
 fn Checks.substitutes(self, rota: Rota, id: EssayId) -> List<EssayId> {
+  claim if identical(@exam, rota.exam) {
+    every other in result { may_replace(rota, other, id) }
+  }
+
   spread = @by_marker[rota.exam.essays[id].marker]
   var checked = spread.checked_bands(rota)
   checked.swap_remove(spread.band_of[id])
@@ -202,10 +275,18 @@ fn Checks.substitutes(self, rota: Rota, id: EssayId) -> List<EssayId> {
 }
 
 fn Spread.checked_bands(self, rota: Rota) -> Set<Int> {
+  claim every index: Int {
+    result.has(index) == any id, band in @band_of { band == index and rota.reader_of.has(id) }
+  }
+
   Set.of(@band_of.filter_map((id, band) => if rota.reader_of.has(id) { band } else { none }))
 }
 
 fn Spread.essays_outside(self, bands: Set<Int>) -> List<EssayId> {
+  claim every id: EssayId {
+    result.has(id) == (@band_of.get(id) is some(band) and not bands.has(band))
+  }
+
   @band_of.filter_map((id, band) => if bands.has(band) { none } else { id })
 }
 

@@ -110,7 +110,8 @@ pub fn Rota.place_one_of(
   }
 
   claim if not result {
-    every id in choices { @reader_of.has(id) or @has_ruled_out(id) }
+    identical(@reader_of, old @reader_of)
+      and every id in choices { @reader_of.has(id) or @has_ruled_out(id) }
   }
 
   claim if (old self).has_only_appeals() and choices.all(id => @exam.appeals.has(id)) {

@@ -84,3 +84,20 @@ proof fn cuts_make_band(
     cuts_match_places(work.size, out_of, index, at)
   }
 }
+
+// A settled marker's unchecked bands can't be read, so their checks only move within their bands.
+proof fn stays_settled(before: Rota, rota: Rota, marker: Str) {
+  require rota.builds_on(before), is_settled(before, marker)
+  require every id, _ in before.reader_of {
+    rota.reader_of.has(id) or any other, _ in rota.reader_of {
+      not before.reader_of.has(other) and may_replace(before, other, id)
+    }
+  }
+
+  claim is_settled(rota, marker)
+
+  prove every id, _ in rota.reader_of { before.reader_of.has(id) or not before.has_ruled_out(id) }
+  prove every id, _ in before.reader_of {
+    if is_marked_by(rota.exam, id, marker) { is_covered(rota, id) }
+  }
+}
