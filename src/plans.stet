@@ -62,6 +62,28 @@ pub spec fn records_own_band(exam: Exam, id: Str, reasons: [Reason]) -> Bool {
   }
 }
 
+// Somebody on the staff may reread the essay, whether or not they have time to.
+pub spec fn has_impartial_reader(exam: Exam, id: Str) -> Bool {
+  any name, _ in exam.spare_minutes { exam.is_impartial(name, id) }
+}
+
+// Time is blamed exactly when more of it would have helped.
+pub spec fn WaitingAppeal.has_true_obstacle(self, exam: Exam) -> Bool {
+  (@obstacle == :no_time) == has_impartial_reader(exam, @essay)
+}
+
+pub spec fn MissedCheck.has_true_obstacle(self, exam: Exam) -> Bool {
+  (@obstacle == :no_time)
+    == any id, _ in exam.essays { @band.holds(exam, id) and has_impartial_reader(exam, id) }
+}
+
+// One of the readings is given as the check of this essay's band.
+pub spec fn has_check_for(exam: Exam, readings: Map<EssayId, Reading>, id: Str) -> Bool {
+  any _, reading in readings {
+    any reason in reading.reasons { reason is :marker_check(band) and band.holds(exam, id) }
+  }
+}
+
 spec fn records_band(reasons: [Reason], checked_band: Band?) -> Bool {
   every reason in reasons {
     if reason is :marker_check(band) { checked_band == band }
@@ -151,6 +173,30 @@ pub fn make_plan(exam: Exam) -> Plan fails exams.Problem {
     }
   }
 
+  // Only appeals that are unread are listed, each with its true obstacle.
+  claim if succeeds {
+    every waiting in result.waiting_appeals {
+      exam.appeals.has(waiting.essay) and waiting.has_true_obstacle(exam)
+    }
+  }
+
+  // No check is dropped without a word: every essay's band has one, or is listed as missed.
+  claim if succeeds and exam.checks_per_marker > 0 {
+    every id, _ in exam.essays {
+      has_check_for(exam, result.readings, id)
+        or any missed in result.missed_checks { missed.band.holds(exam, id) }
+    }
+  }
+
+  // Only bands that have no reading are listed, each with its true obstacle.
+  claim if succeeds {
+    every missed in result.missed_checks {
+      missed.band.is_of(exam)
+        and missed.has_true_obstacle(exam)
+        and every id, _ in result.readings { not missed.band.holds(exam, id) }
+    }
+  }
+
   exam.validate()
   ranking = risks.rank_essays(exam)
   marker_checks = Checks(exam, ranking)
@@ -159,12 +205,22 @@ pub fn make_plan(exam: Exam) -> Plan fails exams.Problem {
   place_all(edit rota, exam.appeals)
   spec after_appeals = rota
   marker_checks.place(edit rota)
+  spec after_checks = rota
   (band_checked_by, missed_checks) = review_checks(rota, marker_checks)
   place_all(edit rota, ranking.keys())
 
   readings = explain_readings(rota, band_checked_by, ranking)
   proof minutes_fit(rota, readings)
   proof appeals_came_first(after_appeals, rota, readings)
+  prove every missed in missed_checks {
+    every id, _ in readings { not missed.band.holds(exam, id) }
+  } by {
+    stays_missed(after_checks, rota, missed.band)
+  }
+
+  prove every id, band in band_checked_by {
+    readings.has(id) and readings[id].reasons.has(:marker_check(band))
+  }
 
   Plan {
     readings,
@@ -190,12 +246,27 @@ fn place_all(edit rota: Rota, ids: [EssayId]) {
 // Returns the one essay that stands as each band's check, and the bands that have none.
 fn review_checks(rota: Rota, marker_checks: Checks) -> (Map<EssayId, Band>, List<MissedCheck>) {
   proved require identical(marker_checks.exam, rota.exam)
-  claim every id, band in result.0 { band.is_of(rota.exam) and band.holds(rota.exam, id) }
+  claim every id, band in result.0 {
+    band.is_of(rota.exam) and band.holds(rota.exam, id) and rota.reader_of.has(id)
+  }
+
+  claim every missed in result.1 { is_missed(rota, missed) }
+  claim every id, _ in rota.exam.essays {
+    rota.exam.checks_per_marker == 0 or is_accounted_for(rota.exam, id, result.0, result.1)
+  }
 
   var made = Map<EssayId, Band>(), missed = List<MissedCheck>()
-  for (band, ids) in marker_checks.bands() {
+  bands = marker_checks.bands()
+  for at, (band, ids) in bands {
     invariant every id, checked in made {
-      checked.is_of(rota.exam) and checked.holds(rota.exam, id)
+      checked.is_of(rota.exam) and checked.holds(rota.exam, id) and rota.reader_of.has(id)
+    }
+
+    invariant every check in missed { is_missed(rota, check) }
+    invariant every entry in bands[..at] {
+      every id, _ in rota.exam.essays {
+        if entry.0.holds(rota.exam, id) { is_accounted_for(rota.exam, id, made, missed) }
+      }
     }
 
     match ids.first_where(id => rota.reader_of.has(id)) {
@@ -295,12 +366,18 @@ fn waiting_appeals(rota: Rota) -> List<WaitingAppeal> {
     result.any(appeal => appeal.essay == id) == not rota.reader_of.has(id)
   }
 
+  claim every appeal in result {
+    rota.exam.appeals.has(appeal.essay) and appeal.has_true_obstacle(rota.exam)
+  }
+
   waiting = rota.appealed.filter(id => not rota.reader_of.has(id))
   waiting.map(id => WaitingAppeal { essay: id, obstacle: obstacle(rota.exam, [id]) })
 }
 
 // Why none of these essays could be reread.
 fn obstacle(exam: Exam, ids: [EssayId]) -> Obstacle {
+  claim (result == :no_time) == any id in ids { has_impartial_reader(exam, id) }
+
   has_reader = ids.any(id => exam.spare_minutes.any((reader, _) => exam.may_reread(reader, id)))
   if has_reader { :no_time } else { :no_impartial_reader }
 }
