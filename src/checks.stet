@@ -198,11 +198,20 @@ pub fn Checks.place(self, edit rota: Rota) {
 
   var waiting = @by_marker.keys(), round = 1
   while not waiting.is_empty() {
+    // Once the round is past the size of any set of bands, each turn has to add a reading.
+    decreases (Size.largest() - rota.reader_of.size)
+      + max(Size.largest() + 1 - round, 0)
+      + min(waiting.size, 1)
     invariant rota.builds_on(old rota)
     invariant every marker, _ in @by_marker { waiting.has(marker) or is_settled(rota, marker) }
 
     var served = List<Name>()
+    spec readings_before = rota.reader_of.size
     for at, marker in waiting {
+      invariant rota.reader_of.size >= readings_before
+      invariant served.is_empty()
+        or round <= Size.largest()
+        or rota.reader_of.size > readings_before
       invariant rota.builds_on(old rota)
       invariant every other, _ in @by_marker {
         served.has(other) or waiting[at..].has(other) or is_settled(rota, other)
@@ -222,6 +231,8 @@ fn Checks.take_turn(self, marker: Name, round: Int, edit rota: Rota) -> Bool {
   proved require identical(@exam, rota.exam)
   claim rota.builds_on(old rota)
   claim result or is_settled(rota, marker)
+  claim rota.reader_of.size >= (old rota).reader_of.size
+  claim if result and round > Size.largest() { rota.reader_of.size > (old rota).reader_of.size }
   claim every other: Name {
     if is_settled(old rota, other) { is_settled(rota, other) }
   }

@@ -107,6 +107,9 @@ pub fn make_plan(exam: Exam) -> Plan fails exams.Problem {
   claim succeeds == exam.is_sound()
   claim if fails problem { exam.has_problem(problem) }
 
+  // It always comes to an end.
+  claim terminates
+
   // Nobody rereads an essay that they marked, or that their own student wrote.
   claim if succeeds {
     every id, reading in result.readings { exam.is_impartial(reading.reader, id) }

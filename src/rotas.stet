@@ -106,7 +106,8 @@ pub fn Rota.place_one_of(
 ) -> Bool {
   claim @builds_on(old self) and @makes_up_for_losses(old self, substitutes)
   claim if result {
-    any id in choices { @reader_of.has(id) and not (old @reader_of).has(id) }
+    @reader_of.size == (old @reader_of).size + 1
+      and any id in choices { @reader_of.has(id) and not (old @reader_of).has(id) }
   }
 
   claim if not result {
@@ -150,7 +151,8 @@ fn Search.offer(edit self, ids: [EssayId], reader_of: Map<EssayId, Name>) -> Lis
 
 // A search only moves on, and leaves unasked all who have time.
 spec fn Search.follows(self, earlier: Search, rota: Rota) -> Bool {
-  every reader in @unasked { earlier.unasked.has(reader) }
+  @unasked.size <= earlier.unasked.size
+    and every reader in @unasked { earlier.unasked.has(reader) }
     and every reader in earlier.unasked { @unasked.has(reader) or not rota.openings.has(reader) }
     and every id in earlier.offered { @offered.has(id) }
 }
@@ -160,6 +162,7 @@ spec fn Search.follows(self, earlier: Search, rota: Rota) -> Bool {
 // `giver` is the one exception, the reader who is passing an essay on.
 spec fn Rota.respects(self, earlier: Rota, search: Search, giver: Name?) -> Bool {
   @builds_on(earlier)
+    and @reader_of.size == earlier.reader_of.size
     and identical(@flexible, earlier.flexible)
     and (@has_only_appeals() or not earlier.has_only_appeals())
     and every id, reader in earlier.reader_of {
@@ -180,6 +183,7 @@ fn Rota.make_room(
   substitutes: pure fn(Rota, EssayId) -> List<EssayId>,
 ) -> Opening? {
   proved require every reader in search.unasked { @flexible.has(reader) }
+  decreases (search.unasked.size, 0)
   claim if result is some(opening) {
     choices.has(opening.essay)
       and @exam.is_impartial(opening.reader, opening.essay)
@@ -203,7 +207,9 @@ fn Rota.make_room(
     // Taking them all at once leaves deeper calls only the essay's marker and teachers to ask,
     // which keeps the recursion shallow.
     readers = search.unasked.filter(reader => @exam.may_reread(reader, essay))
+    spec unasked = search.unasked
     search.unasked.remove_all(readers)
+    proof subset_is_smaller(search.unasked, unasked)
     spec asked = search
     for reader in readers {
       invariant identical(self, old self) and search.follows(asked, self)
@@ -231,6 +237,7 @@ fn Rota.free_time_of(
 ) -> Bool {
   proved require every other in search.unasked { @flexible.has(other) }
   proved require @flexible.has(reader) and not search.unasked.has(reader)
+  decreases (search.unasked.size, 1)
   claim if result {
     @openings.has(reader)
       and @respects(old self, old search, reader)
@@ -315,4 +322,12 @@ fn Rota.release(edit self, id: EssayId) {
   reader = @reader_of.swap_remove(id) else panic("only an essay that has a reader is released")
   @piles[reader].swap_remove(id)
   @openings.increment(reader)
+}
+
+proof fn subset_is_smaller(some_names: Set<Name>, names: Set<Name>) {
+  require every name in some_names { names.has(name) }
+  claim some_names.size <= names.size
+  claim every name in names { some_names.has(name) or some_names.size < names.size }
+
+  pigeonhole(some_names.keys(), name => name, names.keys())
 }
