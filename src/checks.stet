@@ -128,6 +128,7 @@ fn Spread.new(exam: Exam, marker: Name, by_risk: [EssayId]) -> Spread {
   proved require exam.checks_per_marker > 0 and is_work_of(exam, marker, by_risk)
   claim result.is_of(exam, marker)
 
+  prove every id in by_risk { is_marked_by(exam, id, marker) }
   by_score = by_risk.map(id => (exam.essays[id].score, id)).sorted()
   prove by_score.all_distinct(entry => entry.1)
   prove is_work_by_score(exam, marker, by_score)
@@ -150,7 +151,7 @@ fn Spread.new(exam: Exam, marker: Name, by_risk: [EssayId]) -> Spread {
 
     proof cuts_leave_no_band_empty(by_score.size, out_of, index)
     proof cuts_make_band(exam, marker, by_score, out_of, index)
-    (start, end) = (index * by_score.size / out_of, (index + 1) * by_score.size / out_of)
+    (start, end) = (cut(by_score.size, index, out_of), cut(by_score.size, index + 1, out_of))
     members = by_score[start..end]
     spec before = band_of
     for done, (_, id) in members {
@@ -167,6 +168,14 @@ fn Spread.new(exam: Exam, marker: Name, by_risk: [EssayId]) -> Spread {
   }
 
   Spread { bands, band_of }
+}
+
+// How many of `size` essays are in the first `count` of `out_of` bands.
+fn cut(size: Size, count: Size, out_of: Int) -> Int {
+  proved require count <= out_of and out_of > 0
+  claim result == count * size / out_of
+
+  Int(i128(count) * size / out_of)
 }
 
 pub spec fn share_a_band(exam: Exam, id: Str, other_id: Str) -> Bool {
@@ -203,6 +212,8 @@ pub fn Checks.place(self, edit rota: Rota) {
       + max(Size.largest() + 1 - round, 0)
       + min(waiting.size, 1)
     invariant rota.builds_on(old rota)
+    invariant every marker in waiting { @by_marker.has(marker) }
+    invariant waiting.is_empty() or round <= Size.largest() + 1 + rota.reader_of.size
     invariant every marker, _ in @by_marker { waiting.has(marker) or is_settled(rota, marker) }
 
     var served = List<Name>()
@@ -213,6 +224,7 @@ pub fn Checks.place(self, edit rota: Rota) {
         or round <= Size.largest()
         or rota.reader_of.size > readings_before
       invariant rota.builds_on(old rota)
+      invariant every other in served { @by_marker.has(other) }
       invariant every other, _ in @by_marker {
         served.has(other) or waiting[at..].has(other) or is_settled(rota, other)
       }
@@ -228,7 +240,7 @@ pub fn Checks.place(self, edit rota: Rota) {
 // Checks another of a marker's bands, unless they have enough for this round already. Returns false
 // if there's none that it can check.
 fn Checks.take_turn(self, marker: Name, round: Int, edit rota: Rota) -> Bool {
-  proved require identical(@exam, rota.exam)
+  proved require identical(@exam, rota.exam) and @by_marker.has(marker)
   claim rota.builds_on(old rota)
   claim result or is_settled(rota, marker)
   claim rota.reader_of.size >= (old rota).reader_of.size

@@ -107,8 +107,10 @@ pub fn make_plan(exam: Exam) -> Plan fails exams.Problem {
   claim succeeds == exam.is_sound()
   claim if fails problem { exam.has_problem(problem) }
 
-  // It always comes to an end.
+  // It comes to one of those two ends. The lookups in `substitutes` are left to their guards, as a
+  // proof can't follow a closure into the rota's recursive search.
   claim terminates
+  claim never panics except ["deep recursion", Checks.substitutes]
 
   // Nobody rereads an essay that they marked, or that their own student wrote.
   claim if succeeds {
@@ -286,6 +288,7 @@ fn explain_readings(
   band_checked_by: Map<EssayId, Band>,
   ranking: Map<EssayId, Risk>,
 ) -> Map<EssayId, Reading> {
+  proved require every id, _ in rota.exam.essays { ranking.has(id) }
   claim has_same_readers(rota, result)
   claim every id, reading in result {
     reading.reasons.size > 0 and reading.reasons.has(:appeal) == rota.appealed.has(id)

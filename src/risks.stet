@@ -57,8 +57,9 @@ pub spec fn may_precede(id: Str, risk: Risk, later_id: Str, later: Risk) -> Bool
     }
 }
 
-// Returns every essay's risk, in order of rank. The exam has to be valid.
+// Returns every essay's risk, in order of rank.
 pub fn rank_essays(exam: Exam) -> Map<EssayId, Risk> {
+  proved require exam.is_sound()
   claim every id: EssayId { result.has(id) == exam.essays.has(id) }
   claim every index, entry in result.entry_list() { entry.value.rank == index + 1 }
   claim every id, risk in result { risk.has_nearest_boundary(exam, exam.essays[id].score) }
@@ -69,7 +70,22 @@ pub fn rank_essays(exam: Exam) -> Map<EssayId, Risk> {
   }
 
   shifts = shifts_by_marker(exam)
-  var risks = exam.essays.map((id, essay) => (id, assess(exam, essay, shifts[essay.marker])))
+  var risks = List<(EssayId, Risk)>()
+  for id, essay in exam.essays {
+    invariant risks.all_distinct(entry => entry.0)
+    invariant every entry in risks {
+      exam.essays.has(entry.0)
+        and not _rest.has(entry.0)
+        and entry.1.has_nearest_boundary(exam, exam.essays[entry.0].score)
+    }
+
+    invariant every other, _ in exam.essays {
+      _rest.has(other) or any entry in risks { entry.0 == other }
+    }
+
+    risks.push((id, assess(exam, essay, shifts[essay.marker])))
+  }
+
   risks.sort_by(((id, risk)) => (-risk.chance, risk.marks_to_cross.abs(), id[..]))
   spec sorted = risks
   prove sorted.all_distinct(entry => entry.0)
@@ -99,6 +115,7 @@ pub fn rank_essays(exam: Exam) -> Map<EssayId, Risk> {
 
 // Leaves the rank for the caller to fill in.
 fn assess(exam: Exam, essay: Essay, shift: Shift) -> Risk {
+  proved require exam.has_sound_boundaries()
   claim result.has_nearest_boundary(exam, essay.score)
 
   crossings = adjacent_crossings(exam.boundaries, essay.score)
@@ -168,8 +185,13 @@ fn Shift.chance_of(self, marks: Int) -> F64 {
 }
 
 fn shifts_by_marker(exam: Exam) -> Map<Name, Shift> {
+  proved require exam.is_sound()
+  claim every name, _ in exam.spare_minutes { result.has(name) }
+
   var records = Map.of(exam.spare_minutes.keys(), name => (name, List<Int>()))
   for past in exam.disagreements {
+    invariant every name, _ in exam.spare_minutes { records.has(name) }
+
     records[past.marker].push(past.second_score - past.first_score)
   }
 

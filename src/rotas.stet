@@ -22,6 +22,8 @@ pub type Rota {
   claim every reader, pile in @piles {
     every id in pile { @reader_of.get(id) == reader }
   }
+  claim every _, reader in @reader_of { @piles.has(reader) }
+  claim every reader in @flexible { @openings.has(reader) or @piles.has(reader) }
   claim every reader: Name {
     @reader_of.values().count(name => name == reader) + (@openings.get(reader) else 0)
       == capacity(@exam, reader)
@@ -237,6 +239,7 @@ fn Rota.free_time_of(
 ) -> Bool {
   proved require every other in search.unasked { @flexible.has(other) }
   proved require @flexible.has(reader) and not search.unasked.has(reader)
+  proved require not @openings.has(reader)
   decreases (search.unasked.size, 1)
   claim if result {
     @openings.has(reader)
