@@ -1,8 +1,9 @@
 // Compares plans for small exams with a search through every way to hand out the essays.
 import random
+import ./checks { Band }
 import ./exams { Disagreement, Exam }
 import ./plain_risks
-import ./plans { Plan }
+import ./plans { MissedCheck, Obstacle, Plan }
 import ./samples { add_essay, exam_with_staff }
 
 // Time is short and conflicts are common, so that the choice of readers matters.
@@ -23,6 +24,11 @@ fn small_exam(seed: Int) -> Exam {
   for _ in 0..rng.below(4) {
     marker = staff[rng.below(marker_count)]
     exam.disagreements.push(Disagreement { marker, first_score: 9, second_score: rng.below(19) })
+  }
+
+  if exam.appeals.size > 0 and rng.chance(0.3) {
+    repeated = exam.appeals[rng.below(exam.appeals.size)]
+    exam.appeals.insert(rng.below(exam.appeals.size + 1), repeated)
   }
 
   exam
@@ -88,7 +94,7 @@ fn expect_rules(exam: Exam, plan: Plan) {
 fn expect_best_choices(exam: Exam, plan: Plan) {
   appeals = add_greedily(exam, [], exam.appeals)
   expect plan.waiting_appeals.map(appeal => appeal.essay)
-    == exam.appeals.filter(id => not appeals.has(id))
+    == Set.of(exam.appeals).keys().filter(id => not appeals.has(id))
 
   reserved = plan.readings
     .filter((_, reading) => reading.reasons.any(reason => reason is :appeal | :marker_check(_)))
@@ -107,19 +113,81 @@ fn expect_best_choices(exam: Exam, plan: Plan) {
     == add_greedily(exam, reserved, plain_risks.order_of_risk(exam)).sorted()
 }
 
-test "a plan keeps the rules, and no other choice of essays or readers is better" {
-  set_time_limit(120s)
-  for seed in 0..3000 {
-    exam = small_exam(seed)
-    plan = plans.make_plan(exam)
-    expect_rules(exam, plan)
-    expect_best_choices(exam, plan)
+fn obstacle_to(exam: Exam, ids: [Text]) -> Obstacle {
+  if ids.all(id => exam.spare_minutes.all((reader, _) => has_conflict(exam, reader, id))) {
+    :no_impartial_reader
+  } else {
+    :no_time
   }
 }
 
-test "the same holds for exams that change from run to run" (seed: Int) {
-  exam = small_exam(seed)
+// Those with more essays come first, and then it goes by name.
+fn markers_in_turn(exam: Exam) -> List<Text> {
+  exam.spare_minutes.keys().sorted_by(name => {
+    (-exam.essays.count((_, essay) => essay.marker == name), name[..])
+  })
+}
+
+// Each band is either the reason for just one of its own essays, or is listed as missed.
+fn expect_true_checks(exam: Exam, plan: Plan) {
+  order = plain_risks.order_of_risk(exam)
+  var missed = List<MissedCheck>(), made_count = 0
+  for marker in markers_in_turn(exam) {
+    bands = bands_of(exam, marker)
+    for index, ids in bands {
+      band = Band {
+        marker,
+        number: index + 1,
+        out_of: bands.size,
+        lowest_score: exam.essays[ids[0]].score,
+        highest_score: exam.essays[ids[ids.size - 1]].score,
+      }
+
+      given = plan.readings.filter((_, reading) => reading.reasons.has(:marker_check(band))).keys()
+      read = order.filter(id => ids.has(id) and plan.readings.has(id))
+      if read.is_empty() {
+        missed.push(MissedCheck { band, obstacle: obstacle_to(exam, ids) })
+        continue
+      }
+
+      made_count += 1
+      expect given.size == 1 and ids.has(given[0])
+      if read.first_where(id => exam.appeals.has(id)) is some(appeal) { expect given[0] == appeal }
+    }
+  }
+
+  expect plan.missed_checks == missed
+  expect plan.readings.values().sum(reading => reading.reasons.count(r => r is :marker_check(_)))
+    == made_count
+}
+
+fn expect_true_risks(exam: Exam, plan: Plan) {
+  for index, id in plain_risks.order_of_risk(exam) {
+    reading = plan.readings.get(id) else continue
+    given = reading.reasons.filter_map(r => if r is :grade_risk(risk) { risk } else { none })
+    is_chosen_anyway = given.size < reading.reasons.size
+    expect given.size == if is_chosen_anyway and index >= plan.readings.size { 0 } else { 1 }
+    for risk in given {
+      expect risk.rank == index + 1 and risk.marks_to_cross == plain_risks.marks_to_cross(exam, id)
+      expect (risk.chance - plain_risks.chance(exam, id)).abs() <= risk.chance * 1e-10
+    }
+  }
+}
+
+fn expect_right_plan(exam: Exam) {
   plan = plans.make_plan(exam)
   expect_rules(exam, plan)
   expect_best_choices(exam, plan)
+  expect_true_checks(exam, plan)
+  expect_true_risks(exam, plan)
+  for appeal in plan.waiting_appeals { expect appeal.obstacle == obstacle_to(exam, [appeal.essay]) }
+}
+
+test "a plan keeps the rules, gives true reasons, and no other choice is better" {
+  set_time_limit(120s)
+  for seed in 0..3000 { expect_right_plan(small_exam(seed)) }
+}
+
+test "the same holds for exams that change from run to run" (seed: Int) {
+  expect_right_plan(small_exam(seed))
 }
