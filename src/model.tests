@@ -128,6 +128,41 @@ fn markers_in_turn(exam: Exam) -> List<Text> {
   })
 }
 
+// How many bands each marker has checked, in turn.
+fn checks_in_turn(exam: Exam, chosen: [Text]) -> List<Int> {
+  markers_in_turn(exam).map(marker => {
+    bands_of(exam, marker).count(band => band.any(id => chosen.has(id)))
+  })
+}
+
+// In each round, each marker in turn gets another check if any choice of essays allows for it, on
+// top of those that were granted before.
+fn expect_fair_turns(exam: Exam, plan: Plan) {
+  appeals = add_greedily(exam, [], exam.appeals)
+  possible = subsets(exam.essays.keys().filter(id => not appeals.has(id)))
+    .filter(others => fits(exam, appeals + others))
+    .map(others => checks_in_turn(exam, appeals + others))
+
+  var granted = checks_in_turn(exam, appeals)
+  for round in 1..=exam.checks_per_marker {
+    for turn in 0..granted.size {
+      var wanted = copy granted
+      wanted[turn] = max(wanted[turn], round)
+      if possible.any(counts => is_at_least(counts, wanted)) { granted = wanted }
+    }
+  }
+
+  expect checks_in_turn(exam, plan.readings.keys()) == granted
+}
+
+fn is_at_least(counts: [Int], wanted: [Int]) -> Bool {
+  for turn, count in counts {
+    if count < wanted[turn] { return false }
+  }
+
+  true
+}
+
 // Each band is either the reason for just one of its own essays, or is listed as missed.
 fn expect_true_checks(exam: Exam, plan: Plan) {
   order = plain_risks.order_of_risk(exam)
@@ -178,6 +213,7 @@ fn expect_right_plan(exam: Exam) {
   plan = plans.make_plan(exam)
   expect_rules(exam, plan)
   expect_best_choices(exam, plan)
+  expect_fair_turns(exam, plan)
   expect_true_checks(exam, plan)
   expect_true_risks(exam, plan)
   for appeal in plan.waiting_appeals { expect appeal.obstacle == obstacle_to(exam, [appeal.essay]) }
