@@ -2,8 +2,10 @@
 """Plans exams far larger than a school's with the built program, and checks the rules on each."""
 import collections
 import json
+import math
 import os
 import random
+import statistics
 import subprocess
 import time
 
@@ -33,6 +35,51 @@ def make_exam(spare_minutes, marker_of, teachers_of, appeal_count, checks_per_ma
     }
 
 
+def chances_of(exam):
+    """Each essay's chance of a new grade, by the model in NOTES.md."""
+    records = collections.defaultdict(list)
+    for past in exam["disagreements"]:
+        records[past["marker"]].append(past["second_score"] - past["first_score"])
+
+    def mean_square(shifts, typical):
+        return (sum(shift**2 for shift in shifts) + 4 * typical) / (len(shifts) + 4)
+
+    school = mean_square(sum(records.values(), []), (0.05 * exam["max_score"]) ** 2)
+    shift_of = {}
+    for name in exam["spare_minutes"]:
+        mean = sum(records[name]) / (len(records[name]) + 4)
+        spread = math.sqrt(mean_square(records[name], school) - mean**2)
+        shift_of[name] = statistics.NormalDist(mean, spread)
+
+    def chance(marker, score):
+        starts = exam["boundaries"].values()
+        lowest = max((start for start in starts if start <= score), default=-math.inf)
+        next_up = min((start for start in starts if start > score), default=math.inf)
+        shift = shift_of[marker]
+        return 1 - shift.cdf(next_up - 0.5 - score) + shift.cdf(lowest - 0.5 - score)
+
+    return {key: chance(essay["marker"], essay["score"]) for key, essay in exam["essays"].items()}
+
+
+def check_risks(title, exam, readings, may_read):
+    """Each chance is its essay's, and nobody reads for its risk an essay that's safer than an
+    unread one that they may read."""
+    chances = chances_of(exam)
+    least_chance = {}
+    for essay_id, reading in readings.items():
+        for reason in reading["reasons"]:
+            if reason["type"] == "grade_risk":
+                assert abs(reason["chance"] - chances[essay_id]) < 1e-12, (title, essay_id)
+        if [reason["type"] for reason in reading["reasons"]] == ["grade_risk"]:
+            reader = reading["reader"]
+            least_chance[reader] = min(least_chance.get(reader, 1), chances[essay_id])
+
+    readers = sorted(least_chance, key=least_chance.get)
+    for essay_id in chances.keys() - readings.keys():
+        reader = next((reader for reader in readers if may_read(reader, essay_id)), None)
+        assert reader is None or chances[essay_id] < least_chance[reader] + 1e-12, (title, essay_id)
+
+
 def check(title, exam, reading_count, exit_code):
     started = time.monotonic()
     run = subprocess.run(
@@ -41,7 +88,8 @@ def check(title, exam, reading_count, exit_code):
     print(f"{title}: {time.monotonic() - started:.1f} s")
     assert run.returncode == exit_code, (title, run.returncode, run.stderr)
 
-    readings = json.loads(run.stdout)["readings"]
+    plan = json.loads(run.stdout)
+    readings = plan["readings"]
     assert len(readings) == reading_count, (title, len(readings))
 
     def may_read(reader, essay_id):
@@ -58,6 +106,10 @@ def check(title, exam, reading_count, exit_code):
             could_take_an_appeal.add(reading["reader"])
 
     assert min(minutes_left.values()) >= 0, title
+    for name, spare in exam["spare_minutes"].items():
+        assert plan["assigned_minutes"][name] == spare - minutes_left[name], (title, name)
+
+    check_risks(title, exam, readings, may_read)
     could_take_an_appeal |= {reader for reader, left in minutes_left.items() if left >= MINUTES}
     for essay_id in appeals - readings.keys():
         assert not any(may_read(reader, essay_id) for reader in could_take_an_appeal), title
