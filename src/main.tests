@@ -67,6 +67,13 @@ test "a plan that leaves out an appeal or a check is printed, and exits with 1" 
   })
 }
 
+test "each marker gets three checks, unless the exam says otherwise" with scenarios {
+  with_tool(() => {
+    expect run_changed(`"checks_per_marker": 2,`, "")
+      == run_changed(`"checks_per_marker": 2`, `"checks_per_marker": 3`)
+  })
+}
+
 test "a faulty exam is refused, with the reason" with scenarios {
   with_tool(() => {
     expect run_command("x") == refusal(`"x": no such file or folder`)
@@ -76,6 +83,10 @@ test "a faulty exam is refused, with the reason" with scenarios {
     expect run_changed(`"Pat": `, `"Ola": `) == refusal(`"teachers.*, line 8": appears twice`)
     expect run_changed(`"Cy": 40`, `"Cy": -4`)
       == refusal(`"spare_minutes.*, line 6": must be at least 0`)
+    expect run_changed(`"student": "Ola"`, `"student": " "`)
+      == refusal(`"essays.*.student, line 12": can't be blank`)
+    expect run_changed(`"score": 18`, `"score": -1`)
+      == refusal(`"essays.*.score, line 12": must be at least 0`)
     expect run_changed(": 15", ": 0") == refusal(`"minutes_per_reading": must be at least 1`)
     expect run_changed(`["Cy"]`, `["Cyd"]`)
       == refusal("student Uma: teacher Cyd isn't in spare_minutes")

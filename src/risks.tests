@@ -67,6 +67,18 @@ test "rounding doesn't decide between equal risks that come from different recor
   expect risks.keys() == ["Bo 31", "Ann 26"]
 }
 
+test "the order of a record makes no difference, even with huge scores" {
+  var exam = exam_of([("Ann", 0), ("Bo", 0)])
+  exam.max_score = 1 << 54
+  exam.boundaries = Map.of_pairs([("Pass", 1)])
+  record = List.filled(1000, 1) + [1 << 53]
+  add_record(edit exam, "Ann", record)
+  add_record(edit exam, "Bo", record.reversed())
+
+  risks = rank_essays(exam)
+  expect risks["Ann 0"].chance == risks["Bo 0"].chance
+}
+
 // These figures come from Python's statistics.NormalDist.
 test "the chances match an independent calculation" {
   var exam = exam_of([("Ann", 57), ("Bo", 50)])
