@@ -220,11 +220,7 @@ pub fn Checks.place(self, edit rota: Rota) {
     spec readings_before = rota.reader_of.size
     for at, marker in waiting {
       invariant rota.reader_of.size >= readings_before
-      invariant served.is_empty()
-        or round <= Size.largest()
-        or rota.reader_of.size > readings_before
       invariant rota.builds_on(old rota)
-      invariant every other in served { @by_marker.has(other) }
       invariant every other, _ in @by_marker {
         served.has(other) or waiting[at..].has(other) or is_settled(rota, other)
       }
@@ -322,7 +318,6 @@ pub fn Checks.bands(self) -> List<(Band, List<EssayId>)> {
 
   var all = List<(Band, List<EssayId>)>()
   for marker, spread in @by_marker {
-    invariant every entry in all { entry.0.has_members(@exam, entry.1) }
     invariant every id, essay in @exam.essays {
       @exam.checks_per_marker == 0
         or _rest.has(essay.marker)

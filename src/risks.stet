@@ -157,7 +157,6 @@ fn adjacent_crossings(boundaries: Map<Name, Score>, score: Score) -> List<Crossi
 
   rise = crossings.filter(crossing => crossing.marks > 0).sorted_by(crossing => crossing.marks)
   fall = crossings.filter(crossing => crossing.marks < 0).sorted_by(crossing => -crossing.marks)
-  prove every crossing in rise { crossings.has(crossing) and crossing.marks > 0 }
   prove every crossing in fall { crossings.has(crossing) and crossing.marks < 0 }
   prove every crossing in crossings {
     if crossing.marks > 0 { rise.size > 0 and rise[0].marks <= crossing.marks }

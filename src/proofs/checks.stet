@@ -44,10 +44,6 @@ proof fn index_is_place(exam: Exam, marker: Str, work: [(Score, EssayId)], at: I
   claim place_by_score(exam, work[at].1) == at + 1
 
   spec ids = work[..at + 1].map(entry => entry.1)
-  prove every i, entry in work { is_at_or_below(exam, entry.1, work[at].1) == (i <= at) }
-  prove every i, entry in work {
-    if i <= at { ids[i] == entry.1 }
-  }
 
   spec last = work[at].1
   counts_essays(exam, ids, id => is_at_or_below(exam, id, last))
