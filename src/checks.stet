@@ -119,11 +119,6 @@ pub fn Checks.new(exam: Exam, ranking: Map<EssayId, Risk>) -> Checks {
   Checks { exam, by_marker }
 }
 
-// These are all of a marker's essays, once each.
-spec fn is_work_of(exam: Exam, marker: Str, ids: [EssayId]) -> Bool {
-  ids.all_distinct(id => id) and every id: EssayId { ids.has(id) == is_marked_by(exam, id, marker) }
-}
-
 fn Spread.new(exam: Exam, marker: Name, by_risk: [EssayId]) -> Spread {
   proved require exam.checks_per_marker > 0 and is_work_of(exam, marker, by_risk)
   claim result.is_of(exam, marker)
@@ -272,13 +267,6 @@ fn Checks.take_turn(self, marker: Name, round: Int, edit rota: Rota) -> Bool {
   prove is_placed or every id in choices { not rota.reader_of.has(id) and rota.has_ruled_out(id) }
   prove is_placed or every id, _ in @exam.essays { is_covered(before, id) == is_covered(rota, id) }
   is_placed
-}
-
-// Reading `other` in place of `id` leaves their marker with as many bands checked.
-spec fn may_replace(rota: Rota, other: Str, id: Str) -> Bool {
-  rota.exam.essays.get(id) is some(essay)
-    and is_marked_by(rota.exam, other, essay.marker)
-    and (share_a_band(rota.exam, id, other) or not is_covered(rota, other))
 }
 
 // The essays that could be read instead of `id`, and leave its marker with as many bands checked.

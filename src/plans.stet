@@ -84,21 +84,6 @@ pub spec fn has_check_for(exam: Exam, readings: Map<EssayId, Reading>, id: Str) 
   }
 }
 
-spec fn records_band(reasons: [Reason], checked_band: Band?) -> Bool {
-  every reason in reasons {
-    if reason is :marker_check(band) { checked_band == band }
-  } and if checked_band is some(band) { reasons.has(:marker_check(band)) }
-}
-
-spec fn has_same_readers(rota: Rota, readings: Map<EssayId, Reading>) -> Bool {
-  readings.size == rota.reader_of.size
-    and every id: EssayId { readings.get(id)?.reader == rota.reader_of.get(id) }
-    and every name: Name {
-      readings.values().count(reading => reading.reader == name)
-        == rota.reader_of.values().count(reader => reader == name)
-    }
-}
-
 // Places the appeals, earliest first, then the checks on each marker, and then the essays whose
 // grades are likeliest to change. One that doesn't fit is passed over, since a later one may suit
 // other readers.
@@ -291,14 +276,8 @@ fn explain_readings(
   proved require every id, _ in rota.exam.essays { ranking.has(id) }
   claim has_same_readers(rota, result)
   claim every id, reading in result {
-    reading.reasons.size > 0 and reading.reasons.has(:appeal) == rota.appealed.has(id)
+    ranking.has(id) and explains(reading.reasons, id, rota, band_checked_by.get(id), ranking[id])
   }
-
-  claim every id, reading in result {
-    ranking.has(id) and records_risk(reading.reasons, ranking[id], rota.reader_of.size)
-  }
-
-  claim every id, reading in result { records_band(reading.reasons, band_checked_by.get(id)) }
 
   var readings = Map<EssayId, Reading>()
   entries = rota.reader_of.entry_list().sorted_by(entry => entry.key[..])
@@ -306,16 +285,8 @@ fn explain_readings(
   for at, entry in entries {
     invariant every id, reading in readings {
       rota.reader_of.get(id) == reading.reader
-        and reading.reasons.size > 0
-        and reading.reasons.has(:appeal) == rota.appealed.has(id)
-    }
-
-    invariant every id, reading in readings {
-      ranking.has(id) and records_risk(reading.reasons, ranking[id], rota.reader_of.size)
-    }
-
-    invariant every id, reading in readings {
-      records_band(reading.reasons, band_checked_by.get(id))
+        and ranking.has(id)
+        and explains(reading.reasons, id, rota, band_checked_by.get(id), ranking[id])
     }
 
     invariant readings.size == at
@@ -333,8 +304,7 @@ fn explain_readings(
 }
 
 fn reasons_for(id: EssayId, rota: Rota, checked_band: Band?, risk: Risk) -> List<Reason> {
-  claim result.size > 0 and result.has(:appeal) == rota.appealed.has(id)
-  claim records_risk(result, risk, rota.reader_of.size) and records_band(result, checked_band)
+  claim explains(result, id, rota, checked_band, risk)
 
   var reasons = List<Reason>()
   if rota.appealed.has(id) { reasons.push(:appeal) }

@@ -1,4 +1,6 @@
 // Keeps track of who rereads which essay. It decides who reads an essay, and not which are read.
+part proofs/rotas
+
 import ./exams { EssayId, Exam, Name }
 
 pub type Rota {
@@ -278,10 +280,17 @@ fn Rota.free_time_of(
     @release(held)
     @assign(opening.essay, opening.reader)
     prove every id, _ in with_room.reader_of { id == held or @reader_of.has(id) }
+
+    // Without these, the prover needs its longer search for `builds_on`.
+    prove every id, holder in @reader_of {
+      with_room.reader_of.get(id) == holder or with_room.flexible.has(holder)
+    }
+
+    prove @builds_on(with_room)
+    prove @builds_on(old self)
     prove @reader_of.has(opening.essay) and (old @reader_of).has(held)
     prove @makes_up_for_losses(old self, substitutes)
     prove @openings.has(reader)
-    prove @builds_on(old self)
     return true
   }
 
@@ -325,12 +334,4 @@ fn Rota.release(edit self, id: EssayId) {
   reader = @reader_of.swap_remove(id) else panic("only an essay that has a reader is released")
   @piles[reader].swap_remove(id)
   @openings.increment(reader)
-}
-
-proof fn subset_is_smaller(some_names: Set<Name>, names: Set<Name>) {
-  require every name in some_names { names.has(name) }
-  claim some_names.size <= names.size
-  claim every name in names { some_names.has(name) or some_names.size < names.size }
-
-  pigeonhole(some_names.keys(), name => name, names.keys())
 }

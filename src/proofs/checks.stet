@@ -1,5 +1,10 @@
-// Connects a marker's sorted essays with the counts that define their bands.
+// Shows that cutting a marker's sorted essays gives their bands, and that checks keep to them.
 part of checks
+
+// These are all of a marker's essays, once each.
+spec fn is_work_of(exam: Exam, marker: Str, ids: [EssayId]) -> Bool {
+  ids.all_distinct(id => id) and every id: EssayId { ids.has(id) == is_marked_by(exam, id, marker) }
+}
 
 // A list that has each essay of some kind once is as long as their count.
 proof fn counts_essays(exam: Exam, ids: [EssayId], is_counted: fn(EssayId) -> Bool) {
@@ -79,6 +84,13 @@ proof fn cuts_make_band(
     index_is_place(exam, marker, work, at)
     cuts_match_places(work.size, out_of, index, at)
   }
+}
+
+// Reading `other` in place of `id` leaves their marker with as many bands checked.
+spec fn may_replace(rota: Rota, other: Str, id: Str) -> Bool {
+  rota.exam.essays.get(id) is some(essay)
+    and is_marked_by(rota.exam, other, essay.marker)
+    and (share_a_band(rota.exam, id, other) or not is_covered(rota, other))
 }
 
 // A settled marker's unchecked bands can't be read, so their checks only move within their bands.

@@ -1,6 +1,35 @@
 // Carries what's known of the rota over to the finished plan.
 part of plans
 
+spec fn has_same_readers(rota: Rota, readings: Map<EssayId, Reading>) -> Bool {
+  readings.size == rota.reader_of.size
+    and every id: EssayId { readings.get(id)?.reader == rota.reader_of.get(id) }
+    and every name: Name {
+      readings.values().count(reading => reading.reader == name)
+        == rota.reader_of.values().count(reader => reader == name)
+    }
+}
+
+spec fn records_band(reasons: [Reason], checked_band: Band?) -> Bool {
+  every reason in reasons {
+    if reason is :marker_check(band) { checked_band == band }
+  } and if checked_band is some(band) { reasons.has(:marker_check(band)) }
+}
+
+// All that `reasons_for` says of one essay's reasons.
+spec fn explains(
+  reasons: [Reason],
+  id: EssayId,
+  rota: Rota,
+  checked_band: Band?,
+  risk: Risk,
+) -> Bool {
+  reasons.size > 0
+    and reasons.has(:appeal) == rota.appealed.has(id)
+    and records_band(reasons, checked_band)
+    and records_risk(reasons, risk, rota.reader_of.size)
+}
+
 // Nobody is over their time, and those who aren't flexible are full.
 proof fn minutes_fit(rota: Rota, readings: Map<EssayId, Reading>) {
   require has_same_readers(rota, readings)
