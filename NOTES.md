@@ -35,6 +35,9 @@
   marker's record. The record is blended with four typical essays, whose spread is the school's, and
   the school's is blended in the same way with 5% of `max_score`. Who read second isn't considered.
 - Equal risks go to the essay that's closer to a boundary, and then to the lower id, compared as text.
+  Chances are floats, so with very long records or huge scores, rounding may still separate two equal
+  risks that come from different records.
+- If the boundaries above and below a score are equally near, its risk names the one above.
 - All the time that can be used is spent, however small the remaining risks are.
 - An appeal or a check also has its risk as a reason if it ranks among the first n essays, where n is
   the number of readings in the plan.

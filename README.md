@@ -72,25 +72,52 @@ finds the readers, passing essays between them when that makes room.
 
 ## What's proved, and what's tested
 
-**Proved** of every plan that `make_plan` returns:
+**Proved** of `make_plan`:
+- It refuses an exam exactly when a name or an appeal is unknown, a score or a boundary is above the
+  maximum, two grades share a boundary, or no boundary is above 0. The fault that it names is real.
+- Any other exam gets a plan: the call comes to an end, and doesn't panic. That leaves out running out
+  of memory or stack, and the lookups in `Checks.substitutes`, which are checked as it runs.
+
+**Proved** of every plan:
 - Nobody rereads an essay that they marked, or whose student lists them as a teacher.
-- Nobody's readings add up to more minutes than they have to spare.
+- Nobody's readings add up to more minutes than they have to spare, and the totals that the plan
+  reports are those of its readings, for all of the staff.
+- An essay goes unread only if everybody who may read it has no time for another reading.
+- An appeal goes unread only if, besides, those people read nothing but appeals. The waiting appeals
+  that are listed are exactly those that are unread.
 - Every reading has a reason, and "appeal" is among them exactly when the essay was appealed. An essay
   can't have two readings, since the plan holds them by its id.
-- An appeal goes unread only if everybody who may read it has no time for another reading, and reads
-  nothing but appeals. It's then listed as waiting.
+- A check's band is the essay's own, by its place among its marker's scores, and shows that band's
+  true lowest and highest score.
+- Every band is given as some reading's check, or else is listed as missed. No essay of a listed band
+  is read.
+- The obstacle to a waiting appeal or a missed check is "no time" exactly when somebody on the staff
+  may read that essay, or one in that band. Otherwise it's "no impartial reader".
+- The risk beside an essay is the one that the ranking has for it. It's given exactly when the essay
+  has no other reason, or ranks among the first n, where n is the number of readings.
+- The ranking has every essay, by its computed chance, then by its distance from a boundary, and then
+  by id. Each risk names the boundary that's nearest to that essay's score, and the marks to cross it.
+  The chances themselves are only tested.
 
-**Only tested,** against a search of every alternative on 3,000 small exams:
+The proofs stop at the `Exam` and `Plan` values, and take Stet's standard library as given.
+
+**Only tested,** against a search of every alternative on 3,000 small exams, and more that are drawn
+on each run:
 - As many appeals are read as any choice of readers allows, with the earliest preferred.
-- Given those, as many bands are checked as possible, as evenly as possible among the markers.
-- The time that's left goes to the essays that rank highest for risk, and none that could be used is
-  left over.
-- The totals of minutes that the plan reports are right.
+- Given those, as many bands are checked as possible, as evenly as possible, with the markers taking
+  their turns in order.
+- The time that's left goes to the essays that rank highest for risk. The search works out that order
+  for itself.
+- A band has just one check, which is an appeal if it has one that's read. Nothing is listed twice,
+  and the lists are in order.
 
-**Only tested,** by examples: which exams are accepted or refused, the chances and their ranking, the
-other reasons, and reading and printing. The chances are estimates from a simple model, and haven't
-been compared with a real school's results. Lookups and arithmetic that aren't proved safe are checked
-as the program runs.
+**Only tested,** against a separate calculation in exact fractions on 2,000 exams of varied scales, and
+against Python's on exams of up to 50,000 essays: the chances. They're estimates from a simple model,
+and haven't been compared with a real school's results.
+
+**Only tested,** by examples: which essay of a band is its check, which of several readers gets an
+essay, reading JSON, printing, and the exit codes. Blank names and negative numbers are refused as an
+exam is read.
 
 50,000 essays and 500 markers take under a second. At worst, the time grows with the square of one
 reader's load: a contrived exam with 5,000 readings for each of two readers takes about a second.
