@@ -99,3 +99,25 @@ test "an appeal has its risk as a reason only if it ranks among as many essays a
   exam.appeals = ["e55"]
   expect choices(make_plan(exam)) == ["e55: appeal", "e59: grade_risk"]
 }
+
+// Zed's check needs Cy or Di. Ann's can stay with Cy, if Di passes Bo's on to Ed.
+test "a check doesn't give way to a safer essay when a change of readers makes room" {
+  staff = [("Ann", 0), ("Bo", 0), ("Zed", 0), ("Cy", 10), ("Di", 10), ("Ed", 10)]
+  var exam = exam_with_staff(staff, checks_per_marker: 1)
+  add_essay(edit exam, "Ann 59", "Ann", 59, teachers: ["Di", "Ed"])
+  add_essay(edit exam, "Ann 10", "Ann", 10, teachers: ["Cy", "Di"])
+  add_essay(edit exam, "Bo 59", "Bo", 59, teachers: ["Cy"])
+  add_essay(edit exam, "Zed 59", "Zed", 59, teachers: ["Ed"])
+  expect make_plan(exam).readings.keys() == ["Ann 59", "Bo 59", "Zed 59"]
+}
+
+// Cy can only read "Ann 10", which checks Ann, so Bo needn't.
+test "a safe essay isn't kept as a check when another reading covers its band" {
+  var exam = exam_with_staff([("Ann", 0), ("Bo", 20), ("Cy", 10)], checks_per_marker: 1)
+  add_essay(edit exam, "Ann 20", "Ann", 20, teachers: ["Cy"])
+  add_essay(edit exam, "Ann 10", "Ann", 10, teachers: ["Bo"])
+  add_essay(edit exam, "Cy 59", "Cy", 59)
+  add_essay(edit exam, "Cy 60", "Cy", 60)
+  expect choices(make_plan(exam))
+    == ["Ann 10: check 1/1", "Cy 59: check 1/1 grade_risk", "Cy 60: grade_risk"]
+}
