@@ -34,6 +34,22 @@ fn small_exam(seed: Int) -> Exam {
   exam
 }
 
+// Most essays have only one or two possible readers, and there's little more time than the checks
+// need, so that the choice of a check decides what else can be read.
+fn crowded_exam(seed: Int) -> Exam {
+  var rng = random.new(seed)
+  staff: List<Str> = ["Ann", "Bo", "Cy", "Di"]
+  var exam = exam_with_staff(staff.map(name => (name, 10 + rng.below(14))), 1 + rng.below(2))
+  marker_count = 2 + rng.below(3)
+  for number in 0..6 + rng.below(4) {
+    teachers = staff.filter(_ => rng.chance(0.5))
+    add_essay(edit exam, "e{number}", staff[rng.below(marker_count)], 35 + rng.below(30), teachers)
+    if rng.chance(0.05) { exam.appeals.push("e{number}") }
+  }
+
+  exam
+}
+
 fn has_conflict(exam: Exam, reader: Str, id: Str) -> Bool {
   essay = exam.essays[id]
   essay.marker == reader or exam.teachers[essay.student].any(teacher => teacher == reader)
@@ -163,6 +179,21 @@ fn is_at_least(counts: [Int], wanted: [Int]) -> Bool {
   true
 }
 
+// No essay goes unread for the sake of a safer one, unless that's an appeal, or its marker would
+// have fewer bands checked without it. This takes none of the plan's reasons on trust.
+fn expect_no_better_trade(exam: Exam, plan: Plan) {
+  order = plain_risks.order_of_risk(exam)
+  chosen = plan.readings.keys()
+  checked = checks_in_turn(exam, chosen)
+  for index, safer in order {
+    if not chosen.has(safer) or exam.appeals.has(safer) { continue }
+    for riskier in order[..index].filter(id => not chosen.has(id)) {
+      traded = chosen.filter(id => id != safer) + [riskier]
+      expect not (is_at_least(checks_in_turn(exam, traded), checked) and fits(exam, traded))
+    }
+  }
+}
+
 // Each band is either the reason for just one of its own essays, or is listed as missed.
 fn expect_true_checks(exam: Exam, plan: Plan) {
   order = plain_risks.order_of_risk(exam)
@@ -214,6 +245,7 @@ fn expect_right_plan(exam: Exam) {
   expect_rules(exam, plan)
   expect_best_choices(exam, plan)
   expect_fair_turns(exam, plan)
+  expect_no_better_trade(exam, plan)
   expect_true_checks(exam, plan)
   expect_true_risks(exam, plan)
   for appeal in plan.waiting_appeals { expect appeal.obstacle == obstacle_to(exam, [appeal.essay]) }
@@ -224,6 +256,12 @@ test "a plan keeps the rules, gives true reasons, and no other choice is better"
   for seed in 0..3000 { expect_right_plan(small_exam(seed)) }
 }
 
+test "the same holds when checks compete for the few who may read them" {
+  set_time_limit(120s)
+  for seed in 0..1000 { expect_right_plan(crowded_exam(seed)) }
+}
+
 test "the same holds for exams that change from run to run" (seed: Int) {
   expect_right_plan(small_exam(seed))
+  expect_right_plan(crowded_exam(seed))
 }
