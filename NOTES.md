@@ -16,7 +16,8 @@
 3. An essay is reread at most once, however many reasons it has, and the plan says why it was chosen.
 4. An appeal never waits while somebody who could read it has time, or reads an essay with no appeal.
 5. No appeal or marker goes without a reading that a different choice of readers would have allowed.
-6. The time that's left goes to the essays whose grades are likeliest to change.
+6. The time that's left goes to the essays whose grades are likeliest to change. No essay goes unread
+   that could take a safer one's place without costing an appeal its reading or a marker a check.
 
 ## Other rules
 - Names and ids are compared exactly. An unknown or blank name, an unknown field, a repeated key or a
@@ -30,7 +31,9 @@
 - Checks go in rounds, so that every marker who can have one gets it before anybody is given a second.
   Within a round, markers with more essays go first, and then it goes by name.
 - A check is the essay most at risk in the marker's unchecked bands that fits. It may later give way
-  to another of their essays, to make room for another check.
+  to another of their essays, to make room for another check, or to a riskier essay under rule 6.
+- Of a band's readings, the one that's called its check is the appeal that's most at risk, or else the
+  essay that is.
 - A second score is modeled as the first plus a normal shift, with the mean and spread of the first
   marker's record. The record is blended with four typical essays, whose spread is the school's, and
   the school's is blended in the same way with 5% of `max_score`. Who read second isn't considered.

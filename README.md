@@ -68,7 +68,8 @@ pub fn print_readers(exam_json: Str) {
 ```
 
 Behind it, src/risks.stet ranks the essays, src/checks.stet spreads the checks, and src/rotas.stet
-finds the readers, passing essays between them when that makes room.
+finds the readers, passing essays between them when that makes room. Last, src/trades.stet trades
+safer essays for riskier ones, wherever the checks allow it.
 
 ## What's proved, and what's tested
 
@@ -101,21 +102,23 @@ finds the readers, passing essays between them when that makes room.
 
 The proofs stop at the `Exam` and `Plan` values, and take Stet's standard library as given.
 
-**Only tested,** against a search of every alternative on 3,000 small exams, and more that are drawn
+**Only tested,** against a search of every alternative on 4,000 small exams, and more that are drawn
 on each run:
 - As many appeals are read as any choice of readers allows, with the earliest preferred.
 - Given those, as many bands are checked as possible, as evenly as possible, with the markers taking
   their turns in order.
 - The time that's left goes to the essays that rank highest for risk. The search works out that order
   for itself.
-- A band has just one check, which is an appeal if it has one that's read. Nothing is listed twice,
-  and the lists are in order.
+- No unread essay could take a safer one's place without costing an appeal or a check. That's one
+  essay for one: changing several at once may sometimes do better.
+- A band has just one check, which is an appeal if it has one that's read, and otherwise its reading
+  that's most at risk. Nothing is listed twice, and the lists are in order.
 
 **Only tested,** against a separate calculation in exact fractions on 2,000 exams of varied scales, and
 against Python's on exams of up to 50,000 essays: the chances. They're estimates from a simple model,
 and haven't been compared with a real school's results.
 
-**Only tested,** by examples: which essay of a band is its check, which of several readers gets an
+**Only tested,** by examples: which essay of a band is tried first, which of several readers gets an
 essay, reading JSON, printing, and the exit codes. Blank names and negative numbers are refused as an
 exam is read.
 

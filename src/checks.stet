@@ -269,8 +269,21 @@ fn Checks.take_turn(self, marker: Name, round: Int, edit rota: Rota) -> Bool {
   is_placed
 }
 
+// Whether a band would go unchecked without the reading of `id`.
+pub fn Checks.depends_on(self, rota: Rota, id: EssayId) -> Bool {
+  proved require @exam.essays.has(id)
+  claim if result { @exam.checks_per_marker > 0 }
+
+  spread = @by_marker.get(@exam.essays[id].marker) else return false
+  own_band = spread.band_of[id]
+  not spread.band_of.any((other, band) => {
+    band == own_band and other != id and rota.reader_of.has(other)
+  })
+}
+
 // The essays that could be read instead of `id`, and leave its marker with as many bands checked.
-fn Checks.substitutes(self, rota: Rota, id: EssayId) -> List<EssayId> {
+// They're in order of risk.
+pub fn Checks.substitutes(self, rota: Rota, id: EssayId) -> List<EssayId> {
   claim if identical(@exam, rota.exam) {
     every other in result { may_replace(rota, other, id) }
   }

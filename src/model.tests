@@ -217,8 +217,7 @@ fn expect_true_checks(exam: Exam, plan: Plan) {
       }
 
       made_count += 1
-      expect given.size == 1 and ids.has(given[0])
-      if read.first_where(id => exam.appeals.has(id)) is some(appeal) { expect given[0] == appeal }
+      expect given == [read.first_where(id => exam.appeals.has(id)) else read[0]]
     }
   }
 

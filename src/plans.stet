@@ -6,6 +6,7 @@ import ./checks { Band, Checks }
 import ./exams { EssayId, Exam, Name }
 import ./risks { Risk }
 import ./rotas { Rota }
+import ./trades
 
 pub type Reason = appeal | marker_check(Band) | grade_risk(Risk)
 pub Reason is Json { tag = :member("type") }
@@ -194,20 +195,14 @@ pub fn make_plan(exam: Exam) -> Plan fails exams.Problem {
   var rota = Rota(exam)
   place_all(edit rota, exam.appeals)
   spec after_appeals = rota
+  readers = copy rota.flexible  // Everybody else is taken up with appeals for good.
   marker_checks.place(edit rota)
-  spec after_checks = rota
-  (band_checked_by, missed_checks) = review_checks(rota, marker_checks)
-  place_all(edit rota, ranking.keys())
+  place_by_risk(edit rota, marker_checks, ranking, readers)
 
+  (band_checked_by, missed_checks) = review_checks(rota, marker_checks)
   readings = explain_readings(rota, band_checked_by, ranking)
   proof minutes_fit(rota, readings)
   proof appeals_came_first(after_appeals, rota, readings)
-  prove every missed in missed_checks {
-    every id, _ in readings { not missed.band.holds(exam, id) }
-  } by {
-    stays_missed(after_checks, rota, missed.band)
-  }
-
   prove every id, band in band_checked_by {
     readings.has(id) and readings[id].reasons.has(:marker_check(band))
   }
@@ -233,7 +228,33 @@ fn place_all(edit rota: Rota, ids: [EssayId]) {
   }
 }
 
-// Returns the one essay that stands as each band's check, and the bands that have none.
+// Spends the time that the appeals and the checks have left `readers`.
+fn place_by_risk(
+  edit rota: Rota,
+  marker_checks: Checks,
+  ranking: Map<EssayId, Risk>,
+  readers: Set<Name>,
+) {
+  proved require identical(marker_checks.exam, rota.exam) and risks.ranks_all_of(ranking, rota.exam)
+  proved require rota.may_trade_among(readers)
+
+  // No time goes to a risk until every check that fits has had its own.
+  proved require every _, essay in rota.exam.essays {
+    rota.exam.checks_per_marker == 0 or checks.is_settled(rota, essay.marker)
+  }
+
+  claim rota.changes_only(readers, old rota)
+  claim every id, _ in rota.exam.essays { rota.reader_of.has(id) or rota.has_ruled_out(id) }
+
+  place_all(edit rota, ranking.keys())
+  trades.trade_up(edit rota, marker_checks, ranking, readers)
+
+  // A trade shouldn't leave time over. Offering every essay again is what proves that none is.
+  place_all(edit rota, ranking.keys())
+}
+
+// Returns the one essay that stands as each band's check, and the bands that have none. Of a band's
+// readings, it's the appeal that's most at risk, or else the essay that is.
 fn review_checks(rota: Rota, marker_checks: Checks) -> (Map<EssayId, Band>, List<MissedCheck>) {
   proved require identical(marker_checks.exam, rota.exam)
   claim every id, band in result.0 {
@@ -259,7 +280,8 @@ fn review_checks(rota: Rota, marker_checks: Checks) -> (Map<EssayId, Band>, List
       }
     }
 
-    match ids.first_where(id => rota.reader_of.has(id)) {
+    read = ids.filter(id => rota.reader_of.has(id))
+    match read.first_where(id => rota.appealed.has(id)) else read.first() {
       some(id) => made[id] = band
       none => missed.push(MissedCheck { band, obstacle: obstacle(rota.exam, ids) })
     }

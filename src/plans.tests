@@ -121,3 +121,15 @@ test "a safe essay isn't kept as a check when another reading covers its band" {
   expect choices(make_plan(exam))
     == ["Ann 10: check 1/1", "Cy 59: check 1/1 grade_risk", "Cy 60: grade_risk"]
 }
+
+// Once "Cy 39" has replaced "Bo 30", Cy's check no longer needs "Cy 20", and "Bo 21" is riskier.
+test "one trade can free an essay for another" {
+  var exam = exam_with_staff([("Ann", 20), ("Bo", 10), ("Cy", 10)], checks_per_marker: 1)
+  add_essay(edit exam, "Ann 37", "Ann", 37)
+  add_essay(edit exam, "Bo 21", "Bo", 21)
+  add_essay(edit exam, "Bo 28", "Bo", 28)
+  add_essay(edit exam, "Bo 30", "Bo", 30, teachers: ["Ann"])
+  add_essay(edit exam, "Cy 20", "Cy", 20)
+  add_essay(edit exam, "Cy 39", "Cy", 39, teachers: ["Ann"])
+  expect make_plan(exam).readings.keys() == ["Ann 37", "Bo 21", "Bo 28", "Cy 39"]
+}

@@ -57,6 +57,11 @@ pub spec fn may_precede(id: Str, risk: Risk, later_id: Str, later: Risk) -> Bool
     }
 }
 
+pub spec fn ranks_all_of(ranking: Map<EssayId, Risk>, exam: Exam) -> Bool {
+  every id: EssayId { ranking.has(id) == exam.essays.has(id) }
+    and every _, risk in ranking { risk.rank <= ranking.size }
+}
+
 // Returns every essay's risk, in order of rank.
 pub fn rank_essays(exam: Exam) -> Map<EssayId, Risk> {
   proved require exam.is_sound()

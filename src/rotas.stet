@@ -15,7 +15,8 @@ pub type Rota {
   piles: Map<Name, Set<EssayId>>,
 
   // The readers who might still take an essay, if need be by passing another on. Once a search has
-  // failed to free any of a reader's time, no later one could, so they aren't asked again.
+  // failed to free any of a reader's time, no later one could, so they aren't asked again until a
+  // reading is traded.
   pub readonly flexible: Set<Name>,
 }
   claim every id: EssayId { @appealed.has(id) == @exam.appeals.has(id) }
@@ -26,6 +27,7 @@ pub type Rota {
   }
   claim every _, reader in @reader_of { @piles.has(reader) }
   claim every reader in @flexible { @openings.has(reader) or @piles.has(reader) }
+  claim every reader in @flexible { capacity(@exam, reader) > 0 }
   claim every reader: Name {
     @reader_of.values().count(name => name == reader) + (@openings.get(reader) else 0)
       == capacity(@exam, reader)
@@ -36,17 +38,27 @@ pub spec fn capacity(exam: Exam, reader: Str) -> Int {
   (exam.spare_minutes.get(reader) else 0) / exam.minutes_per_reading
 }
 
-// What no later step undoes: an appeal keeps its reading, and a reader who has stopped being
-// flexible stays so, and is given no other essay.
-pub spec fn Rota.builds_on(self, earlier: Rota) -> Bool {
+// Every appeal has kept its reading, and only `readers` are flexible or have been given an essay.
+pub spec fn Rota.changes_only(self, readers: Set<Name>, earlier: Rota) -> Bool {
   identical(@exam, earlier.exam)
     and every id, _ in earlier.reader_of {
       if @exam.appeals.has(id) { @reader_of.has(id) }
     }
-    and every reader in @flexible { earlier.flexible.has(reader) }
+    and every reader in @flexible { readers.has(reader) }
     and every id, reader in @reader_of {
-      earlier.flexible.has(reader) or earlier.reader_of.get(id) == reader
+      readers.has(reader) or earlier.reader_of.get(id) == reader
     }
+}
+
+// What placing an essay never undoes: an appeal keeps its reading, and a reader who has stopped
+// being flexible stays so, and is given no other essay.
+pub spec fn Rota.builds_on(self, earlier: Rota) -> Bool { @changes_only(earlier.flexible, earlier) }
+
+// These readers all have spare time, and everybody else is full of appeals.
+pub spec fn Rota.may_trade_among(self, readers: Set<Name>) -> Bool {
+  every reader in readers { capacity(@exam, reader) > 0 }
+    and every reader in @flexible { readers.has(reader) }
+    and every id, reader in @reader_of { readers.has(reader) or @exam.appeals.has(id) }
 }
 
 pub spec fn Rota.keeps_readings_of(self, earlier: Rota) -> Bool {
@@ -131,6 +143,29 @@ pub fn Rota.place_one_of(
   }
 
   @flexible = search.unasked
+  false
+}
+
+// Gives up the reading of `id` for the first of `choices` that then fits, and returns whether there
+// was one. Any of `readers` may pass an essay on, as the time that's freed makes them flexible
+// again.
+pub fn Rota.trade(edit self, id: EssayId, choices: [EssayId], readers: Set<Name>) -> Bool {
+  proved require @may_trade_among(readers) and @reader_of.has(id) and not @appealed.has(id)
+  proved require not choices.has(id)
+  claim @changes_only(readers, old self)
+  claim every other, _ in old @reader_of { @reader_of.has(other) or (result and other == id) }
+  claim if result {
+    any choice in choices { @reader_of.has(choice) and not (old @reader_of).has(choice) }
+  }
+
+  if choices.is_empty() { return false }
+
+  reader = copy @reader_of[id]
+  @flexible = readers
+  @release(id)
+  if @place_one_of(choices, (_, _) => []) { return true }
+
+  @assign(id, reader)
   false
 }
 

@@ -81,3 +81,19 @@ test "an essay gives way to a substitute, unless it's appealed" {
   expected = if is_appealed { "first" } else { "later substitute" }
   expect rota.reader_of.keys().sorted().join(" ") == expected
 }
+
+test "a reading is traded for the first choice that fits, even through a reader who was ruled out" {
+  var exam = exam_with_staff([("Ann", 0), ("Bo", 10), ("Cy", 10)])
+  add_essay(edit exam, "Bo or Cy", "Ann", 50)
+  add_essay(edit exam, "only Cy", "Ann", 50, teachers: ["Bo"])
+  add_essay(edit exam, "only Bo", "Ann", 50, teachers: ["Cy"])
+  add_essay(edit exam, "nobody", "Ann", 50, teachers: ["Bo", "Cy"])
+
+  var rota = Rota(exam)
+  readers = copy rota.flexible
+  expect exam.essays.map((id, _) => rota.place(id)) == [true, true, false, false]
+  expect not rota.trade("only Cy", ["nobody"], readers)
+  expect rota.reader_of == Map.of_pairs([("Bo or Cy", "Bo"), ("only Cy", "Cy")])
+  expect rota.trade("only Cy", ["nobody", "only Bo"], readers)
+  expect rota.reader_of == Map.of_pairs([("Bo or Cy", "Cy"), ("only Bo", "Bo")])
+}

@@ -62,15 +62,29 @@ def chances_of(exam):
 
 
 def check_risks(title, exam, readings, may_read):
-    """Each chance is its essay's, and nobody reads for its risk an essay that's safer than an
-    unread one that they may read."""
+    """Each chance is its essay's, and nobody reads an essay that's safer than an unread one that
+    they may read, unless an appeal or a check needs it."""
     chances = chances_of(exam)
+    scores_read = collections.defaultdict(dict)
+    for essay_id in readings:
+        essay = exam["essays"][essay_id]
+        scores_read[essay["marker"]][essay_id] = essay["score"]
+
+    def is_needed(essay_id, reason):
+        if reason["type"] != "marker_check":
+            return reason["type"] == "appeal"
+        # A score at either end of the band might belong to the next one.
+        return not any(
+            other != essay_id and reason["lowest_score"] < score < reason["highest_score"]
+            for other, score in scores_read[reason["marker"]].items()
+        )
+
     least_chance = {}
     for essay_id, reading in readings.items():
         for reason in reading["reasons"]:
             if reason["type"] == "grade_risk":
                 assert abs(reason["chance"] - chances[essay_id]) < 1e-12, (title, essay_id)
-        if [reason["type"] for reason in reading["reasons"]] == ["grade_risk"]:
+        if not any(is_needed(essay_id, reason) for reason in reading["reasons"]):
             reader = reading["reader"]
             least_chance[reader] = min(least_chance.get(reader, 1), chances[essay_id])
 
@@ -136,6 +150,20 @@ check(
     make_exam(staff(100, 100), lambda n: f"m{n % 100}", lambda n: [], 0, checks_per_marker=ESSAYS),
     reading_count=10_000,
     exit_code=1,
+)
+
+# Bo is given many of the checks. Then Cy reads every essay that Bo can't, which covers those bands
+# and frees Bo for riskier essays.
+check(
+    "checks are traded for riskier essays",
+    make_exam(
+        {**staff(500, 0), "Bo": 2_000 * MINUTES, "Cy": 10_000 * MINUTES},
+        lambda n: f"m{n % 500}",
+        lambda n: ["Bo"] if n < 10_000 else ["Cy"],
+        appeal_count=0,
+    ),
+    reading_count=12_000,
+    exit_code=0,
 )
 
 # The first half of the appeals fill m0, and then have to make way for the second half. This takes

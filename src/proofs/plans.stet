@@ -69,17 +69,3 @@ spec fn is_accounted_for(
 ) -> Bool {
   any _, band in made { band.holds(exam, id) } or any check in missed { check.band.holds(exam, id) }
 }
-
-// The essays of a band that went unchecked were ruled out, so none is read for its risk later.
-proof fn stays_missed(after_checks: Rota, rota: Rota, band: Band) {
-  spec exam = rota.exam
-
-  require rota.builds_on(after_checks), band.is_of(exam)
-  require every _, essay in exam.essays {
-    exam.checks_per_marker == 0 or checks.is_settled(after_checks, essay.marker)
-  }
-
-  require every id, _ in after_checks.reader_of { not band.holds(exam, id) }
-
-  claim every id, _ in rota.reader_of { not band.holds(exam, id) }
-}
