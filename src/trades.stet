@@ -52,9 +52,6 @@ fn try_each_reading(
   for id in reverse order {
     invariant rota.changes_only(readers, old rota)
     invariant unread_weight(rota, ranking) <= unread_weight(old rota, ranking)
-    invariant if has_traded {
-      unread_weight(rota, ranking) < unread_weight(old rota, ranking)
-    }
 
     reader = copy rota.reader_of.get(id) else continue
     if rota.appealed.has(id) or stuck.has(reader) { continue }

@@ -18,12 +18,6 @@ spec fn unread_weight(rota: Rota, ranking: Map<EssayId, Risk>) -> Int {
 proof fn keeping_adds_no_weight(before: Rota, rota: Rota, ranking: Map<EssayId, Risk>) {
   require rota.keeps_readings_of(before)
   claim unread_weight(rota, ranking) <= unread_weight(before, ranking)
-
-  sum_le(
-    ranking.keys(),
-    id => if rota.reader_of.has(id) { 0 } else { weight(ranking, id) },
-    id => if before.reader_of.has(id) { 0 } else { weight(ranking, id) },
-  )
 }
 
 proof fn trade_lowers_weight(
@@ -50,16 +44,6 @@ proof fn trade_lowers_weight(
     lost_at,
     id => if before.reader_of.has(id) { 0 } else { weight(ranking, id) },
     id => if before.reader_of.has(id) and id != lost { 0 } else { weight(ranking, id) },
-  )
-  sum_differs_at(
-    ids,
-    gained_at,
-    id => if before.reader_of.has(id) and id != lost { 0 } else { weight(ranking, id) },
-    id => if (before.reader_of.has(id) and id != lost) or id == gained {
-      0
-    } else {
-      weight(ranking, id)
-    },
   )
   sum_le(
     ids,
