@@ -9,6 +9,17 @@
 - **Is checking a marker optional?** It's taken to come after appeals, and before everything else.
 - **How big is "a spread"?** Three essays for each marker, from their low, middle and high scores,
   unless the head of marking asks for another number.
+- **Should a check be chosen to suit the other readings?** It's its band's riskiest essay that fits,
+  and is only traded one for one. When few may read each essay, a safer check by another reader could
+  sometimes free time for a riskier essay. Seeking the most changed grades in all would do that, but
+  an essay could then lose its reading to a safer one.
+- **Should a risk name the likelier boundary?** It names the nearest. A marker who's usually 12 marks
+  too harsh can get "52% risk (-9 loses B)", where nearly all of that risk is of gaining an A.
+- **Does it matter who read second in a past disagreement?** It's all put down to the first marker,
+  so a sound marker who was reread by a harsh one looks generous.
+- **What about staff who have left?** Their past disagreements are refused unless they're listed, with
+  0 minutes. They then count as possible readers, so an essay that only they may read is said to have
+  "no time", and not "no impartial reader".
 
 ## Rules that must always hold
 1. Nobody rereads an essay that they marked, or that their own student wrote.
@@ -36,7 +47,7 @@
   essay that is.
 - A second score is modeled as the first plus a normal shift, with the mean and spread of the first
   marker's record. The record is blended with four typical essays, whose spread is the school's, and
-  the school's is blended in the same way with 5% of `max_score`. Who read second isn't considered.
+  the school's is blended in the same way with 5% of `max_score`.
 - Equal risks go to the essay that's closer to a boundary, and then to the lower id, compared as text.
   Chances are floats, so with very long records or huge scores, rounding may still separate two equal
   risks that come from different records.

@@ -32,6 +32,10 @@ prints
     Bo      30        30
     Cy      30        40
 
+A risk is the chance of any change of grade. The boundary beside it is the nearest one, which for a
+very harsh or generous marker may not be the likeliest to be crossed. "Spare" is the time that a
+reader offered, before any was assigned.
+
 `--json` prints the plan as JSON, and `-` reads the exam from standard input. The exit code is 0 for
 a complete plan, 1 for a plan that lists an appeal or a check with no reader, 2 for input that's
 refused, and 3 if the output couldn't be written.
@@ -53,7 +57,8 @@ An exam has these fields, as in [examples/history.json](examples/history.json). 
 ## The library
 
 `plans.make_plan` takes an `exams.Exam`, which is a plain record with the fields above, and returns a
-`Plan` or fails with an `exams.Problem`. It does no input or output. From a module in src/:
+`Plan` or fails with an `exams.Problem`. It does no input or output. It isn't packaged for other
+projects to add, so call it from a module in src/:
 
 ```stet
 import json
@@ -122,5 +127,6 @@ and haven't been compared with a real school's results.
 essay, reading JSON, printing, and the exit codes. Blank names and negative numbers are refused as an
 exam is read.
 
-50,000 essays and 500 markers take under a second. At worst, the time grows with the square of one
-reader's load: a contrived exam with 5,000 readings for each of two readers takes about a second.
+With a few checks for each marker, 50,000 essays and 500 markers take under a second. Many checks on
+thousands of essays can take far longer: 12,000 essays by three markers, with 1,200 checks each, took
+half a minute. The time can also grow with the square of one reader's load.
