@@ -15,6 +15,11 @@ pub data Essay { student: Name, marker: Name, score: Score }
 // An essay that was read twice in the past. Those where the two scores agreed belong here too.
 pub data Disagreement { marker: Name, first_score: Score, second_score: Score }
 
+// A reading that an earlier plan gave to somebody. It's finished once it has a second score.
+pub data Handout { reader: Name, second_score: Score? = none }
+
+pub fn Handout.is_finished(self) -> Bool { @second_score is not none }
+
 pub data Exam {
   max_score: Positive,
   boundaries: Map<Name, Score>,  // The lowest score that earns each grade.
@@ -25,6 +30,7 @@ pub data Exam {
   essays: Map<EssayId, Essay>,
   appeals: List<EssayId> = [],  // Earliest first.
   disagreements: List<Disagreement> = [],
+  handed_out: Map<EssayId, Handout> = Map(),
 }
 
 pub Exam is Json
@@ -40,6 +46,11 @@ pub type Problem =
   | unknown_appeal(essay: EssayId)
   | unknown_past_marker(index: Int, marker: Name)
   | past_score_too_high(index: Int)
+  | unknown_handout(essay: EssayId)
+  | unknown_reader(essay: EssayId, reader: Name)
+  | conflict_of_interest(essay: EssayId, reader: Name)
+  | second_score_too_high(essay: EssayId)
+  | finished_too_many(reader: Name)
 
 pub Problem is Shown {
   fn text(self) -> LogLine {
@@ -56,11 +67,19 @@ pub Problem is Shown {
       :unknown_past_marker(index, marker) =>
         "disagreements[{index}]: marker {marker} isn't in spare_minutes"
       :past_score_too_high(index) => "disagreements[{index}]: a score is above max_score"
+      :unknown_handout(essay) => "handed_out: essay {essay} isn't in essays"
+      :unknown_reader(essay, reader) => "essay {essay}: reader {reader} isn't in spare_minutes"
+      :conflict_of_interest(essay, reader) =>
+        "essay {essay}: reader {reader} marked it or teaches its student"
+      :second_score_too_high(essay) => "essay {essay}: the second score is above max_score"
+      :finished_too_many(reader) =>
+        "reader {reader}: the finished readings take more than their spare_minutes"
     }
   }
 }
 
-// Every name is known, every score is on the scale, and the boundaries tell the grades apart.
+// Every name is known, every score is on the scale, the boundaries tell the grades apart, and a
+// plan could have what's been handed out and finished.
 pub spec fn Exam.is_sound(self) -> Bool {
   @has_sound_boundaries()
     and every _, teachers in @teachers {
@@ -77,6 +96,23 @@ pub spec fn Exam.is_sound(self) -> Bool {
         and past.first_score <= @max_score
         and past.second_score <= @max_score
     }
+    and @has_sound_handouts()
+}
+
+pub spec fn Exam.has_sound_handouts(self) -> Bool {
+  every id, handout in @handed_out {
+    @spare_minutes.has(handout.reader)
+      and @is_impartial(handout.reader, id)
+      and (handout.second_score else 0) <= @max_score
+  }
+    and every name, minutes in @spare_minutes {
+      @finished_count(name) * @minutes_per_reading <= minutes
+    }
+}
+
+pub spec fn Exam.finished_count(self, reader: Str) -> Int {
+  @handed_out.values()
+    .count(handout => handout.reader == reader and handout.second_score is not none)
 }
 
 pub spec fn Exam.has_sound_boundaries(self) -> Bool {
@@ -105,6 +141,15 @@ pub spec fn Exam.has_problem(self, problem: Problem) -> Bool {
       @disagreements.get(index)?.marker == marker and not @spare_minutes.has(marker)
     :past_score_too_high(index) => @disagreements.get(index) is some(past)
       and (past.first_score > @max_score or past.second_score > @max_score)
+    :unknown_handout(id) => @handed_out.has(id) and not @essays.has(id)
+    :unknown_reader(id, reader) =>
+      @handed_out.get(id)?.reader == reader and not @spare_minutes.has(reader)
+    :conflict_of_interest(id, reader) =>
+      @handed_out.get(id)?.reader == reader and @essays.has(id) and not @is_impartial(reader, id)
+    :second_score_too_high(id) =>
+      @handed_out.get(id)?.second_score is some(score) and score > @max_score
+    :finished_too_many(reader) => @spare_minutes.get(reader) is some(minutes)
+      and @finished_count(reader) * @minutes_per_reading > minutes
   }
 }
 
@@ -134,6 +179,34 @@ pub fn Exam.validate(self) fails Problem {
   for index, past in @disagreements {
     if not @spare_minutes.has(past.marker) { fail :unknown_past_marker(index, past.marker) }
     if max(past.first_score, past.second_score) > @max_score { fail :past_score_too_high(index) }
+  }
+
+  @validate_handouts()
+}
+
+fn Exam.validate_handouts(self) fails Problem {
+  claim succeeds == @has_sound_handouts()
+  claim if fails problem { @has_problem(problem) }
+
+  for id, handout in @handed_out {
+    if not @essays.has(id) { fail :unknown_handout(id) }
+    if not @spare_minutes.has(handout.reader) { fail :unknown_reader(id, handout.reader) }
+    if not @may_reread(handout.reader, id) { fail :conflict_of_interest(id, handout.reader) }
+    if handout.second_score is some(score) and score > @max_score {
+      fail :second_score_too_high(id)
+    }
+  }
+
+  // Unfinished readings may exceed somebody's time, as they do when a reader falls ill.
+  var finished = Map<Name, Int>()
+  for handout in @handed_out.values() {
+    if handout.is_finished() { finished.increment(handout.reader) }
+  }
+
+  for name, minutes in @spare_minutes {
+    if (finished.get(name) else 0) > minutes / @minutes_per_reading {
+      fail :finished_too_many(name)
+    }
   }
 }
 

@@ -1,4 +1,4 @@
-import ./samples { add_essay, exam_with_staff }
+import ./samples { add_essay, exam_with_staff, hand_out }
 
 fn valid_exam() -> Exam {
   var exam = exam_with_staff([("Ann", 10), ("Bo", 10), ("Cy", 0), ("Di", 0)])
@@ -63,17 +63,62 @@ test "boundaries that can't tell grades apart are refused" {
   expect validate_after(exam => exam.boundaries["C"] = 60) fails :shared_boundary("B", "C")
 }
 
+test "a reading that nobody could have been given is refused, finished or not" {
+  score: Int? = each(none, 50)
+  expect validate_after(exam => hand_out(edit exam, "e2", "Cy", score)) fails :unknown_handout("e2")
+  expect validate_after(exam => hand_out(edit exam, "e1", "Ed", score)) fails :unknown_reader(
+    "e1",
+    "Ed",
+  )
+
+  reader = each("Ann", "Bo", "Di")
+  expect validate_after(
+    exam => hand_out(edit exam, "e1", reader, score)
+  ) fails :conflict_of_interest("e1", reader)
+}
+
+test "a second score may be the maximum, but no more" {
+  var exam = valid_exam()
+  exam.spare_minutes["Cy"] = 10
+  hand_out(edit exam, "e1", "Cy", 100)
+  exam.validate()
+  hand_out(edit exam, "e1", "Cy", 101)
+  expect exam.validate() fails :second_score_too_high("e1")
+}
+
+test "only finished readings have to fit in their reader's minutes" {
+  var exam = exam_with_staff([("Ann", 0), ("Bo", 19)])
+  for id in ["e1", "e2"] { add_essay(edit exam, id, "Ann", 50) }
+  hand_out(edit exam, "e1", "Bo", 0)
+  hand_out(edit exam, "e2", "Bo")
+  exam.validate()
+
+  hand_out(edit exam, "e2", "Bo", 0)
+  expect exam.validate() fails :finished_too_many("Bo")
+  exam.spare_minutes["Bo"] = 20
+  exam.validate()
+
+  exam.minutes_per_reading = Int.max_value()
+  exam.spare_minutes["Bo"] = Int.max_value()
+  expect exam.validate() fails :finished_too_many("Bo")
+}
+
 fn message_of(problem: Problem) -> Text { "{problem}" }
 
 test message_of {
-  :no_boundaries                => "no grade begins above 0, so no score could change a grade"
-  :boundary_too_high("A")       => "grade A begins above max_score"
-  :shared_boundary("B", "C")    => "grades B and C begin at the same score"
-  :unknown_teacher("Sam", "Ed") => "student Sam: teacher Ed isn't in spare_minutes"
-  :unknown_marker("e1", "Ed")   => "essay e1: marker Ed isn't in spare_minutes"
-  :unknown_student("e1", "Sam") => "essay e1: student Sam isn't in teachers"
-  :score_too_high("e1")         => "essay e1: the score is above max_score"
-  :unknown_appeal("e1")         => "appeal e1 isn't in essays"
-  :unknown_past_marker(2, "Ed") => "disagreements[2]: marker Ed isn't in spare_minutes"
-  :past_score_too_high(2)       => "disagreements[2]: a score is above max_score"
+  :no_boundaries                    => "no grade begins above 0, so no score could change a grade"
+  :boundary_too_high("A")           => "grade A begins above max_score"
+  :shared_boundary("B", "C")        => "grades B and C begin at the same score"
+  :unknown_teacher("Sam", "Ed")     => "student Sam: teacher Ed isn't in spare_minutes"
+  :unknown_marker("e1", "Ed")       => "essay e1: marker Ed isn't in spare_minutes"
+  :unknown_student("e1", "Sam")     => "essay e1: student Sam isn't in teachers"
+  :score_too_high("e1")             => "essay e1: the score is above max_score"
+  :unknown_appeal("e1")             => "appeal e1 isn't in essays"
+  :unknown_past_marker(2, "Ed")     => "disagreements[2]: marker Ed isn't in spare_minutes"
+  :past_score_too_high(2)           => "disagreements[2]: a score is above max_score"
+  :unknown_handout("e1")            => "handed_out: essay e1 isn't in essays"
+  :unknown_reader("e1", "Ed")       => "essay e1: reader Ed isn't in spare_minutes"
+  :conflict_of_interest("e1", "Bo") => "essay e1: reader Bo marked it or teaches its student"
+  :second_score_too_high("e1")      => "essay e1: the second score is above max_score"
+  :finished_too_many("Bo")          => "reader Bo: the finished readings take more than their spare_minutes"
 }

@@ -1,5 +1,5 @@
 // Builds small exams for the tests.
-import ./exams { Essay, Exam }
+import ./exams { Essay, Exam, Handout }
 
 // An exam out of 100, with grades C, B and A from 40, 60 and 80, and no essays yet. A reading takes
 // 10 minutes.
@@ -23,4 +23,8 @@ pub fn add_essay(edit exam: Exam, id: Str, marker: Str, score: Int, teachers: [S
   student = "author of {id}"
   exam.teachers[student] = teachers.map(teacher => "{teacher}")
   exam.essays[id] = Essay { student, marker, score }
+}
+
+pub fn hand_out(edit exam: Exam, id: Str, reader: Str, second_score: Int? = none) {
+  exam.handed_out[id] = Handout { reader, second_score }
 }
