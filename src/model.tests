@@ -1,10 +1,10 @@
 // Compares plans for small exams with a search through every way to hand out the essays.
 import random
 import ./checks { Band }
-import ./exams { Disagreement, Exam }
+import ./exams { Disagreement, EssayId, Exam, Name }
 import ./plain_risks
 import ./plans { MissedCheck, Obstacle, Plan }
-import ./samples { add_essay, exam_with_staff }
+import ./samples { add_essay, exam_with_staff, hand_out }
 
 // Time is short and conflicts are common, so that the choice of readers matters.
 fn small_exam(seed: Int) -> Exam {
@@ -50,28 +50,76 @@ fn crowded_exam(seed: Int) -> Exam {
   exam
 }
 
+// Hands out some of an exam's essays, with no regard to its plan.
+fn under_way(take exam: Exam, seed: Int) -> Exam {
+  var rng = random.new(seed)
+  handout_chance = rng.float() * 0.6
+  var ids = exam.essays.keys(), minutes_left = copy exam.spare_minutes
+  rng.shuffle(edit ids)
+  for id in ids {
+    readers = exam.spare_minutes.keys().filter(name => not has_conflict(exam, name, id))
+    if readers.is_empty() or not rng.chance(handout_chance) { continue }
+
+    reader = readers[rng.below(readers.size)]
+    if minutes_left[reader] >= exam.minutes_per_reading {
+      minutes_left[reader] -= exam.minutes_per_reading
+      hand_out(edit exam, id, reader, exam.essays[id].score - 9 + rng.below(19))
+    }
+  }
+
+  exam
+}
+
+// The essays that have to be read by one particular person, and who that is.
+type Pins = Map<EssayId, Name>
+
+fn finished_readings(exam: Exam) -> Pins {
+  var pins = Pins()
+  for id, handout in exam.handed_out {
+    if handout.second_score is not none { pins[id] = handout.reader }
+  }
+
+  pins
+}
+
 fn has_conflict(exam: Exam, reader: Str, id: Str) -> Bool {
   essay = exam.essays[id]
   essay.marker == reader or exam.teachers[essay.student].any(teacher => teacher == reader)
 }
 
 // Whether somebody can be found for every one of these essays.
-fn fits(exam: Exam, ids: [Text], take taken: List<Text> = []) -> Bool {
+fn fits(exam: Exam, pins: Pins, ids: [Text], take taken: List<Text> = []) -> Bool {
   id = ids.first() else return true
   exam.spare_minutes.any((reader, spare) => {
     not has_conflict(exam, reader, id)
+      and (not pins.has(id) or pins[id] == reader)
       and (taken.count(name => name == reader) + 1) * exam.minutes_per_reading <= spare
-      and fits(exam, ids[1..], taken + [reader])
+      and fits(exam, pins, ids[1..], taken + [reader])
   })
 }
 
 // Adds each of `wanted` in turn, if it fits.
-fn add_greedily(exam: Exam, take chosen: List<Text>, wanted: [Text]) -> List<Text> {
+fn add_greedily(exam: Exam, pins: Pins, take chosen: List<Text>, wanted: [Text]) -> List<Text> {
   for id in wanted {
-    if not chosen.has(id) and fits(exam, chosen + [id]) { chosen.push(id) }
+    if not chosen.has(id) and fits(exam, pins, chosen + [id]) { chosen.push(id) }
   }
 
   chosen
+}
+
+// The finished readings, and the appeals that can be read besides.
+fn first_claims(exam: Exam) -> List<Text> {
+  finished = finished_readings(exam)
+  add_greedily(exam, finished, finished.keys(), exam.appeals)
+}
+
+// Every choice of essays that has those in it, and fits around the finished readings.
+fn alternatives(exam: Exam) -> List<List<Text>> {
+  first = first_claims(exam)
+  finished = finished_readings(exam)
+  subsets(exam.essays.keys().filter(id => not first.has(id)))
+    .map(others => first + others)
+    .filter(chosen => fits(exam, finished, chosen))
 }
 
 fn subsets(ids: [Text]) -> List<List<Text>> {
@@ -107,8 +155,8 @@ fn expect_rules(exam: Exam, plan: Plan) {
   }
 }
 
-fn expect_best_choices(exam: Exam, plan: Plan) {
-  appeals = add_greedily(exam, [], exam.appeals)
+fn expect_best_choices(exam: Exam, pins: Pins, plan: Plan) {
+  appeals = first_claims(exam).filter(id => exam.appeals.has(id))
   expect plan.waiting_appeals.map(appeal => appeal.essay)
     == Set.of(exam.appeals).keys().filter(id => not appeals.has(id))
 
@@ -116,17 +164,17 @@ fn expect_best_choices(exam: Exam, plan: Plan) {
     .filter((_, reading) => reading.reasons.any(reason => reason is :appeal | :marker_check(_)))
     .keys()
   checked = coverage(exam, reserved)
-  for others in subsets(exam.essays.keys().filter(id => not appeals.has(id))) {
-    if not fits(exam, appeals + others) { continue }
-    rival = coverage(exam, appeals + others)
+  for chosen in alternatives(exam) {
+    rival = coverage(exam, chosen)
     expect checked >= rival and checked.sum() >= rival.sum()
   }
 
   // No reading is reserved beyond those that check another band.
   expect reserved.size == appeals.size + checked.sum() - coverage(exam, appeals).sum()
   expect plan.missed_checks.size == coverage(exam, exam.essays.keys()).sum() - checked.sum()
+  settled = reserved + pins.keys().filter(id => not reserved.has(id))
   expect plan.readings.keys()
-    == add_greedily(exam, reserved, plain_risks.order_of_risk(exam)).sorted()
+    == add_greedily(exam, pins, settled, plain_risks.order_of_risk(exam)).sorted()
 }
 
 fn obstacle_to(exam: Exam, ids: [Text]) -> Obstacle {
@@ -153,13 +201,9 @@ fn checks_in_turn(exam: Exam, chosen: [Text]) -> List<Int> {
 
 // In each round, each marker in turn gets another check if any choice of essays allows for it, on
 // top of those that were granted before.
-fn expect_fair_turns(exam: Exam, plan: Plan) {
-  appeals = add_greedily(exam, [], exam.appeals)
-  possible = subsets(exam.essays.keys().filter(id => not appeals.has(id)))
-    .filter(others => fits(exam, appeals + others))
-    .map(others => checks_in_turn(exam, appeals + others))
-
-  var granted = checks_in_turn(exam, appeals)
+fn fair_turns(exam: Exam) -> List<Int> {
+  possible = alternatives(exam).map(chosen => checks_in_turn(exam, chosen))
+  var granted = checks_in_turn(exam, first_claims(exam))
   for round in 1..=exam.checks_per_marker {
     for turn in 0..granted.size {
       var wanted = copy granted
@@ -168,7 +212,7 @@ fn expect_fair_turns(exam: Exam, plan: Plan) {
     }
   }
 
-  expect checks_in_turn(exam, plan.readings.keys()) == granted
+  granted
 }
 
 fn is_at_least(counts: [Int], wanted: [Int]) -> Bool {
@@ -179,17 +223,17 @@ fn is_at_least(counts: [Int], wanted: [Int]) -> Bool {
   true
 }
 
-// No essay goes unread for the sake of a safer one, unless that's an appeal, or its marker would
-// have fewer bands checked without it. This takes none of the plan's reasons on trust.
-fn expect_no_better_trade(exam: Exam, plan: Plan) {
+// No essay goes unread for the sake of a safer one, unless that's an appeal or is pinned, or its
+// marker would have fewer bands checked without it. This takes none of the plan's reasons on trust.
+fn expect_no_better_trade(exam: Exam, pins: Pins, plan: Plan) {
   order = plain_risks.order_of_risk(exam)
   chosen = plan.readings.keys()
   checked = checks_in_turn(exam, chosen)
   for index, safer in order {
-    if not chosen.has(safer) or exam.appeals.has(safer) { continue }
+    if not chosen.has(safer) or exam.appeals.has(safer) or pins.has(safer) { continue }
     for riskier in order[..index].filter(id => not chosen.has(id)) {
       traded = chosen.filter(id => id != safer) + [riskier]
-      expect not (is_at_least(checks_in_turn(exam, traded), checked) and fits(exam, traded))
+      expect not (is_at_least(checks_in_turn(exam, traded), checked) and fits(exam, pins, traded))
     }
   }
 }
@@ -242,9 +286,11 @@ fn expect_true_risks(exam: Exam, plan: Plan) {
 fn expect_right_plan(exam: Exam) {
   plan = plans.make_plan(exam)
   expect_rules(exam, plan)
-  expect_best_choices(exam, plan)
-  expect_fair_turns(exam, plan)
-  expect_no_better_trade(exam, plan)
+  pins = finished_readings(exam)
+  for id, reader in pins { expect plan.readings.get(id)?.reader == reader }
+  expect_best_choices(exam, pins, plan)
+  expect checks_in_turn(exam, plan.readings.keys()) == fair_turns(exam)
+  expect_no_better_trade(exam, pins, plan)
   expect_true_checks(exam, plan)
   expect_true_risks(exam, plan)
   for appeal in plan.waiting_appeals { expect appeal.obstacle == obstacle_to(exam, [appeal.essay]) }
@@ -260,7 +306,22 @@ test "the same holds when checks compete for the few who may read them" {
   for seed in 0..1000 { expect_right_plan(crowded_exam(seed)) }
 }
 
+test "the same holds when readings have been handed out" {
+  set_time_limit(120s)
+  for seed in 0..2000 { expect_right_plan(under_way(small_exam(seed), seed + 1)) }
+}
+
+test "the same holds when handed-out readings compete with the checks" {
+  set_time_limit(120s)
+  for seed in 0..2000 { expect_right_plan(under_way(crowded_exam(seed), seed + 1)) }
+}
+
 test "the same holds for exams that change from run to run" (seed: Int) {
   expect_right_plan(small_exam(seed))
   expect_right_plan(crowded_exam(seed))
+}
+
+test "the same holds for handouts that change from run to run" (seed: Int, handout_seed: Int) {
+  expect_right_plan(under_way(small_exam(seed), handout_seed))
+  expect_right_plan(under_way(crowded_exam(seed), handout_seed))
 }

@@ -1,6 +1,6 @@
 // Works out risks slowly, from the rules in NOTES.md. It mustn't use anything of risks.stet, which
 // it's there to check.
-import ./exams { Exam }
+import ./exams { Disagreement, Exam }
 
 // How many grades begin at or below a score.
 fn grade_level(exam: Exam, score: Int) -> Int {
@@ -46,10 +46,18 @@ fn mean_square(shifts: [Int], typical_square: Ratio) -> Ratio {
   squares.over(Ratio(shifts.size + 4))
 }
 
+// A finished reading is one more past disagreement of its first marker.
+fn record(exam: Exam) -> List<Disagreement> {
+  exam.disagreements + exam.essays.filter_map((id, essay) => {
+    second_score = try exam.handed_out.get(id)?.second_score
+    Disagreement { marker: essay.marker, first_score: essay.score, second_score }
+  })
+}
+
 pub fn chance(exam: Exam, id: Str) -> F64 {
   essay = exam.essays[id]
-  school = exam.disagreements.map(past => past.second_score - past.first_score)
-  own = exam.disagreements
+  school = record(exam).map(past => past.second_score - past.first_score)
+  own = record(exam)
     .filter(past => past.marker == essay.marker)
     .map(past => past.second_score - past.first_score)
 

@@ -1,4 +1,4 @@
-import ./samples { add_essay, exam_with_staff }
+import ./samples { add_essay, exam_with_staff, hand_out }
 
 // Each reading's id and reasons, as in "e1: appeal grade_risk".
 fn choices(plan: Plan) -> List<Text> {
@@ -132,4 +132,31 @@ test "one trade can free an essay for another" {
   add_essay(edit exam, "Cy 20", "Cy", 20)
   add_essay(edit exam, "Cy 39", "Cy", 39, teachers: ["Ann"])
   expect make_plan(exam).readings.keys() == ["Ann 37", "Bo 21", "Bo 28", "Cy 39"]
+}
+
+test "a finished reading's time is gone, even for an appeal" {
+  var exam = exam_of([5, 59], readings: 1)
+  exam.appeals = ["e59"]
+  hand_out(edit exam, "e5", "Bo", 5)
+
+  plan = make_plan(exam)
+  expect choices(plan) == ["e5: grade_risk"]
+  expect plan.waiting_appeals == [WaitingAppeal { essay: "e59", obstacle: :no_time }]
+}
+
+test "a finished reading serves as a late appeal, and as its band's check" {
+  var exam = exam_of([5, 10, 59, 70], readings: 2)
+  exam.checks_per_marker = 2
+  hand_out(edit exam, "e5", "Bo", 5)
+  expect choices(make_plan(exam)) == ["e5: check 1/2", "e59: check 2/2 grade_risk"]
+  exam.appeals = ["e70", "e59", "e5"]
+  expect choices(make_plan(exam)) == ["e5: appeal check 1/2", "e70: appeal check 2/2 grade_risk"]
+}
+
+test "a second score shows which way its marker errs" {
+  var exam = exam_of([20, 58, 61], readings: 2)
+  hand_out(edit exam, "e20", "Bo", 26)
+  expect make_plan(exam).readings.keys() == ["e20", "e58"]
+  hand_out(edit exam, "e20", "Bo", 14)
+  expect make_plan(exam).readings.keys() == ["e20", "e61"]
 }

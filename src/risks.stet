@@ -1,8 +1,9 @@
 // Estimates how likely a second reading is to change an essay's grade.
 //
 // A second score is taken to differ from the first by a normally distributed shift, whose mean and
-// spread come from the first marker's past disagreements. So an essay is at risk if it's close to
-// a boundary, more so if its marker is erratic, and most of all on the side where they tend to err.
+// spread come from the first marker's past disagreements and finished readings. So an essay is at
+// risk if it's close to a boundary, more so if its marker is erratic, and most of all on the side
+// where they tend to err.
 import json { Json }
 import ./exams { Essay, EssayId, Exam, Name, Score }
 
@@ -197,6 +198,14 @@ fn shifts_by_marker(exam: Exam) -> Map<Name, Shift> {
     invariant every name, _ in exam.spare_minutes { records.has(name) }
 
     records[past.marker].push(past.second_score - past.first_score)
+  }
+
+  for id, handout in exam.handed_out {
+    invariant every name, _ in exam.spare_minutes { records.has(name) }
+
+    second_score = handout.second_score else continue
+    essay = exam.essays[id]
+    records[essay.marker].push(second_score - essay.score)
   }
 
   // One marker's harshness says nothing of another's, so the school's mean counts as spread.

@@ -8,6 +8,9 @@ pub type Rota {
   pub readonly appealed: Set<EssayId>,
   pub readonly reader_of: Map<EssayId, Name>,
 
+  // The readings that stay with the reader they were handed to. They're never moved or given up.
+  pub readonly staying: Set<EssayId>,
+
   // How many more essays each reader has time for. A reader with no time left has no entry.
   openings: Map<Name, Int>,
 
@@ -21,6 +24,9 @@ pub type Rota {
 }
   claim every id: EssayId { @appealed.has(id) == @exam.appeals.has(id) }
   claim every id, reader in @reader_of { @exam.is_impartial(reader, id) }
+  claim every id in @staying {
+    @exam.handed_out.get(id) is some(handout) and @reader_of.get(id) == handout.reader
+  }
   claim every reader, left in @openings { left > 0 and @flexible.has(reader) }
   claim every reader, pile in @piles {
     every id in pile { @reader_of.get(id) == reader }
@@ -87,8 +93,10 @@ pub spec fn Rota.has_only_appeals(self) -> Bool {
   every id, _ in @reader_of { @exam.appeals.has(id) }
 }
 
+// It starts with the finished readings.
 pub fn Rota.new(exam: Exam) -> Rota {
-  claim identical(result.exam, exam) and result.reader_of.is_empty()
+  proved require exam.has_sound_handouts()
+  claim identical(result.exam, exam)
 
   var openings = Map<Name, Int>()
   for reader, minutes in exam.spare_minutes {
@@ -97,8 +105,28 @@ pub fn Rota.new(exam: Exam) -> Rota {
 
   appealed = Set.of(exam.appeals)
   flexible = Set.of(openings.keys())
-  Rota { exam, appealed, reader_of: Map(), openings, piles: Map(), flexible }
+  var rota = Rota {
+    exam,
+    appealed,
+    reader_of: Map(),
+    staying: Set(),
+    openings,
+    piles: Map(),
+    flexible,
+  }
+
+  for id, handout in exam.handed_out {
+    if handout.is_finished() {
+      rota.assign(id, handout.reader)
+      rota.staying.add(id)
+    }
+  }
+
+  rota
 }
+
+// Whether a reading may be given up for another essay's sake.
+pub fn Rota.may_give_way(self, id: Str) -> Bool { not @appealed.has(id) and not @staying.has(id) }
 
 // Finds a reader for an essay, unless it has one already, and returns whether it has one now. Other
 // essays may change readers to make room, but none loses its reading.
@@ -111,8 +139,8 @@ pub fn Rota.place(edit self, id: EssayId) -> Bool {
 }
 
 // Adds a reading of the first of `choices` that's unread and can be made to fit, and returns
-// whether there was one. To make room, an essay with no appeal may give way to one of its
-// `substitutes`, which are the essays that would serve as well.
+// whether there was one. To make room, an essay that has no appeal and isn't staying may give way
+// to one of its `substitutes`, which are the essays that would serve as well.
 //
 // A failure is remembered in `flexible`, so a later call shouldn't allow more substitutes than it.
 pub fn Rota.place_one_of(
@@ -150,7 +178,7 @@ pub fn Rota.place_one_of(
 // was one. Any of `readers` may pass an essay on, as the time that's freed makes them flexible
 // again.
 pub fn Rota.trade(edit self, id: EssayId, choices: [EssayId], readers: Set<Name>) -> Bool {
-  proved require @may_trade_among(readers) and @reader_of.has(id) and not @appealed.has(id)
+  proved require @may_trade_among(readers) and @reader_of.has(id) and @may_give_way(id)
   proved require not choices.has(id)
   claim @changes_only(readers, old self)
   claim every other, _ in old @reader_of { @reader_of.has(other) or (result and other == id) }
@@ -289,6 +317,8 @@ fn Rota.free_time_of(
   for held in @piles[reader].keys() {
     invariant identical(self, old self) and search.follows(old search, self)
 
+    if @staying.has(held) { continue }
+
     var choices: List<EssayId> = [held]
     if not @appealed.has(held) { choices += search.offer(substitutes(self, held), @reader_of) }
     spec current = search
@@ -365,6 +395,7 @@ fn Rota.assign(edit self, id: EssayId, reader: Name) {
 
 fn Rota.release(edit self, id: EssayId) {
   proved require @reader_of.get(id) is some(holder) and @flexible.has(holder)
+  proved require not @staying.has(id)
 
   reader = @reader_of.swap_remove(id) else panic("only an essay that has a reader is released")
   @piles[reader].swap_remove(id)

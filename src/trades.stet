@@ -9,8 +9,8 @@ import ./exams { EssayId, Name }
 import ./risks { Risk, ranks_all_of }
 import ./rotas { Rota }
 
-// Trades until no unread essay can take the place of a safer one, except at the cost of an appeal
-// or a check. Only `readers` take part.
+// Trades until no unread essay can take the place of a safer one, except at the cost of an appeal,
+// a check or a reading that stays. Only `readers` take part.
 pub fn trade_up(
   edit rota: Rota,
   marker_checks: Checks,
@@ -54,7 +54,7 @@ fn try_each_reading(
     invariant unread_weight(rota, ranking) <= unread_weight(old rota, ranking)
 
     reader = copy rota.reader_of.get(id) else continue
-    if rota.appealed.has(id) or stuck.has(reader) { continue }
+    if not rota.may_give_way(id) or stuck.has(reader) { continue }
 
     is_needed = marker_checks.depends_on(rota, id)
     choices = if is_needed {
