@@ -4,6 +4,7 @@ part proofs/plans
 import json { Json }
 import ./checks { Band, Checks }
 import ./exams { EssayId, Exam, Name }
+import ./progress { SecondScore }
 import ./risks { Risk }
 import ./rotas { Rota }
 import ./trades
@@ -24,6 +25,7 @@ pub data Plan {
   assigned_minutes: Map<Name, Int>,      // For all of the staff.
   waiting_appeals: List<WaitingAppeal>,  // Earliest first.
   missed_checks: List<MissedCheck>,
+  second_scores: List<SecondScore>,  // In order of id.
 }
 
 pub Plan is Json
@@ -212,6 +214,7 @@ pub fn make_plan(exam: Exam) -> Plan fails exams.Problem {
     assigned_minutes: assigned_minutes(rota),
     waiting_appeals: waiting_appeals(rota),
     missed_checks,
+    second_scores: progress.second_scores(exam),
   }
 }
 

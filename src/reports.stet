@@ -3,6 +3,7 @@ import unicode
 import ./checks { Band }
 import ./exams { Exam }
 import ./plans { Obstacle, Plan, Reason }
+import ./progress { SecondScore }
 import ./risks { Risk }
 
 pub fn report(exam: Exam, plan: Plan) -> Text {
@@ -12,6 +13,11 @@ pub fn report(exam: Exam, plan: Plan) -> Text {
     section("Appeals that have no reader", ["Essay", "Why"], waiting_rows(plan)),
     section("Checks that have no reader", ["Marker", "Band", "Why"], missed_rows(plan)),
     section("Readings", ["Reader", "Essay", "Marker", "Score", "Why"], reading_rows(exam, plan)),
+    section(
+      "Second scores",
+      ["Essay", "Marker", "Reader", "First", "Second", "Grade"],
+      second_score_rows(exam, plan),
+    ),
     section("Minutes", ["Reader", "Assigned", "Spare"], minute_rows(exam, plan)),
   ]
   sections.filter(text => not text.is_empty()).join("\n")
@@ -44,6 +50,21 @@ fn reading_rows(exam: Exam, plan: Plan) -> List<List<Text>> {
   rows.sorted()
 }
 
+fn second_score_rows(exam: Exam, plan: Plan) -> List<List<Text>> {
+  plan.second_scores.map(entry => {
+    marker = exam.essays[entry.essay].marker
+    reader = plan.readings[entry.essay].reader
+    [
+      entry.essay,
+      marker,
+      reader,
+      "{entry.first_score}",
+      "{entry.second_score}",
+      describe_grades(entry),
+    ]
+  })
+}
+
 fn minute_rows(exam: Exam, plan: Plan) -> List<List<Text>> {
   exam.spare_minutes.map((name, spare) => [name, "{plan.assigned_minutes[name]}", "{spare}"])
 }
@@ -59,6 +80,12 @@ fn describe_reason(reason: Reason) -> Text {
     :marker_check(band) => "check {describe_band(band)}"
     :grade_risk(risk) => describe_risk(risk)
   }
+}
+
+fn describe_grades(entry: SecondScore) -> Text {
+  first = entry.first_grade else "ungraded"
+  second = entry.second_grade else "ungraded"
+  if entry.first_grade == entry.second_grade { "stays {first}" } else { "{first} to {second}" }
 }
 
 fn describe_band(band: Band) -> Text {

@@ -1,4 +1,4 @@
-import ./samples { add_essay, exam_with_staff }
+import ./samples { add_essay, exam_with_staff, hand_out }
 
 fn report_of(exam: Exam) -> Text { report(exam, plans.make_plan(exam)) }
 
@@ -49,4 +49,23 @@ test "both counts in the first line have commas" {
   var exam = exam_with_staff([("Ann", 0), ("Bo", 10_000)])
   for number in 0..1_001 { add_essay(edit exam, "e{number}", "Ann", 59) }
   expect report_of(exam).starts_with("1,000 of 1,001 essays")
+}
+
+test "second scores say what became of each grade" {
+  var exam = exam_with_staff([("Ann", 0), ("Bo", 40)])
+  for (first, second) in [(79, 80), (40, 39), (60, 79), (10, 39)] {
+    add_essay(edit exam, "e{first}", "Ann", first)
+    hand_out(edit exam, "e{first}", "Bo", second)
+  }
+
+  expect report_of(exam).contains("""
+    Second scores
+    Essay  Marker  Reader  First  Second  Grade
+    e10    Ann     Bo      10     39      stays ungraded
+    e40    Ann     Bo      40     39      C to ungraded
+    e60    Ann     Bo      60     79      stays B
+    e79    Ann     Bo      79     80      B to A
+
+    Minutes
+    """)
 }

@@ -1,0 +1,63 @@
+// Says what has come of the readings that were handed out.
+import json { Json }
+import ./exams { EssayId, Exam, Name, Score }
+
+// A finished reading. A score below every boundary has no grade.
+pub data SecondScore {
+  essay: EssayId,
+  first_score: Score,
+  second_score: Score,
+  first_grade: Name?,
+  second_grade: Name?,
+}
+
+pub SecondScore is Json { writes_null = true }
+
+// The grade begins at or below the score, and no other begins between the two.
+pub spec fn is_grade_of(exam: Exam, score: Int, grade: Name?) -> Bool {
+  name = grade else return every _, lowest in exam.boundaries { score < lowest }
+  exam.boundaries.get(name) is some(start)
+    and start <= score
+    and every _, lowest in exam.boundaries { lowest <= start or score < lowest }
+}
+
+// It has the two scores of a finished reading, and their grades.
+pub spec fn SecondScore.is_of(self, exam: Exam) -> Bool {
+  exam.essays.get(@essay)?.score == @first_score
+    and exam.handed_out.get(@essay)?.second_score == @second_score
+    and is_grade_of(exam, @first_score, @first_grade)
+    and is_grade_of(exam, @second_score, @second_grade)
+}
+
+// The finished readings, in order of id.
+pub fn second_scores(exam: Exam) -> List<SecondScore> {
+  proved require exam.has_sound_handouts()
+  claim every entry in result { entry.is_of(exam) }
+  claim every id, handout in exam.handed_out {
+    if handout.is_finished() {
+      any entry in result { entry.essay == id }
+    }
+  }
+
+  var entries = List<SecondScore>()
+  for id in exam.handed_out.keys().sorted() {
+    second_score = exam.handed_out[id].second_score else continue
+    first_score = exam.essays[id].score
+    entries.push(SecondScore {
+      essay: id,
+      first_score,
+      second_score,
+      first_grade: grade_of(exam, first_score),
+      second_grade: grade_of(exam, second_score),
+    })
+  }
+
+  entries
+}
+
+fn grade_of(exam: Exam, score: Score) -> Name? {
+  claim is_grade_of(exam, score, result)
+
+  reached = exam.boundaries.entry_list().filter(boundary => boundary.value <= score)
+  reached.max_by(boundary => boundary.value)?.key
+}
