@@ -281,6 +281,22 @@ pub fn Checks.depends_on(self, rota: Rota, id: EssayId) -> Bool {
   })
 }
 
+// The essays of the band that `id` is in.
+pub fn Checks.band_around(self, id: EssayId) -> List<EssayId> {
+  spread = @by_marker.get(@exam.essays[id].marker) else return []
+  own_band = spread.band_of[id]
+  spread.band_of.filter_map((other, band) => if band == own_band { other } else { none })
+}
+
+// A check that could be given up if `id` were read, and leave its marker with as many bands
+// checked. That's the check of its own band, or if that band is unchecked, any of the marker's.
+pub fn Checks.spared_by(self, rota: Rota, id: EssayId) -> EssayId? {
+  spread = try @by_marker.get(@exam.essays[id].marker)
+  band = @band_around(id)
+  rivals = if band.any(other => rota.reader_of.has(other)) { band } else { spread.band_of.keys() }
+  rivals.first_where(other => rota.reader_of.has(other) and rota.may_give_way(other))
+}
+
 // The essays that could be read instead of `id`, and leave its marker with as many bands checked.
 // They're in order of risk.
 pub fn Checks.substitutes(self, rota: Rota, id: EssayId) -> List<EssayId> {

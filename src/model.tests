@@ -53,7 +53,8 @@ fn crowded_exam(seed: Int) -> Exam {
 // Hands out some of an exam's essays, with no regard to its plan.
 fn under_way(take exam: Exam, seed: Int) -> Exam {
   var rng = random.new(seed)
-  handout_chance = rng.float() * 0.6
+  handout_chance = rng.float()
+  finished_chance = rng.float().powi(2)
   var ids = exam.essays.keys(), minutes_left = copy exam.spare_minutes
   rng.shuffle(edit ids)
   for id in ids {
@@ -61,7 +62,8 @@ fn under_way(take exam: Exam, seed: Int) -> Exam {
     if readers.is_empty() or not rng.chance(handout_chance) { continue }
 
     reader = readers[rng.below(readers.size)]
-    if minutes_left[reader] >= exam.minutes_per_reading {
+    hand_out(edit exam, id, reader)
+    if rng.chance(finished_chance) and minutes_left[reader] >= exam.minutes_per_reading {
       minutes_left[reader] -= exam.minutes_per_reading
       hand_out(edit exam, id, reader, exam.essays[id].score - 9 + rng.below(19))
     }
@@ -223,6 +225,26 @@ fn is_at_least(counts: [Int], wanted: [Int]) -> Bool {
   true
 }
 
+// The finished readings, and each unfinished one in turn that some plan has room for, along with
+// those before it, the same appeals and the same numbers of checks.
+fn staying_readings(exam: Exam) -> Pins {
+  var pins = finished_readings(exam)
+  checked = fair_turns(exam)
+  possible = alternatives(exam).filter(chosen => checks_in_turn(exam, chosen) == checked)
+  for id in exam.appeals + plain_risks.order_of_risk(exam) {
+    handout = exam.handed_out.get(id) else continue
+    var wanted = copy pins
+    wanted[id] = handout.reader
+    if possible.any(
+      chosen => wanted.all((pinned, _) => chosen.has(pinned)) and fits(exam, wanted, chosen)
+    ) {
+      pins = wanted
+    }
+  }
+
+  pins
+}
+
 // No essay goes unread for the sake of a safer one, unless that's an appeal or is pinned, or its
 // marker would have fewer bands checked without it. This takes none of the plan's reasons on trust.
 fn expect_no_better_trade(exam: Exam, pins: Pins, plan: Plan) {
@@ -286,7 +308,7 @@ fn expect_true_risks(exam: Exam, plan: Plan) {
 fn expect_right_plan(exam: Exam) {
   plan = plans.make_plan(exam)
   expect_rules(exam, plan)
-  pins = finished_readings(exam)
+  pins = staying_readings(exam)
   for id, reader in pins { expect plan.readings.get(id)?.reader == reader }
   expect_best_choices(exam, pins, plan)
   expect checks_in_turn(exam, plan.readings.keys()) == fair_turns(exam)
@@ -324,4 +346,25 @@ test "the same holds for exams that change from run to run" (seed: Int) {
 test "the same holds for handouts that change from run to run" (seed: Int, handout_seed: Int) {
   expect_right_plan(under_way(small_exam(seed), handout_seed))
   expect_right_plan(under_way(crowded_exam(seed), handout_seed))
+}
+
+test "a plan that's handed out whole stays the same, whatever second scores come back" {
+  set_time_limit(120s)
+  for seed in 0..2000 {
+    var rng = random.new(seed + 1)
+    var exam = if seed % 2 == 0 { small_exam(seed) } else { crowded_exam(seed) }
+    first = plans.make_plan(under_way(exam, seed + 2))
+    finished_chance = rng.float()
+    for id, reading in first.readings {
+      is_finished =
+        first.second_scores.any(entry => entry.essay == id) or rng.chance(finished_chance)
+      hand_out(edit exam, id, reading.reader, if is_finished { rng.below(101) } else { none })
+    }
+
+    again = plans.make_plan(exam)
+    expect again.readings.map((id, reading) => (id, reading.reader))
+      == first.readings.map((id, reading) => (id, reading.reader))
+    expect again.waiting_appeals == first.waiting_appeals
+    expect again.missed_checks == first.missed_checks
+  }
 }

@@ -1,6 +1,6 @@
 // Works out risks slowly, from the rules in NOTES.md. It mustn't use anything of risks.stet, which
 // it's there to check.
-import ./exams { Disagreement, Exam }
+import ./exams { Disagreement, EssayId, Exam }
 
 // How many grades begin at or below a score.
 fn grade_level(exam: Exam, score: Int) -> Int {
@@ -82,7 +82,7 @@ pub fn chance(exam: Exam, id: Str) -> F64 {
 }
 
 // Every essay, with the one that's most at risk first.
-pub fn order_of_risk(exam: Exam) -> List<Text> {
+pub fn order_of_risk(exam: Exam) -> List<EssayId> {
   exam.essays.keys()
     .map(id => (-chance(exam, id), marks_to_cross(exam, id).abs(), id))
     .sorted_by(key => (key.0, key.1, key.2[..]))

@@ -4,6 +4,7 @@ part proofs/plans
 import json { Json }
 import ./checks { Band, Checks }
 import ./exams { EssayId, Exam, Name }
+import ./handouts
 import ./progress { SecondScore }
 import ./risks { Risk }
 import ./rotas { Rota }
@@ -87,9 +88,9 @@ pub spec fn has_check_for(exam: Exam, readings: Map<EssayId, Reading>, id: Str) 
   }
 }
 
-// Places the appeals, earliest first, then the checks on each marker, and then the essays whose
-// grades are likeliest to change. One that doesn't fit is passed over, since a later one may suit
-// other readers.
+// Around the readings that stay, it places the appeals, earliest first, then the checks on each
+// marker, and then the essays whose grades are likeliest to change. One that doesn't fit is passed
+// over, since a later one may suit other readers.
 pub fn make_plan(exam: Exam) -> Plan fails exams.Problem {
   // A sound exam is never refused, and a faulty one always is, for a fault that it really has.
   claim succeeds == exam.is_sound()
@@ -195,9 +196,9 @@ pub fn make_plan(exam: Exam) -> Plan fails exams.Problem {
   marker_checks = Checks(exam, ranking)
 
   var rota = Rota(exam)
-  place_all(edit rota, exam.appeals)
+  place_appeals(edit rota, marker_checks, ranking)
   spec after_appeals = rota
-  readers = copy rota.flexible  // Everybody else is taken up with appeals for good.
+  readers = copy rota.flexible  // Everybody else is taken up for good.
   marker_checks.place(edit rota)
   place_by_risk(edit rota, marker_checks, ranking, readers)
 
@@ -216,6 +217,21 @@ pub fn make_plan(exam: Exam) -> Plan fails exams.Problem {
     missed_checks,
     second_scores: progress.second_scores(exam),
   }
+}
+
+// Settles which unfinished readings stay, and places the appeals around them.
+fn place_appeals(edit rota: Rota, marker_checks: Checks, ranking: Map<EssayId, Risk>) {
+  exam = marker_checks.exam
+  place_all(edit rota, exam.appeals)
+  if exam.handed_out.all((_, handout) => handout.is_finished()) { return }
+
+  marker_checks.place(edit rota)
+  handouts.keep_unfinished(edit rota, marker_checks, ranking)
+
+  // That was a trial, whose readers and checks were chosen before it was known what would stay.
+  // What stays leaves room for the same appeals and as many checks, so they're found again.
+  rota.start_again()
+  place_all(edit rota, exam.appeals)
 }
 
 fn place_all(edit rota: Rota, ids: [EssayId]) {

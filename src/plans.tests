@@ -160,3 +160,39 @@ test "a second score shows which way its marker errs" {
   hand_out(edit exam, "e20", "Bo", 14)
   expect make_plan(exam).readings.keys() == ["e20", "e61"]
 }
+
+test "an unfinished reading stays, even if a riskier essay goes unread" {
+  var exam = exam_of([5, 59], readings: 1)
+  exam.checks_per_marker = each(0, 1)
+  hand_out(edit exam, "e5", "Bo")
+  expect make_plan(exam).readings.keys() == ["e5"]
+}
+
+test "a late appeal takes the time of the safest unfinished reading" {
+  var exam = exam_of([5, 30, 59], readings: 2)
+  for id in ["e30", "e59"] { hand_out(edit exam, id, "Bo") }
+  exam.appeals = ["e5"]
+  expect make_plan(exam).readings.keys() == ["e5", "e59"]
+}
+
+test "an unfinished appeal gives way to an earlier one" {
+  var exam = exam_of([5, 59], readings: 1)
+  hand_out(edit exam, "e59", "Bo")
+  exam.appeals = ["e5", "e59"]
+  expect make_plan(exam).readings.keys() == ["e5"]
+}
+
+test "an unfinished reading may check a different band from the one that would have been chosen" {
+  var exam = exam_of([5, 30, 59], readings: 2)
+  exam.checks_per_marker = 3
+  hand_out(edit exam, "e5", "Bo")
+  expect choices(make_plan(exam)) == ["e5: check 1/3", "e59: check 3/3 grade_risk"]
+}
+
+test "a late appeal goes to whoever has the most time left after the readings that stay" {
+  var exam = exam_of([5, 30, 59], readings: 3)
+  exam.spare_minutes["Cy"] = 20
+  for id in ["e30", "e59"] { hand_out(edit exam, id, "Bo") }
+  exam.appeals = ["e5"]
+  expect make_plan(exam).readings.map((_, reading) => reading.reader) == ["Bo", "Cy", "Bo"]
+}

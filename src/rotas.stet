@@ -19,7 +19,7 @@ pub type Rota {
 
   // The readers who might still take an essay, if need be by passing another on. Once a search has
   // failed to free any of a reader's time, no later one could, so they aren't asked again until a
-  // reading is traded.
+  // reading is traded or the rota is reopened.
   pub readonly flexible: Set<Name>,
 }
   claim every id: EssayId { @appealed.has(id) == @exam.appeals.has(id) }
@@ -195,6 +195,50 @@ pub fn Rota.trade(edit self, id: EssayId, choices: [EssayId], readers: Set<Name>
 
   @assign(id, reader)
   false
+}
+
+// Makes everybody with spare minutes flexible again, so that readings can be kept or given up.
+pub fn Rota.reopen(edit self) {
+  staff = @exam.spare_minutes.keys()
+  @flexible = Set.of(staff.filter(name => @openings.has(name) or @piles.has(name)))
+}
+
+// Has `id` stay with the reader that it was handed to, in place of any `spared` reading, and
+// returns whether there was room. Room is made as in `place_one_of`, with no substitute from
+// `excluded`.
+pub fn Rota.keep(
+  edit self,
+  id: EssayId,
+  spared: EssayId?,
+  excluded: [EssayId],
+  substitutes: pure fn(Rota, EssayId) -> List<EssayId>,
+) -> Bool {
+  reader = copy @exam.handed_out[id].reader
+  if not @flexible.has(reader) { return false }
+
+  given_up = spared.map(essay => Opening { essay, reader: @reader_of[essay] })
+  if given_up is some(opening) { @release(opening.essay) }
+
+  if not @openings.has(reader) {
+    var search = Search { unasked: @flexible, offered: Set.of(excluded) }
+    search.unasked.swap_remove(reader)
+    search.offered.add(id)
+    if not @free_time_of(reader, edit search, substitutes) {
+      if given_up is some(opening) { @assign(opening.essay, opening.reader) }
+      return false
+    }
+  }
+
+  @assign(id, reader)
+  @staying.add(id)
+  true
+}
+
+// Gives up every reading but those that stay.
+pub fn Rota.start_again(edit self) {
+  for id in @reader_of.keys() {
+    if not @staying.has(id) { @release(id) }
+  }
 }
 
 // What one search has been through, so that it doesn't go round in circles.

@@ -1,0 +1,29 @@
+// Decides which unfinished readings stay with the readers that they were handed to.
+//
+// It works on a trial rota, which has the appeals and the checks and nothing optional. A reading
+// can stay exactly when that rota can be rearranged around it, and lose neither.
+import ./checks { Checks }
+import ./exams { EssayId, Name }
+import ./risks { Risk }
+import ./rotas { Rota }
+
+// Takes the unfinished readings in turn: appeals first, earliest first, and then the rest by rank.
+pub fn keep_unfinished(edit trial: Rota, marker_checks: Checks, ranking: Map<EssayId, Risk>) {
+  in_turn = trial.appealed.keys() + ranking.keys().filter(id => not trial.appealed.has(id))
+
+  // Those who couldn't take a reading unless another was given up, and so never will.
+  var full = Set<Name>()
+  trial.reopen()
+  for id in in_turn {
+    handout = trial.exam.handed_out.get(id) else continue
+    if trial.staying.has(id) { continue }
+
+    spared = if trial.reader_of.has(id) { id } else { marker_checks.spared_by(trial, id) }
+    if spared is none and full.has(handout.reader) { continue }
+
+    // This reading will cover its band, so no other check may move there.
+    covered = marker_checks.band_around(id)
+    stays = trial.keep(id, spared, covered, (now, held) => marker_checks.substitutes(now, held))
+    if not stays and spared is none { full.add(handout.reader) }
+  }
+}
