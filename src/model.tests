@@ -305,6 +305,25 @@ fn expect_true_risks(exam: Exam, plan: Plan) {
   }
 }
 
+// Making the changes turns what was handed out into the plan, and none of them is idle.
+fn expect_true_changes(exam: Exam, plan: Plan) {
+  if exam.handed_out.is_empty() {
+    expect plan.changes.is_empty()
+    return
+  }
+
+  var reader_of = Map.of_pairs(exam.handed_out.map((id, handout) => (id, handout.reader)))
+  for change in plan.changes {
+    expect reader_of.swap_remove(change.essay) == change.old_reader
+    expect change.new_reader != change.old_reader
+    if change.new_reader is some(reader) { reader_of[change.essay] = reader }
+  }
+
+  expect reader_of == Map.of_pairs(plan.readings.map((id, reading) => (id, reading.reader)))
+  ids = plan.changes.map(change => change.essay)
+  expect ids == Set.of(ids).keys().sorted()
+}
+
 fn expect_right_plan(exam: Exam) {
   plan = plans.make_plan(exam)
   expect_rules(exam, plan)
@@ -315,6 +334,8 @@ fn expect_right_plan(exam: Exam) {
   expect_no_better_trade(exam, pins, plan)
   expect_true_checks(exam, plan)
   expect_true_risks(exam, plan)
+  expect_true_changes(exam, plan)
+  expect plan.second_scores.map(entry => entry.essay) == finished_readings(exam).keys().sorted()
   for appeal in plan.waiting_appeals { expect appeal.obstacle == obstacle_to(exam, [appeal.essay]) }
 }
 
@@ -364,6 +385,7 @@ test "a plan that's handed out whole stays the same, whatever second scores come
     again = plans.make_plan(exam)
     expect again.readings.map((id, reading) => (id, reading.reader))
       == first.readings.map((id, reading) => (id, reading.reader))
+    expect again.changes.is_empty()
     expect again.waiting_appeals == first.waiting_appeals
     expect again.missed_checks == first.missed_checks
   }

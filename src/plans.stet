@@ -5,7 +5,7 @@ import json { Json }
 import ./checks { Band, Checks }
 import ./exams { EssayId, Exam, Name }
 import ./handouts
-import ./progress { SecondScore }
+import ./progress { Change, SecondScore }
 import ./risks { Risk }
 import ./rotas { Rota }
 import ./trades
@@ -26,6 +26,7 @@ pub data Plan {
   assigned_minutes: Map<Name, Int>,      // For all of the staff.
   waiting_appeals: List<WaitingAppeal>,  // Earliest first.
   missed_checks: List<MissedCheck>,
+  changes: List<Change>,             // In order of id.
   second_scores: List<SecondScore>,  // In order of id.
 }
 
@@ -215,6 +216,7 @@ pub fn make_plan(exam: Exam) -> Plan fails exams.Problem {
     assigned_minutes: assigned_minutes(rota),
     waiting_appeals: waiting_appeals(rota),
     missed_checks,
+    changes: progress.changes(exam, rota.reader_of),
     second_scores: progress.second_scores(exam),
   }
 }

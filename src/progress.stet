@@ -2,6 +2,26 @@
 import json { Json }
 import ./exams { EssayId, Exam, Name, Score }
 
+// An essay whose reader isn't as handed out.
+pub data Change { essay: EssayId, old_reader: Name?, new_reader: Name? }
+
+pub Change is Json { writes_null = true }
+
+// How the readers in `reader_of` differ from those handed out, in order of id. A first plan has no
+// changes.
+pub fn changes(exam: Exam, reader_of: Map<EssayId, Name>) -> List<Change> {
+  if exam.handed_out.is_empty() { return [] }
+
+  var entries = List<Change>()
+  for id in exam.essays.keys().sorted() {
+    old_reader = exam.handed_out.get(id)?.reader
+    new_reader = reader_of.get(id)
+    if old_reader != new_reader { entries.push(Change { essay: id, old_reader, new_reader }) }
+  }
+
+  entries
+}
+
 // A finished reading. A score below every boundary has no grade.
 pub data SecondScore {
   essay: EssayId,

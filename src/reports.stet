@@ -3,7 +3,7 @@ import unicode
 import ./checks { Band }
 import ./exams { Exam }
 import ./plans { Obstacle, Plan, Reason }
-import ./progress { SecondScore }
+import ./progress { Change, SecondScore }
 import ./risks { Risk }
 
 pub fn report(exam: Exam, plan: Plan) -> Text {
@@ -12,6 +12,7 @@ pub fn report(exam: Exam, plan: Plan) -> Text {
     "{plan.readings.size.with_commas()} of {essays} will be read again.\n",
     section("Appeals that have no reader", ["Essay", "Why"], waiting_rows(plan)),
     section("Checks that have no reader", ["Marker", "Band", "Why"], missed_rows(plan)),
+    section("Changes", ["Essay", "Change"], change_rows(plan)),
     section("Readings", ["Reader", "Essay", "Marker", "Score", "Why"], reading_rows(exam, plan)),
     section(
       "Second scores",
@@ -37,6 +38,10 @@ fn missed_rows(plan: Plan) -> List<List<Text>> {
   plan.missed_checks.map(missed => {
     [missed.band.marker, describe_band(missed.band), describe_obstacle(missed.obstacle)]
   })
+}
+
+fn change_rows(plan: Plan) -> List<List<Text>> {
+  plan.changes.map(change => [change.essay, describe_change(change)])
 }
 
 // Each reader's essays are together, ready to hand out.
@@ -79,6 +84,15 @@ fn describe_reason(reason: Reason) -> Text {
     :appeal => "appeal"
     :marker_check(band) => "check {describe_band(band)}"
     :grade_risk(risk) => describe_risk(risk)
+  }
+}
+
+fn describe_change(change: Change) -> Text {
+  match (change.old_reader, change.new_reader) {
+    (some(from), some(to)) => "pass from {from} to {to}"
+    (some(from), none) => "take back from {from}"
+    (none, some(to)) => "give to {to}"
+    (none, none) => panic("a change has an old reader or a new one")
   }
 }
 

@@ -69,3 +69,22 @@ test "second scores say what became of each grade" {
     Minutes
     """)
 }
+
+test "changes come between what didn't fit and the readings" {
+  var exam = exam_with_staff([("Ann", 0), ("Bo", 0), ("Cy", 20)])
+  for id in ["e4", "e3", "e2", "e1"] { add_essay(edit exam, id, "Ann", 50) }
+  exam.appeals = ["e3", "e1", "e4"]
+  hand_out(edit exam, "e3", "Bo")
+  hand_out(edit exam, "e2", "Cy")
+  expect report_of(exam).contains("""
+    e4     nobody who may read it has time left
+
+    Changes
+    Essay  Change
+    e1     give to Cy
+    e2     take back from Cy
+    e3     pass from Bo to Cy
+
+    Readings
+    """)
+}
