@@ -1,6 +1,7 @@
 // These tests run the real main on a simulated machine.
 import tasks
 import server/scenarios { CommandResult, run_command, start_command }
+import ./samples { add_essay, exam_with_staff, hand_out }
 
 const example_bytes: [u8] = embed "../examples/history.json"
 
@@ -113,5 +114,305 @@ test "a reader that goes away ends the tool with 141" with scenarios {
     process = start_command("exam.json")
     process.close_output()
     expect process.wait_for_exit(1m) == 141
+  })
+}
+
+// Its essays are E1, E2 and so on, each with a marker and a score.
+fn exam_out_of_50(staff: [(Str, Int)], checks_per_marker: Int, essays: [(Str, Int)]) -> Exam {
+  var exam = exam_with_staff(staff, checks_per_marker)
+  exam.max_score = 50
+  exam.boundaries = Map.of_pairs([("A", 40), ("B", 32), ("C", 24)])
+  exam.minutes_per_reading = 15
+  for index, (marker, score) in essays { add_essay(edit exam, "E{index + 1}", marker, score) }
+  exam
+}
+
+fn expect_run(exam: Exam, expected: CommandResult, args: Str = "-") {
+  with_tool(() => {
+    expect run_command(args, input: json.encode(exam)) == expected
+  })
+}
+
+test "a plan that's handed out whole stays the same as scores come back" with scenarios {
+  var exam = json.decode<Exam>(example())
+  hand_out(edit exam, "H01", "Cy", 19)
+  hand_out(edit exam, "H04", "Cy", 42)
+  hand_out(edit exam, "H06", "Ann", 40)
+  hand_out(edit exam, "H07", "Bo", 24)
+  hand_out(edit exam, "H08", "Ann")
+  hand_out(edit exam, "H10", "Bo")
+  report = """
+    6 of 10 essays will be read again.
+
+    Readings
+    Reader  Essay  Marker  Score  Why
+    Ann     H06    Bo      40     check 2 of 2 (scores 31-46); 39% risk (-1 loses A)
+    Ann     H08    Bo      28     3% risk (+4 gains B)
+    Bo      H07    Ann     22     check 1 of 2 (scores 12-22); 50% risk (+2 gains C)
+    Bo      H10    Ann     30     50% risk (+2 gains B)
+    Cy      H01    Bo      18     appeal; check 1 of 2 (scores 18-28)
+    Cy      H04    Ann     39     appeal; check 2 of 2 (scores 30-39); 67% risk (+1 gains A)
+
+    Second scores
+    Essay  Marker  Reader  First  Second  Grade
+    H01    Bo      Cy      18     19      stays ungraded
+    H04    Ann     Cy      39     42      B to A
+    H06    Bo      Ann     40     40      stays A
+    H07    Ann     Bo      22     24      ungraded to C
+
+    Minutes
+    Reader  Assigned  Spare
+    Ann     30        30
+    Bo      30        30
+    Cy      30        40
+
+    """
+
+  expect_run(exam, CommandResult { stdout: report })
+}
+
+test "a late appeal takes the place of the check that it makes needless" with scenarios {
+  var exam = exam_out_of_50([("Ann", 0), ("Bo", 45)], 2, [
+    ("Ann", 10),
+    ("Ann", 15),
+    ("Ann", 20),
+    ("Ann", 30),
+    ("Ann", 39),
+    ("Ann", 47),
+  ])
+  exam.appeals = ["E6"]
+  hand_out(edit exam, "E1", "Bo")
+  hand_out(edit exam, "E4", "Bo")
+  hand_out(edit exam, "E5", "Bo")
+  report = """
+    3 of 6 essays will be read again.
+
+    Changes
+    Essay  Change
+    E4     take back from Bo
+    E6     give to Bo
+
+    Readings
+    Reader  Essay  Marker  Score  Why
+    Bo      E1     Ann     10     check 1 of 2 (scores 10-20)
+    Bo      E5     Ann     39     42% risk (+1 gains A)
+    Bo      E6     Ann     47     appeal; check 2 of 2 (scores 30-47)
+
+    Minutes
+    Reader  Assigned  Spare
+    Ann     0         0
+    Bo      45        45
+
+    """
+
+  expect_run(exam, CommandResult { stdout: report })
+}
+
+test "an appeal is passed on when its reader's time is cut" with scenarios {
+  var exam = json.decode<Exam>(example())
+  exam.spare_minutes["Cy"] = 15
+  exam.teachers["Ola"] = []
+  hand_out(edit exam, "H01", "Cy")
+  hand_out(edit exam, "H04", "Cy", 42)
+  hand_out(edit exam, "H06", "Ann")
+  hand_out(edit exam, "H07", "Bo")
+  hand_out(edit exam, "H08", "Ann")
+  hand_out(edit exam, "H10", "Bo")
+  report = """
+    5 of 10 essays will be read again.
+
+    Changes
+    Essay  Change
+    H01    pass from Cy to Ann
+    H08    take back from Ann
+
+    Readings
+    Reader  Essay  Marker  Score  Why
+    Ann     H01    Bo      18     appeal; check 1 of 2 (scores 18-28)
+    Ann     H06    Bo      40     check 2 of 2 (scores 31-46); 44% risk (-1 loses A)
+    Bo      H07    Ann     22     check 1 of 2 (scores 12-22); 49% risk (+2 gains C)
+    Bo      H10    Ann     30     49% risk (+2 gains B)
+    Cy      H04    Ann     39     appeal; check 2 of 2 (scores 30-39); 64% risk (+1 gains A)
+
+    Second scores
+    Essay  Marker  Reader  First  Second  Grade
+    H04    Ann     Cy      39     42      B to A
+
+    Minutes
+    Reader  Assigned  Spare
+    Ann     30        30
+    Bo      30        30
+    Cy      15        15
+
+    """
+
+  expect_run(exam, CommandResult { stdout: report })
+}
+
+test "an earlier appeal waits when finished readings have taken the time" with scenarios {
+  var exam = exam_out_of_50([("Ann", 0), ("Bo", 30)], 1, [("Ann", 24), ("Ann", 31), ("Ann", 36)])
+  exam.appeals = ["E3", "E2"]
+  hand_out(edit exam, "E1", "Bo", 22)
+  hand_out(edit exam, "E2", "Bo", 31)
+  report = """
+    2 of 3 essays will be read again.
+
+    Appeals that have no reader
+    Essay  Why
+    E3     nobody who may read it has time left
+
+    Readings
+    Reader  Essay  Marker  Score  Why
+    Bo      E1     Ann     24     47% risk (-1 loses C)
+    Bo      E2     Ann     31     appeal; check 1 of 1 (scores 24-36); 33% risk (+1 gains B)
+
+    Second scores
+    Essay  Marker  Reader  First  Second  Grade
+    E1     Ann     Bo      24     22      C to ungraded
+    E2     Ann     Bo      31     31      stays C
+
+    Minutes
+    Reader  Assigned  Spare
+    Ann     0         0
+    Bo      30        30
+
+    """
+
+  expect_run(exam, CommandResult { exit_code: 1, stdout: report })
+}
+
+test "the time that's left goes by the new risks, and a safe reading stays" with scenarios {
+  var exam = exam_out_of_50([("Ann", 0), ("Bo", 0), ("Cy", 60)], 0, [
+    ("Ann", 25),
+    ("Ann", 37),
+    ("Bo", 38),
+    ("Bo", 12),
+    ("Ann", 33),
+  ])
+  hand_out(edit exam, "E1", "Cy", 31)
+  hand_out(edit exam, "E5", "Cy", 39)
+  hand_out(edit exam, "E4", "Cy")
+  report = """
+    4 of 5 essays will be read again.
+
+    Changes
+    Essay  Change
+    E2     give to Cy
+
+    Readings
+    Reader  Essay  Marker  Score  Why
+    Cy      E1     Ann     25     36% risk (-2 loses C)
+    Cy      E2     Ann     37     50% risk (+3 gains A)
+    Cy      E4     Bo      12     0% risk (+12 gains C)
+    Cy      E5     Ann     33     36% risk (-2 loses B)
+
+    Second scores
+    Essay  Marker  Reader  First  Second  Grade
+    E1     Ann     Cy      25     31      stays C
+    E5     Ann     Cy      33     39      stays B
+
+    Minutes
+    Reader  Assigned  Spare
+    Ann     0         0
+    Bo      0         0
+    Cy      60        60
+
+    """
+
+  expect_run(exam, CommandResult { stdout: report })
+}
+
+test "the JSON ends with the changes and the second scores" with scenarios {
+  var exam = exam_out_of_50([("Ann", 0), ("Bo", 30)], 0, [
+    ("Ann", 20),
+    ("Ann", 12),
+    ("Ann", 39),
+    ("Ann", 31),
+  ])
+  exam.appeals = ["E1", "E2"]
+  hand_out(edit exam, "E1", "Bo", 24)
+  hand_out(edit exam, "E3", "Bo")
+  plan = """
+    \{
+      "readings": \{
+        "E1": \{
+          "reader": "Bo",
+          "reasons": [
+            \{
+              "type": "appeal"
+            }
+          ]
+        },
+        "E2": \{
+          "reader": "Bo",
+          "reasons": [
+            \{
+              "type": "appeal"
+            }
+          ]
+        }
+      },
+      "assigned_minutes": \{
+        "Ann": 0,
+        "Bo": 30
+      },
+      "waiting_appeals": [],
+      "missed_checks": [],
+      "changes": [
+        \{
+          "essay": "E2",
+          "old_reader": null,
+          "new_reader": "Bo"
+        },
+        \{
+          "essay": "E3",
+          "old_reader": "Bo",
+          "new_reader": null
+        }
+      ],
+      "second_scores": [
+        \{
+          "essay": "E1",
+          "first_score": 20,
+          "second_score": 24,
+          "first_grade": null,
+          "second_grade": "C"
+        }
+      ]
+    }
+
+    """
+
+  expect_run(exam, CommandResult { stdout: plan }, "--json -")
+}
+
+test "a reading that was handed to the student's teacher is refused" with scenarios {
+  var exam = json.decode<Exam>(example())
+  hand_out(edit exam, "H01", "Cy")
+  hand_out(edit exam, "H06", "Ann")
+  hand_out(edit exam, "H07", "Cy")
+  hand_out(edit exam, "H08", "Ann")
+  hand_out(edit exam, "H10", "Bo")
+  expect_run(exam, refusal("essay H07: reader Cy marked it or teaches its student"))
+}
+
+test "finished readings that exceed their reader's minutes are refused" with scenarios {
+  var exam = json.decode<Exam>(example())
+  exam.spare_minutes["Cy"] = 29
+  hand_out(edit exam, "H01", "Cy", 19)
+  hand_out(edit exam, "H04", "Cy", 42)
+  hand_out(edit exam, "H06", "Ann")
+  hand_out(edit exam, "H07", "Bo")
+  hand_out(edit exam, "H08", "Ann")
+  hand_out(edit exam, "H10", "Bo")
+  expect_run(exam, refusal("reader Cy: the finished readings take more than their spare_minutes"))
+}
+
+test "an empty handed_out is the same as none, and the JSON still has both lists" with scenarios {
+  with_tool(() => {
+    expect run_changed(`"appeals"`, `"handed_out": {}, "appeals"`)
+      == CommandResult { stdout: example_report }
+    expect run_command("--json exam.json").stdout
+      .ends_with("  \"changes\": [],\n  \"second_scores\": []\n}\n")
   })
 }
