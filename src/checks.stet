@@ -70,8 +70,9 @@ pub spec fn Band.has_members(self, exam: Exam, ids: [EssayId]) -> Bool {
   @is_of(exam) and every id: EssayId { ids.has(id) == @holds(exam, id) }
 }
 
-// One marker's work. `band_of` has each essay's position in `bands`, in order of risk.
-type Spread { bands: List<Band>, band_of: Map<EssayId, Int> }
+// One marker's work. `band_of` has each essay's position in `bands`, and `members` has each band's
+// essays. Both are in order of risk.
+type Spread { bands: List<Band>, band_of: Map<EssayId, Int>, members: List<List<EssayId>> }
 
 spec fn Spread.is_of(self, exam: Exam, marker: Str) -> Bool {
   every index, band in @bands {
@@ -80,6 +81,10 @@ spec fn Spread.is_of(self, exam: Exam, marker: Str) -> Bool {
     and every id: EssayId { @band_of.has(id) == is_marked_by(exam, id, marker) }
     and every id, index in @band_of {
       0 <= index < @bands.size and band_number(exam, id) == index + 1
+    }
+    and @members.size == @bands.size
+    and every index, ids in @members {
+      every id: EssayId { ids.has(id) == (@band_of.get(id) == index) }
     }
 }
 
@@ -162,7 +167,29 @@ fn Spread.new(exam: Exam, marker: Name, by_risk: [EssayId]) -> Spread {
     bands.push(Band { marker, number: index + 1, out_of, lowest_score, highest_score })
   }
 
-  Spread { bands, band_of }
+  Spread { bands, band_of, members: members_by_band(band_of, out_of) }
+}
+
+fn members_by_band(band_of: Map<EssayId, Int>, out_of: Size) -> List<List<EssayId>> {
+  proved require every _, index in band_of { 0 <= index < out_of }
+  claim result.size == out_of
+  claim every index, ids in result {
+    every id: EssayId { ids.has(id) == (band_of.get(id) == index) }
+  }
+
+  var members = List.filled(out_of, List<EssayId>())
+  for id, index in band_of {
+    invariant members.size == out_of
+    invariant every at, ids in members {
+      every other: EssayId {
+        ids.has(other) == (band_of.get(other) == at and not _rest.has(other))
+      }
+    }
+
+    members[index].push(id)
+  }
+
+  members
 }
 
 // How many of `size` essays are in the first `count` of `out_of` bands.
@@ -251,7 +278,7 @@ fn Checks.take_turn(self, marker: Name, round: Int, edit rota: Rota) -> Bool {
     if essay.marker == marker { choices.has(id) == not is_covered(before, id) }
   }
 
-  is_placed = rota.place_one_of(choices, (now, id) => @substitutes(now, id))
+  is_placed = rota.place_one_of(choices, (now, id, is_repeat) => @substitutes(now, id, is_repeat))
   prove every id, _ in before.reader_of {
     rota.reader_of.has(id) or any other, _ in rota.reader_of {
       not before.reader_of.has(other) and may_replace(before, other, id)
@@ -284,8 +311,7 @@ pub fn Checks.depends_on(self, rota: Rota, id: EssayId) -> Bool {
 // The essays of the band that `id` is in.
 pub fn Checks.band_around(self, id: EssayId) -> List<EssayId> {
   spread = @by_marker.get(@exam.essays[id].marker) else return []
-  own_band = spread.band_of[id]
-  spread.band_of.filter_map((other, band) => if band == own_band { other } else { none })
+  spread.members[spread.band_of[id]]
 }
 
 // A check that could be given up if `id` were read, and leave its marker with as many bands
@@ -298,13 +324,16 @@ pub fn Checks.spared_by(self, rota: Rota, id: EssayId) -> EssayId? {
 }
 
 // The essays that could be read instead of `id`, and leave its marker with as many bands checked.
-// They're in order of risk.
-pub fn Checks.substitutes(self, rota: Rota, id: EssayId) -> List<EssayId> {
+// They're in order of risk. A repeat leaves out the unchecked bands, which are the same for all of
+// a marker's essays, so that a search goes through them only once.
+pub fn Checks.substitutes(self, rota: Rota, id: EssayId, is_repeat: Bool = false) -> List<EssayId> {
   claim if identical(@exam, rota.exam) {
     every other in result { may_replace(rota, other, id) }
   }
 
   spread = @by_marker[rota.exam.essays[id].marker]
+  if is_repeat { return spread.members[spread.band_of[id]] }
+
   var checked = spread.checked_bands(rota)
   checked.swap_remove(spread.band_of[id])
   spread.essays_outside(checked)
@@ -354,18 +383,7 @@ fn Spread.bands_with_members(self, exam: Exam, marker: Name) -> List<(Band, List
     essay.marker != marker or any entry in result { entry.0.holds(exam, id) }
   }
 
-  var bands = @bands.map(band => (band, List<EssayId>()))
-  for id, index in @band_of {
-    invariant bands.size == @bands.size
-    invariant every at, entry in bands {
-      entry.0 == @bands[at] and every other: EssayId {
-        entry.1.has(other) == (@band_of.get(other) == at and not _rest.has(other))
-      }
-    }
-
-    bands[index].1.push(id)
-  }
-
+  bands = List.filled_by(@bands.size, index => (@bands[index], @members[index]))
   prove every id, index in @band_of { bands[index].0.holds(exam, id) }
   bands
 }

@@ -23,7 +23,10 @@ pub fn keep_unfinished(edit trial: Rota, marker_checks: Checks, ranking: Map<Ess
 
     // This reading will cover its band, so no other check may move there.
     covered = marker_checks.band_around(id)
-    stays = trial.keep(id, spared, covered, (now, held) => marker_checks.substitutes(now, held))
+    stays = trial.keep(id, spared, covered, (now, held, is_repeat) => {
+      marker_checks.substitutes(now, held, is_repeat)
+    })
+
     if not stays and spared is none { full.add(handout.reader) }
   }
 }

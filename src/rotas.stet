@@ -75,11 +75,13 @@ pub spec fn Rota.keeps_readings_of(self, earlier: Rota) -> Bool {
 pub spec fn Rota.makes_up_for_losses(
   self,
   earlier: Rota,
-  substitutes: fn(Rota, EssayId) -> List<EssayId>,
+  substitutes: fn(Rota, EssayId, Bool) -> List<EssayId>,
 ) -> Bool {
   every id, _ in earlier.reader_of {
-    @reader_of.has(id) or any other in substitutes(earlier, id) {
-      @reader_of.has(other) and not earlier.reader_of.has(other)
+    @reader_of.has(id) or any is_repeat: Bool {
+      any other in substitutes(earlier, id, is_repeat) {
+        @reader_of.has(other) and not earlier.reader_of.has(other)
+      }
     }
   }
 }
@@ -135,18 +137,21 @@ pub fn Rota.place(edit self, id: EssayId) -> Bool {
   claim if result { @reader_of.has(id) } else { @has_ruled_out(id) }
   claim if (old self).has_only_appeals() and @exam.appeals.has(id) { @has_only_appeals() }
 
-  @reader_of.has(id) or @place_one_of([id], (_, _) => [])
+  @reader_of.has(id) or @place_one_of([id], (_, _, _) => [])
 }
 
 // Adds a reading of the first of `choices` that's unread and can be made to fit, and returns
 // whether there was one. To make room, an essay that has no appeal and isn't staying may give way
 // to one of its `substitutes`, which are the essays that would serve as well.
 //
+// `substitutes` is told whether this search has asked it about the same marker before. If so, it
+// needn't repeat the essays that it gave then.
+//
 // A failure is remembered in `flexible`, so a later call shouldn't allow more substitutes than it.
 pub fn Rota.place_one_of(
   edit self,
   choices: [EssayId],
-  substitutes: pure fn(Rota, EssayId) -> List<EssayId>,
+  substitutes: pure fn(Rota, EssayId, Bool) -> List<EssayId>,
 ) -> Bool {
   claim @builds_on(old self) and @makes_up_for_losses(old self, substitutes)
   claim if result {
@@ -191,7 +196,7 @@ pub fn Rota.trade(edit self, id: EssayId, choices: [EssayId], readers: Set<Name>
   reader = copy @reader_of[id]
   @flexible = readers
   @release(id)
-  if @place_one_of(choices, (_, _) => []) { return true }
+  if @place_one_of(choices, (_, _, _) => []) { return true }
 
   @assign(id, reader)
   false
@@ -211,7 +216,7 @@ pub fn Rota.keep(
   id: EssayId,
   spared: EssayId?,
   excluded: [EssayId],
-  substitutes: pure fn(Rota, EssayId) -> List<EssayId>,
+  substitutes: pure fn(Rota, EssayId, Bool) -> List<EssayId>,
 ) -> Bool {
   reader = copy @exam.handed_out[id].reader
   if not @flexible.has(reader) { return false }
@@ -242,7 +247,7 @@ pub fn Rota.start_again(edit self) {
 }
 
 // What one search has been through, so that it doesn't go round in circles.
-type Search { unasked: Set<Name>, offered: Set<EssayId> }
+type Search { unasked: Set<Name>, offered: Set<EssayId>, markers: Set<Name> = Set() }
 
 // Returns those of `ids` that are unread and new to this search.
 fn Search.offer(edit self, ids: [EssayId], reader_of: Map<EssayId, Name>) -> List<EssayId> {
@@ -291,7 +296,7 @@ fn Rota.make_room(
   edit self,
   choices: [EssayId],
   edit search: Search,
-  substitutes: pure fn(Rota, EssayId) -> List<EssayId>,
+  substitutes: pure fn(Rota, EssayId, Bool) -> List<EssayId>,
 ) -> Opening? {
   proved require every reader in search.unasked { @flexible.has(reader) }
   decreases (search.unasked.size, 0)
@@ -344,7 +349,7 @@ fn Rota.free_time_of(
   edit self,
   reader: Name,
   edit search: Search,
-  substitutes: pure fn(Rota, EssayId) -> List<EssayId>,
+  substitutes: pure fn(Rota, EssayId, Bool) -> List<EssayId>,
 ) -> Bool {
   proved require every other in search.unasked { @flexible.has(other) }
   proved require @flexible.has(reader) and not search.unasked.has(reader)
@@ -364,7 +369,11 @@ fn Rota.free_time_of(
     if @staying.has(held) { continue }
 
     var choices: List<EssayId> = [held]
-    if not @appealed.has(held) { choices += search.offer(substitutes(self, held), @reader_of) }
+    if not @appealed.has(held) {
+      is_repeat = not search.markers.add(@exam.essays[held].marker)
+      choices += search.offer(substitutes(self, held, is_repeat), @reader_of)
+    }
+
     spec current = search
     prove current.follows(old search, self) and @reader_of.get(held) == reader
     prove every id in choices {
@@ -383,7 +392,8 @@ fn Rota.free_time_of(
         and not (old @reader_of).has(opening.essay)
         and not (old search).offered.has(opening.essay)
         and not @appealed.has(held))
-    prove opening.essay == held or substitutes(old self, held).has(opening.essay)
+    prove opening.essay == held
+      or any is_repeat: Bool { substitutes(old self, held, is_repeat).has(opening.essay) }
     prove @makes_up_for_losses(old self, substitutes)
     spec with_room = self
     @release(held)

@@ -64,7 +64,7 @@ test "of several choices, only the first that fits is read" {
   for id in ["e2", "e3"] { add_essay(edit exam, id, "Ann", 50) }
 
   var rota = Rota(exam)
-  expect rota.place_one_of(["e1", "e2", "e3"], (_, _) => [])
+  expect rota.place_one_of(["e1", "e2", "e3"], (_, _, _) => [])
   expect rota.reader_of.keys() == ["e2"]
 }
 
@@ -77,7 +77,7 @@ test "an essay gives way to a substitute, unless it's appealed" {
 
   var rota = Rota(exam)
   expect rota.place("first")
-  expect rota.place_one_of(["later"], (_, _) => ["substitute"]) == not is_appealed
+  expect rota.place_one_of(["later"], (_, _, _) => ["substitute"]) == not is_appealed
   expected = if is_appealed { "first" } else { "later substitute" }
   expect rota.reader_of.keys().sorted().join(" ") == expected
 }

@@ -32,6 +32,7 @@ def make_exam(spare_minutes, marker_of, teachers_of, appeal_count, checks_per_ma
             {"marker": marker_of(n), "first_score": 50, "second_score": rng.randint(44, 58)}
             for n in range(size // 10)
         ],
+        "handed_out": {},
     }
 
 
@@ -40,6 +41,10 @@ def chances_of(exam):
     records = collections.defaultdict(list)
     for past in exam["disagreements"]:
         records[past["marker"]].append(past["second_score"] - past["first_score"])
+    for essay_id, handout in exam["handed_out"].items():
+        if "second_score" in handout:
+            essay = exam["essays"][essay_id]
+            records[essay["marker"]].append(handout["second_score"] - essay["score"])
 
     def mean_square(shifts, typical):
         return (sum(shift**2 for shift in shifts) + 4 * typical) / (len(shifts) + 4)
@@ -61,9 +66,9 @@ def chances_of(exam):
     return {key: chance(essay["marker"], essay["score"]) for key, essay in exam["essays"].items()}
 
 
-def check_risks(title, exam, readings, may_read):
+def check_risks(title, exam, readings, may_read, staying):
     """Each chance is its essay's, and nobody reads an essay that's safer than an unread one that
-    they may read, unless an appeal or a check needs it."""
+    they may read, unless an appeal or a check needs it, or it stays as handed out."""
     chances = chances_of(exam)
     scores_read = collections.defaultdict(dict)
     for essay_id in readings:
@@ -84,6 +89,8 @@ def check_risks(title, exam, readings, may_read):
         for reason in reading["reasons"]:
             if reason["type"] == "grade_risk":
                 assert abs(reason["chance"] - chances[essay_id]) < 1e-12, (title, essay_id)
+        if essay_id in staying:
+            continue
         if not any(is_needed(essay_id, reason) for reason in reading["reasons"]):
             reader = reading["reader"]
             least_chance[reader] = min(least_chance.get(reader, 1), chances[essay_id])
@@ -94,12 +101,27 @@ def check_risks(title, exam, readings, may_read):
         assert reader is None or chances[essay_id] < least_chance[reader] + 1e-12, (title, essay_id)
 
 
-def check(title, exam, reading_count, exit_code):
+def check_changes(title, exam, plan):
+    """Every change is listed, and none is to a finished reading."""
+    handed_out = exam["handed_out"]
+    changes = []
+    for essay_id in sorted(exam["essays"]) if handed_out else []:
+        old = handed_out.get(essay_id, {}).get("reader")
+        new = plan["readings"].get(essay_id, {}).get("reader")
+        if old != new:
+            assert "second_score" not in handed_out.get(essay_id, {}), (title, essay_id)
+            changes.append({"essay": essay_id, "old_reader": old, "new_reader": new})
+    assert plan["changes"] == changes, title
+
+
+def check(title, exam, reading_count, exit_code, seconds=math.inf):
     started = time.monotonic()
     run = subprocess.run(
         [os.environ["PROGRAM"], "--json", "-"], input=json.dumps(exam).encode(), capture_output=True
     )
-    print(f"{title}: {time.monotonic() - started:.1f} s")
+    elapsed = time.monotonic() - started
+    print(f"{title}: {elapsed:.1f} s")
+    assert elapsed < seconds, title
     assert run.returncode == exit_code, (title, run.returncode, run.stderr)
 
     plan = json.loads(run.stdout)
@@ -110,23 +132,30 @@ def check(title, exam, reading_count, exit_code):
         essay = exam["essays"][essay_id]
         return reader != essay["marker"] and reader not in exam["teachers"][essay["student"]]
 
+    check_changes(title, exam, plan)
+    staying = exam["handed_out"].keys() - {change["essay"] for change in plan["changes"]}
+    finished = {key for key, handout in exam["handed_out"].items() if "second_score" in handout}
+    assert [entry["essay"] for entry in plan["second_scores"]] == sorted(finished), title
+
     appeals = set(exam["appeals"])
     minutes_left = collections.Counter(exam["spare_minutes"])
     could_take_an_appeal = set()
     for essay_id, reading in readings.items():
         assert may_read(reading["reader"], essay_id) and reading["reasons"], (title, essay_id)
         minutes_left[reading["reader"]] -= MINUTES
-        if essay_id not in appeals:
+        if essay_id not in appeals and essay_id not in finished:
             could_take_an_appeal.add(reading["reader"])
 
     assert min(minutes_left.values()) >= 0, title
     for name, spare in exam["spare_minutes"].items():
         assert plan["assigned_minutes"][name] == spare - minutes_left[name], (title, name)
 
-    check_risks(title, exam, readings, may_read)
+    check_risks(title, exam, readings, may_read, staying)
     could_take_an_appeal |= {reader for reader, left in minutes_left.items() if left >= MINUTES}
     for essay_id in appeals - readings.keys():
         assert not any(may_read(reader, essay_id) for reader in could_take_an_appeal), title
+
+    return plan
 
 
 def staff(count, readings):
@@ -180,3 +209,41 @@ check(
     reading_count=10_000,
     exit_code=0,
 )
+
+
+def carry_on(size, seconds):
+    """Hands out a whole plan, finishes a third of it, and then has appeals come late."""
+    markers = size // 100
+    exam = make_exam(
+        staff(markers, 20), lambda n: f"m{n % markers}", lambda n: [f"m{n // 100}"], size // 25, size=size
+    )
+    first = check(f"a first plan for {size:,} essays", exam, size // 5, 0)
+    for index, (essay_id, reading) in enumerate(first["readings"].items()):
+        exam["handed_out"][essay_id] = {"reader": reading["reader"]}
+        if index % 3 == 0:
+            score = exam["essays"][essay_id]["score"]
+            exam["handed_out"][essay_id]["second_score"] = min(score + index % 7, 100)
+    assert check("it's handed out whole", exam, size // 5, 0, seconds)["changes"] == []
+
+    unread = [essay_id for essay_id in exam["essays"] if essay_id not in first["readings"]]
+    exam["appeals"] += unread[:markers]
+    assert len(check("appeals come late", exam, size // 5, 0, seconds)["changes"]) == 2 * markers
+
+
+# The aim for 2,000 essays is a second. The limits here leave room for a slow machine.
+carry_on(2_000, seconds=3)
+carry_on(ESSAYS, seconds=math.inf)
+
+# Bo's time all goes on checking Cy, so each of these readings is refused only after a search
+# through every one of those checks.
+crowded = make_exam(
+    {"Ann": 0, "Bo": 500 * MINUTES, "Cy": 500 * MINUTES},
+    lambda n: "Ann" if n < 1_000 else "Cy",
+    lambda n: [],
+    appeal_count=0,
+    checks_per_marker=1_000,
+    size=2_000,
+)
+crowded["handed_out"] = {f"e{n}": {"reader": "Bo"} for n in range(400)}
+refused = check("no handed-out reading can stay", crowded, 1_000, 1, seconds=3)
+assert sum(change["old_reader"] == "Bo" for change in refused["changes"]) == 400
