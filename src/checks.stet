@@ -310,6 +310,8 @@ pub fn Checks.depends_on(self, rota: Rota, id: EssayId) -> Bool {
 
 // The essays of the band that `id` is in.
 pub fn Checks.band_around(self, id: EssayId) -> List<EssayId> {
+  proved require @exam.essays.has(id)
+
   spread = @by_marker.get(@exam.essays[id].marker) else return []
   spread.members[spread.band_of[id]]
 }
@@ -317,6 +319,9 @@ pub fn Checks.band_around(self, id: EssayId) -> List<EssayId> {
 // A check that could be given up if `id` were read, and leave its marker with as many bands
 // checked. That's the check of its own band, or if that band is unchecked, any of the marker's.
 pub fn Checks.spared_by(self, rota: Rota, id: EssayId) -> EssayId? {
+  proved require @exam.essays.has(id)
+  claim if result is some(other) { rota.reader_of.has(other) and rota.may_give_way(other) }
+
   spread = try @by_marker.get(@exam.essays[id].marker)
   band = @band_around(id)
   rivals = if band.any(other => rota.reader_of.has(other)) { band } else { spread.band_of.keys() }
@@ -331,7 +336,9 @@ pub fn Checks.substitutes(self, rota: Rota, id: EssayId, is_repeat: Bool = false
     every other in result { may_replace(rota, other, id) }
   }
 
-  spread = @by_marker[rota.exam.essays[id].marker]
+  // An essay that's in no band checks nobody, so nothing could stand in for it.
+  essay = @exam.essays.get(id) else return []
+  spread = @by_marker.get(essay.marker) else return []
   if is_repeat { return spread.members[spread.band_of[id]] }
 
   var checked = spread.checked_bands(rota)

@@ -110,6 +110,10 @@ pub spec fn Exam.has_sound_handouts(self) -> Bool {
     }
 }
 
+pub spec fn Exam.is_finished(self, id: Str) -> Bool {
+  @handed_out.get(id) is some(handout) and handout.second_score is not none
+}
+
 pub spec fn Exam.finished_count(self, reader: Str) -> Int {
   @handed_out.values()
     .count(handout => handout.reader == reader and handout.second_score is not none)
@@ -199,7 +203,13 @@ fn Exam.validate_handouts(self) fails Problem {
 
   // Unfinished readings may exceed somebody's time, as they do when a reader falls ill.
   var finished = Map<Name, Int>()
-  for handout in @handed_out.values() {
+  handouts = @handed_out.values()
+  for at, handout in handouts {
+    invariant every name: Name {
+      (finished.get(name) else 0)
+        == handouts[..at].count(other => other.reader == name and other.second_score is not none)
+    }
+
     if handout.is_finished() { finished.increment(handout.reader) }
   }
 

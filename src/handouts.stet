@@ -9,12 +9,19 @@ import ./rotas { Rota }
 
 // Takes the unfinished readings in turn: appeals first, earliest first, and then the rest by rank.
 pub fn keep_unfinished(edit trial: Rota, marker_checks: Checks, ranking: Map<EssayId, Risk>) {
+  proved require identical(marker_checks.exam, trial.exam) and trial.exam.has_sound_handouts()
+  claim trial.is_open() and trial.keeps_appeals_of(old trial)
+  claim every id in (old trial).staying { trial.staying.has(id) }
+
   in_turn = trial.appealed.keys() + ranking.keys().filter(id => not trial.appealed.has(id))
 
   // Those who couldn't take a reading unless another was given up, and so never will.
   var full = Set<Name>()
   trial.reopen()
   for id in in_turn {
+    invariant trial.is_open() and trial.keeps_appeals_of(old trial)
+    invariant every other in (old trial).staying { trial.staying.has(other) }
+
     handout = trial.exam.handed_out.get(id) else continue
     if trial.staying.has(id) { continue }
 

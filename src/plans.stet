@@ -43,9 +43,10 @@ pub spec fn is_full(exam: Exam, readings: Map<EssayId, Reading>, name: Str) -> B
     > (exam.spare_minutes.get(name) else 0)
 }
 
+// All of their time goes on appeals, or has gone on finished readings.
 pub spec fn is_full_of_appeals(exam: Exam, readings: Map<EssayId, Reading>, name: Str) -> Bool {
   is_full(exam, readings, name) and every id, reading in readings {
-    if reading.reader == name { exam.appeals.has(id) }
+    if reading.reader == name { exam.appeals.has(id) or exam.is_finished(id) }
   }
 }
 
@@ -97,10 +98,9 @@ pub fn make_plan(exam: Exam) -> Plan fails exams.Problem {
   claim succeeds == exam.is_sound()
   claim if fails problem { exam.has_problem(problem) }
 
-  // It comes to one of those two ends. The lookups in `substitutes` are left to their guards, as a
-  // proof can't follow a closure into the rota's recursive search.
+  // It comes to one of those two ends.
   claim terminates
-  claim never panics except ["deep recursion", Checks.substitutes]
+  claim never panics except ["deep recursion"]
 
   // Nobody rereads an essay that they marked, or that their own student wrote.
   claim if succeeds {
@@ -143,11 +143,23 @@ pub fn make_plan(exam: Exam) -> Plan fails exams.Problem {
     every id, reading in result.readings { records_own_band(exam, id, reading.reasons) }
   }
 
-  // An appeal waits only if everybody who could read it is fully taken up with other appeals.
+  // An appeal waits only if everybody who could read it is fully taken up with other appeals, and
+  // with readings that they've finished.
   claim if succeeds {
     every id in exam.appeals {
       result.readings.has(id) or every name: Name {
         if exam.is_impartial(name, id) { is_full_of_appeals(exam, result.readings, name) }
+      }
+    }
+  }
+
+  // No other way to hand out the essays, with the finished readings as they are, reads more
+  // appeals.
+  claim if succeeds {
+    every rival: Map<EssayId, Name> {
+      if rotas.is_allowed(exam, rival) {
+        rotas.appeals_read(exam, id => rival.has(id))
+          <= rotas.appeals_read(exam, id => result.readings.has(id))
       }
     }
   }
@@ -192,6 +204,27 @@ pub fn make_plan(exam: Exam) -> Plan fails exams.Problem {
     }
   }
 
+  // A finished reading is never moved or dropped.
+  claim if succeeds {
+    every id, handout in exam.handed_out {
+      if exam.is_finished(id) { result.readings.get(id)?.reader == handout.reader }
+    }
+  }
+
+  // The changes are exactly the differences from what was handed out.
+  claim if succeeds {
+    progress.lists_changes(exam, result.changes, id => result.readings.get(id)?.reader)
+  }
+
+  // The second scores are exactly the finished readings, each with its true scores and grades.
+  claim if succeeds {
+    every entry in result.second_scores { entry.is_of(exam) } and every id, _ in exam.handed_out {
+      if exam.is_finished(id) {
+        any entry in result.second_scores { entry.essay == id }
+      }
+    }
+  }
+
   exam.validate()
   ranking = risks.rank_essays(exam)
   marker_checks = Checks(exam, ranking)
@@ -223,26 +256,47 @@ pub fn make_plan(exam: Exam) -> Plan fails exams.Problem {
 
 // Settles which unfinished readings stay, and places the appeals around them.
 fn place_appeals(edit rota: Rota, marker_checks: Checks, ranking: Map<EssayId, Risk>) {
+  proved require identical(marker_checks.exam, rota.exam) and rota.exam.has_sound_handouts()
+  proved require rota.is_open() and rota.has_added_only_appeals()
+  proved require every id: EssayId { rota.staying.has(id) == rota.exam.is_finished(id) }
+  claim identical(rota.exam, (old rota).exam) and rota.has_added_only_appeals()
+  claim every id in (old rota).staying { rota.staying.has(id) }
+  claim puts_appeals_first(rota)
+
   exam = marker_checks.exam
   place_all(edit rota, exam.appeals)
-  if exam.handed_out.all((_, handout) => handout.is_finished()) { return }
+  spec first = rota
+  if exam.handed_out.all((_, handout) => handout.is_finished()) {
+    proof no_appeal_is_lost(first, rota)
+    return
+  }
 
   marker_checks.place(edit rota)
   handouts.keep_unfinished(edit rota, marker_checks, ranking)
 
   // That was a trial, whose readers and checks were chosen before it was known what would stay.
   // What stays leaves room for the same appeals and as many checks, so they're found again.
+  spec trial = rota
   rota.start_again()
   place_all(edit rota, exam.appeals)
+  proof rotas.keeps_appeal_count(first, trial)
+  proof rotas.is_rival(trial, rota)
+  proof rotas.reads_most_appeals(rota, trial.reader_of)
+  proof no_appeal_is_lost(first, rota)
 }
 
 fn place_all(edit rota: Rota, ids: [EssayId]) {
   claim rota.builds_on(old rota) and rota.keeps_readings_of(old rota)
-  claim if (old rota).has_only_appeals() and ids == rota.exam.appeals { rota.has_only_appeals() }
+  claim if (old rota).has_added_only_appeals() and ids == rota.exam.appeals {
+    rota.has_added_only_appeals()
+  }
+
   claim every id in ids { rota.reader_of.has(id) or rota.has_ruled_out(id) }
+  claim if (old rota).is_sealed() { rota.is_sealed() }
 
   for at, id in ids {
     invariant rota.builds_on(old rota) and rota.keeps_readings_of(old rota)
+    invariant if (old rota).is_sealed() { rota.is_sealed() }
     invariant every other in ids[..at] { rota.reader_of.has(other) or rota.has_ruled_out(other) }
 
     _ = rota.place(id)

@@ -7,9 +7,26 @@ pub data Change { essay: EssayId, old_reader: Name?, new_reader: Name? }
 
 pub Change is Json { writes_null = true }
 
+// Every change is listed and nothing else is, each with the reader it had and the one that it has.
+pub spec fn lists_changes(exam: Exam, listed: [Change], reader_of: fn(EssayId) -> Name?) -> Bool {
+  if exam.handed_out.is_empty() { return listed.is_empty() }
+
+  every change in listed {
+    change.old_reader == exam.handed_out.get(change.essay)?.reader
+      and change.new_reader == reader_of(change.essay)
+      and change.old_reader != change.new_reader
+  }
+    and every id, _ in exam.essays {
+      exam.handed_out.get(id)?.reader == reader_of(id)
+        or any change in listed { change.essay == id }
+    }
+}
+
 // How the readers in `reader_of` differ from those handed out, in order of id. A first plan has no
 // changes.
 pub fn changes(exam: Exam, reader_of: Map<EssayId, Name>) -> List<Change> {
+  claim lists_changes(exam, result, id => reader_of.get(id))
+
   if exam.handed_out.is_empty() { return [] }
 
   var entries = List<Change>()
@@ -53,14 +70,22 @@ pub spec fn SecondScore.is_of(self, exam: Exam) -> Bool {
 pub fn second_scores(exam: Exam) -> List<SecondScore> {
   proved require exam.has_sound_handouts()
   claim every entry in result { entry.is_of(exam) }
-  claim every id, handout in exam.handed_out {
-    if handout.is_finished() {
+  claim every id, _ in exam.handed_out {
+    if exam.is_finished(id) {
       any entry in result { entry.essay == id }
     }
   }
 
   var entries = List<SecondScore>()
-  for id in exam.handed_out.keys().sorted() {
+  ids = exam.handed_out.keys().sorted()
+  for at, id in ids {
+    invariant every entry in entries { entry.is_of(exam) }
+    invariant every other in ids[..at] {
+      if exam.is_finished(other) {
+        any entry in entries { entry.essay == other }
+      }
+    }
+
     second_score = exam.handed_out[id].second_score else continue
     first_score = exam.essays[id].score
     entries.push(SecondScore {

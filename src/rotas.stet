@@ -31,9 +31,10 @@ pub type Rota {
   claim every reader, pile in @piles {
     every id in pile { @reader_of.get(id) == reader }
   }
-  claim every _, reader in @reader_of { @piles.has(reader) }
+  claim every id, reader in @reader_of { @piles.has(reader) and @piles[reader].has(id) }
   claim every reader in @flexible { @openings.has(reader) or @piles.has(reader) }
   claim every reader in @flexible { capacity(@exam, reader) > 0 }
+  claim every reader, _ in @piles { capacity(@exam, reader) > 0 }
   claim every reader: Name {
     @reader_of.values().count(name => name == reader) + (@openings.get(reader) else 0)
       == capacity(@exam, reader)
@@ -44,12 +45,32 @@ pub spec fn capacity(exam: Exam, reader: Str) -> Int {
   (exam.spare_minutes.get(reader) else 0) / exam.minutes_per_reading
 }
 
-// Every appeal has kept its reading, and only `readers` are flexible or have been given an essay.
-pub spec fn Rota.changes_only(self, readers: Set<Name>, earlier: Rota) -> Bool {
-  identical(@exam, earlier.exam)
-    and every id, _ in earlier.reader_of {
-      if @exam.appeals.has(id) { @reader_of.has(id) }
+// Every reader is impartial and has the time, and the finished readings are where they were done.
+pub spec fn is_allowed(exam: Exam, reader_of: Map<EssayId, Name>) -> Bool {
+  every id, reader in reader_of { exam.is_impartial(reader, id) }
+    and every name: Name {
+      reader_of.values().count(reader => reader == name) <= capacity(exam, name)
     }
+    and every id, handout in exam.handed_out {
+      if exam.is_finished(id) { reader_of.get(id) == handout.reader }
+    }
+}
+
+pub spec fn appeals_read(exam: Exam, is_read: fn(EssayId) -> Bool) -> Int {
+  exam.essays.keys().count(id => exam.appeals.has(id) and is_read(id))
+}
+
+pub spec fn Rota.keeps_appeals_of(self, earlier: Rota) -> Bool {
+  identical(@exam, earlier.exam) and every id, _ in earlier.reader_of {
+    if @exam.appeals.has(id) { @reader_of.has(id) }
+  }
+}
+
+// Every appeal has kept its reading, the same readings stay, and only `readers` are flexible or
+// have been given an essay.
+pub spec fn Rota.changes_only(self, readers: Set<Name>, earlier: Rota) -> Bool {
+  @keeps_appeals_of(earlier)
+    and identical(@staying, earlier.staying)
     and every reader in @flexible { readers.has(reader) }
     and every id, reader in @reader_of {
       readers.has(reader) or earlier.reader_of.get(id) == reader
@@ -60,11 +81,13 @@ pub spec fn Rota.changes_only(self, readers: Set<Name>, earlier: Rota) -> Bool {
 // being flexible stays so, and is given no other essay.
 pub spec fn Rota.builds_on(self, earlier: Rota) -> Bool { @changes_only(earlier.flexible, earlier) }
 
-// These readers all have spare time, and everybody else is full of appeals.
+// These readers all have spare time, and everybody else is full of appeals and readings that stay.
 pub spec fn Rota.may_trade_among(self, readers: Set<Name>) -> Bool {
   every reader in readers { capacity(@exam, reader) > 0 }
     and every reader in @flexible { readers.has(reader) }
-    and every id, reader in @reader_of { readers.has(reader) or @exam.appeals.has(id) }
+    and every id, reader in @reader_of {
+      readers.has(reader) or @exam.appeals.has(id) or @staying.has(id)
+    }
 }
 
 pub spec fn Rota.keeps_readings_of(self, earlier: Rota) -> Bool {
@@ -78,12 +101,19 @@ pub spec fn Rota.makes_up_for_losses(
   substitutes: fn(Rota, EssayId, Bool) -> List<EssayId>,
 ) -> Bool {
   every id, _ in earlier.reader_of {
-    @reader_of.has(id) or any is_repeat: Bool {
-      any other in substitutes(earlier, id, is_repeat) {
-        @reader_of.has(other) and not earlier.reader_of.has(other)
-      }
+    @reader_of.has(id) or any other, _ in @reader_of {
+      not earlier.reader_of.has(other) and earlier.has_substitute(id, other, substitutes)
     }
   }
+}
+
+pub spec fn Rota.has_substitute(
+  self,
+  id: EssayId,
+  other: EssayId,
+  substitutes: fn(Rota, EssayId, Bool) -> List<EssayId>,
+) -> Bool {
+  substitutes(self, id, false).has(other) or substitutes(self, id, true).has(other)
 }
 
 // Everybody who may reread the essay is full, and will stay so.
@@ -91,20 +121,46 @@ pub spec fn Rota.has_ruled_out(self, id: Str) -> Bool {
   every reader in @flexible { not @exam.is_impartial(reader, id) }
 }
 
-pub spec fn Rota.has_only_appeals(self) -> Bool {
-  every id, _ in @reader_of { @exam.appeals.has(id) }
+pub spec fn Rota.has_added_only_appeals(self) -> Bool {
+  every id, _ in @reader_of { @exam.appeals.has(id) or @staying.has(id) }
+}
+
+// Those who aren't flexible have no essay that they could pass to somebody who is.
+pub spec fn Rota.is_sealed(self) -> Bool {
+  every id, reader in @reader_of {
+    @flexible.has(reader) or @staying.has(id) or @has_ruled_out(id)
+  }
+}
+
+// Everybody who has a reading is flexible.
+pub spec fn Rota.is_open(self) -> Bool {
+  every _, reader in @reader_of { @flexible.has(reader) }
+}
+
+// It has every appeal that could be added to the readings that stay, and nothing else.
+pub spec fn Rota.has_placed_appeals(self) -> Bool {
+  @has_added_only_appeals()
+    and @is_sealed()
+    and every id in @exam.appeals { @reader_of.has(id) or @has_ruled_out(id) }
 }
 
 // It starts with the finished readings.
 pub fn Rota.new(exam: Exam) -> Rota {
   proved require exam.has_sound_handouts()
-  claim identical(result.exam, exam)
+  claim identical(result.exam, exam) and result.is_open() and result.has_added_only_appeals()
+  claim every id: EssayId { result.staying.has(id) == exam.is_finished(id) }
 
   var openings = Map<Name, Int>()
   for reader, minutes in exam.spare_minutes {
+    invariant every _, left in openings { left > 0 }
+    invariant every name: Name {
+      (openings.get(name) else 0) == if _rest.has(name) { 0 } else { capacity(exam, name) }
+    }
+
     if minutes >= exam.minutes_per_reading { openings[reader] = minutes / exam.minutes_per_reading }
   }
 
+  prove every name: Name { (openings.get(name) else 0) == capacity(exam, name) }
   appealed = Set.of(exam.appeals)
   flexible = Set.of(openings.keys())
   var rota = Rota {
@@ -117,10 +173,23 @@ pub fn Rota.new(exam: Exam) -> Rota {
     flexible,
   }
 
-  for id, handout in exam.handed_out {
-    if handout.is_finished() {
-      rota.assign(id, handout.reader)
-      rota.staying.add(id)
+  entries = exam.handed_out.entry_list()
+  for at, entry in entries {
+    invariant identical(rota.exam, exam) and rota.is_open()
+    invariant every id: EssayId { rota.staying.has(id) == rota.reader_of.has(id) }
+    invariant every id in rota.staying { exam.is_finished(id) }
+    invariant every i, other in entries {
+      rota.staying.has(other.key) == (i < at and other.value.is_finished())
+    }
+
+    invariant every name: Name {
+      rota.reader_of.values().count(reader => reader == name)
+        == entries[..at].count(other => other.value.reader == name and other.value.is_finished())
+    }
+
+    if entry.value.is_finished() {
+      proof finished_reading_fits(exam, at)
+      rota.assign_for_good(entry.key, entry.value.reader)
     }
   }
 
@@ -135,7 +204,10 @@ pub fn Rota.may_give_way(self, id: Str) -> Bool { not @appealed.has(id) and not 
 pub fn Rota.place(edit self, id: EssayId) -> Bool {
   claim @builds_on(old self) and @keeps_readings_of(old self)
   claim if result { @reader_of.has(id) } else { @has_ruled_out(id) }
-  claim if (old self).has_only_appeals() and @exam.appeals.has(id) { @has_only_appeals() }
+  claim if (old self).is_sealed() { @is_sealed() }
+  claim if (old self).has_added_only_appeals() and @exam.appeals.has(id) {
+    @has_added_only_appeals()
+  }
 
   @reader_of.has(id) or @place_one_of([id], (_, _, _) => [])
 }
@@ -154,6 +226,7 @@ pub fn Rota.place_one_of(
   substitutes: pure fn(Rota, EssayId, Bool) -> List<EssayId>,
 ) -> Bool {
   claim @builds_on(old self) and @makes_up_for_losses(old self, substitutes)
+  claim if (old self).is_sealed() { @is_sealed() }
   claim if result {
     @reader_of.size == (old @reader_of).size + 1
       and any id in choices { @reader_of.has(id) and not (old @reader_of).has(id) }
@@ -164,14 +237,16 @@ pub fn Rota.place_one_of(
       and every id in choices { @reader_of.has(id) or @has_ruled_out(id) }
   }
 
-  claim if (old self).has_only_appeals() and choices.all(id => @exam.appeals.has(id)) {
-    @has_only_appeals()
+  claim if (old self).has_added_only_appeals() and choices.all(id => @exam.appeals.has(id)) {
+    @has_added_only_appeals()
   }
 
   var search = Search { unasked: @flexible, offered: Set() }
   unread = search.offer(choices, @reader_of)
   if @make_room(unread, edit search, substitutes) is some(opening) {
+    spec with_room = self
     @assign(opening.essay, opening.reader)
+    prove @keeps_readings_of(with_room)
     return true
   }
 
@@ -196,7 +271,10 @@ pub fn Rota.trade(edit self, id: EssayId, choices: [EssayId], readers: Set<Name>
   reader = copy @reader_of[id]
   @flexible = readers
   @release(id)
-  if @place_one_of(choices, (_, _, _) => []) { return true }
+  spec released = self
+  is_placed = @place_one_of(choices, (_, _, _) => [])
+  prove @keeps_readings_of(released)
+  if is_placed { return true }
 
   @assign(id, reader)
   false
@@ -204,7 +282,14 @@ pub fn Rota.trade(edit self, id: EssayId, choices: [EssayId], readers: Set<Name>
 
 // Makes everybody with spare minutes flexible again, so that readings can be kept or given up.
 pub fn Rota.reopen(edit self) {
+  claim @is_open() and identical(@exam, old @exam)
+  claim identical(@reader_of, old @reader_of) and identical(@staying, old @staying)
+
   staff = @exam.spare_minutes.keys()
+  prove every _, reader in @reader_of {
+    @piles.has(reader) and capacity(@exam, reader) > 0 and staff.has(reader)
+  }
+
   @flexible = Set.of(staff.filter(name => @openings.has(name) or @piles.has(name)))
 }
 
@@ -218,11 +303,27 @@ pub fn Rota.keep(
   excluded: [EssayId],
   substitutes: pure fn(Rota, EssayId, Bool) -> List<EssayId>,
 ) -> Bool {
+  proved require @is_open() and not @staying.has(id)
+  proved require @exam.handed_out.get(id) is some(handout)
+    and @exam.is_impartial(handout.reader, id)
+  proved require if @reader_of.has(id) {
+    spared == id
+  } else {
+    if spared is some(other) { @reader_of.has(other) and @may_give_way(other) }
+  }
+
+  claim @is_open() and @keeps_appeals_of(old self)
+  claim every other: EssayId {
+    @staying.has(other) == ((old @staying).has(other) or (result and other == id))
+  }
+
   reader = copy @exam.handed_out[id].reader
   if not @flexible.has(reader) { return false }
 
   given_up = spared.map(essay => Opening { essay, reader: @reader_of[essay] })
   if given_up is some(opening) { @release(opening.essay) }
+  spec released = self
+  prove @is_open() and not @reader_of.has(id)
 
   if not @openings.has(reader) {
     var search = Search { unasked: @flexible, offered: Set.of(excluded) }
@@ -230,18 +331,34 @@ pub fn Rota.keep(
     search.offered.add(id)
     if not @free_time_of(reader, edit search, substitutes) {
       if given_up is some(opening) { @assign(opening.essay, opening.reader) }
+      prove every other: EssayId { @reader_of.get(other) == (old @reader_of).get(other) }
       return false
     }
   }
 
-  @assign(id, reader)
-  @staying.add(id)
+  prove @builds_on(released) and identical(@flexible, released.flexible)
+  prove @is_open()
+  prove every other, _ in old @reader_of {
+    other == id or not @exam.appeals.has(other) or @reader_of.has(other)
+  }
+
+  @assign_for_good(id, reader)
   true
 }
 
 // Gives up every reading but those that stay.
 pub fn Rota.start_again(edit self) {
-  for id in @reader_of.keys() {
+  proved require @is_open()
+  claim identical(@exam, old @exam) and identical(@staying, old @staying)
+  claim @is_open() and @has_added_only_appeals()
+
+  ids = @reader_of.keys()
+  for at, id in ids {
+    invariant identical(@exam, old @exam) and identical(@staying, old @staying) and @is_open()
+    invariant every other: EssayId {
+      @reader_of.has(other) == (@staying.has(other) or ids[at..].has(other))
+    }
+
     if not @staying.has(id) { @release(id) }
   }
 }
@@ -273,6 +390,20 @@ spec fn Search.follows(self, earlier: Search, rota: Rota) -> Bool {
     and every id in earlier.offered { @offered.has(id) }
 }
 
+// Nobody who is still unasked could take an essay off this reader's hands.
+spec fn Search.has_exhausted(self, reader: Name, rota: Rota) -> Bool {
+  every id, holder in rota.reader_of {
+    holder != reader
+      or rota.staying.has(id)
+      or every other in @unasked { not rota.exam.is_impartial(other, id) }
+  }
+}
+
+// That goes for everybody who has been asked since `earlier`.
+spec fn Search.is_exhaustive(self, earlier: Search, rota: Rota) -> Bool {
+  every reader in earlier.unasked { @unasked.has(reader) or @has_exhausted(reader, rota) }
+}
+
 // The rota has changed only where `search` hadn't been. The calls that are waiting on this one rely
 // on that: their readers keep their essays, and the essays that they mean to place stay unread.
 // `giver` is the one exception, the reader who is passing an essay on.
@@ -280,7 +411,7 @@ spec fn Rota.respects(self, earlier: Rota, search: Search, giver: Name?) -> Bool
   @builds_on(earlier)
     and @reader_of.size == earlier.reader_of.size
     and identical(@flexible, earlier.flexible)
-    and (@has_only_appeals() or not earlier.has_only_appeals())
+    and (@has_added_only_appeals() or not earlier.has_added_only_appeals())
     and every id, reader in earlier.reader_of {
       search.unasked.has(reader) or giver == reader or @reader_of.get(id) == reader
     }
@@ -312,13 +443,18 @@ fn Rota.make_room(
     }
   }
 
+  claim if result is none { search.is_exhaustive(old search, self) }
+
   for at, essay in choices {
     invariant identical(self, old self) and search.follows(old search, self)
+    invariant search.is_exhaustive(old search, self)
     invariant every id in choices[..at] {
       every reader in search.unasked { not @exam.is_impartial(reader, id) }
     }
 
     if @least_busy_reader(essay) is some(reader) { return Opening { essay, reader } }
+
+    spec before = search
 
     // Taking them all at once leaves deeper calls only the essay's marker and teachers to ask,
     // which keeps the recursion shallow.
@@ -329,6 +465,8 @@ fn Rota.make_room(
     spec asked = search
     for reader in readers {
       invariant identical(self, old self) and search.follows(asked, self)
+      invariant search.is_exhaustive(asked, self)
+      invariant every other in readers { _rest.has(other) or search.has_exhausted(other, self) }
 
       spec current = search
       prove current.follows(old search, self) and (old search).unasked.has(reader)
@@ -338,6 +476,11 @@ fn Rota.make_room(
         return Opening { essay, reader }
       }
     }
+
+    prove every other in readers { search.has_exhausted(other, self) }
+    prove search.is_exhaustive(before, self)
+    prove every other in search.unasked { before.unasked.has(other) }
+    prove every other in search.unasked { not @exam.is_impartial(other, essay) }
   }
 
   none
@@ -363,15 +506,28 @@ fn Rota.free_time_of(
     identical(self, old self) and search.follows(old search, self)
   }
 
-  for held in @piles[reader].keys() {
+  claim result or (search.is_exhaustive(old search, self) and search.has_exhausted(reader, self))
+
+  pile = @piles[reader].keys()
+  prove every id, holder in @reader_of { holder != reader or pile.has(id) }
+  for at, held in pile {
     invariant identical(self, old self) and search.follows(old search, self)
+    invariant search.is_exhaustive(old search, self)
+    invariant every id in pile[..at] {
+      @staying.has(id) or every other in search.unasked { not @exam.is_impartial(other, id) }
+    }
 
     if @staying.has(held) { continue }
 
+    prove @reader_of.get(held) == reader and @exam.essays.has(held)
     var choices: List<EssayId> = [held]
     if not @appealed.has(held) {
       is_repeat = not search.markers.add(@exam.essays[held].marker)
       choices += search.offer(substitutes(self, held, is_repeat), @reader_of)
+    }
+
+    prove every id in choices {
+      id == held or (old self).has_substitute(held, id, substitutes)
     }
 
     spec current = search
@@ -392,8 +548,7 @@ fn Rota.free_time_of(
         and not (old @reader_of).has(opening.essay)
         and not (old search).offered.has(opening.essay)
         and not @appealed.has(held))
-    prove opening.essay == held
-      or any is_repeat: Bool { substitutes(old self, held, is_repeat).has(opening.essay) }
+    prove opening.essay == held or (old self).has_substitute(held, opening.essay, substitutes)
     prove @makes_up_for_losses(old self, substitutes)
     spec with_room = self
     @release(held)
@@ -410,6 +565,9 @@ fn Rota.free_time_of(
     prove @reader_of.has(opening.essay) and (old @reader_of).has(held)
     prove @makes_up_for_losses(old self, substitutes)
     prove @openings.has(reader)
+    prove if (old self).has_added_only_appeals() { @has_added_only_appeals() }
+    prove every id in (old search).offered { (old @reader_of).has(id) or not @reader_of.has(id) }
+    prove @respects(old self, old search, reader)
     return true
   }
 
@@ -437,9 +595,23 @@ fn Rota.least_busy_reader(self, id: EssayId) -> Name? {
   best
 }
 
+spec fn Rota.differs_only_in(self, id: EssayId, earlier: Rota) -> Bool {
+  identical(@exam, earlier.exam)
+    and identical(@staying, earlier.staying)
+    and identical(@flexible, earlier.flexible)
+    and every other: EssayId {
+      other == id or @reader_of.get(other) == earlier.reader_of.get(other)
+    }
+}
+
 fn Rota.assign(edit self, id: EssayId, reader: Name) {
   proved require @exam.is_impartial(reader, id) and @openings.has(reader)
   proved require not @reader_of.has(id)
+  claim @differs_only_in(id, old self) and @reader_of.get(id) == reader
+  claim @reader_of.size == (old @reader_of).size + 1
+  claim every name: Name {
+    (@openings.get(name) else 0) == ((old @openings).get(name) else 0) - Int(name == reader)
+  }
 
   @reader_of[id] = reader
   @piles.get_or_insert(reader, Set()).add(id)
@@ -447,9 +619,34 @@ fn Rota.assign(edit self, id: EssayId, reader: Name) {
   if @openings[reader] == 0 { @openings.swap_remove(reader) }
 }
 
+fn Rota.assign_for_good(edit self, id: EssayId, reader: Name) {
+  proved require @exam.is_impartial(reader, id) and @openings.has(reader)
+  proved require not @reader_of.has(id) and @exam.handed_out.get(id)?.reader == reader
+  claim identical(@exam, old @exam) and identical(@flexible, old @flexible)
+  claim if (old self).is_open() { @is_open() }
+  claim every other: EssayId {
+    @reader_of.get(other) == (if other == id { reader } else { (old @reader_of).get(other) })
+      and @staying.has(other) == (other == id or (old @staying).has(other))
+  }
+
+  claim every name: Name {
+    @reader_of.values().count(other => other == name)
+      == (old @reader_of).values().count(other => other == name) + Int(name == reader)
+  }
+
+  @assign(id, reader)
+  @staying.add(id)
+}
+
 fn Rota.release(edit self, id: EssayId) {
   proved require @reader_of.get(id) is some(holder) and @flexible.has(holder)
   proved require not @staying.has(id)
+  claim @differs_only_in(id, old self) and not @reader_of.has(id)
+  claim @reader_of.size == (old @reader_of).size - 1
+  claim every name: Name {
+    (@openings.get(name) else 0)
+      == ((old @openings).get(name) else 0) + Int((old @reader_of).get(id) == name)
+  }
 
   reader = @reader_of.swap_remove(id) else panic("only an essay that has a reader is released")
   @piles[reader].swap_remove(id)
