@@ -100,6 +100,8 @@ pub spec fn Exam.is_sound(self) -> Bool {
 }
 
 pub spec fn Exam.has_sound_handouts(self) -> Bool {
+  opaque
+
   every id, handout in @handed_out {
     @spare_minutes.has(handout.reader)
       and @is_impartial(handout.reader, id)
@@ -185,6 +187,7 @@ pub fn Exam.validate(self) fails Problem {
     if max(past.first_score, past.second_score) > @max_score { fail :past_score_too_high(index) }
   }
 
+  prove @is_sound() == @has_sound_handouts()
   @validate_handouts()
 }
 
