@@ -179,7 +179,6 @@ fn members_by_band(band_of: Map<EssayId, Int>, out_of: Size) -> List<List<EssayI
 
   var members = List.filled(out_of, List<EssayId>())
   for id, index in band_of {
-    invariant members.size == out_of
     invariant every at, ids in members {
       every other: EssayId {
         ids.has(other) == (band_of.get(other) == at and not _rest.has(other))

@@ -238,6 +238,14 @@ pub fn make_plan(exam: Exam) -> Plan fails exams.Problem {
 
   (band_checked_by, missed_checks) = review_checks(rota, marker_checks)
   readings = explain_readings(rota, band_checked_by, ranking)
+
+  // Without this, the prover needs its longer search to find the finished readings in the plan.
+  prove every id, handout in exam.handed_out {
+    if exam.is_finished(id) {
+      rota.staying.has(id) and rota.reader_of.get(id) == handout.reader
+    }
+  }
+
   proof minutes_fit(rota, readings)
   proof appeals_came_first(after_appeals, rota, readings)
   prove every id, band in band_checked_by {
@@ -280,7 +288,6 @@ fn place_appeals(edit rota: Rota, marker_checks: Checks, ranking: Map<EssayId, R
   rota.start_again()
   place_all(edit rota, exam.appeals)
   proof rotas.keeps_appeal_count(first, trial)
-  proof rotas.is_rival(trial, rota)
   proof rotas.reads_most_appeals(rota, trial.reader_of)
   proof no_appeal_is_lost(first, rota)
 }

@@ -79,7 +79,6 @@ pub fn second_scores(exam: Exam) -> List<SecondScore> {
   var entries = List<SecondScore>()
   ids = exam.handed_out.keys().sorted()
   for at, id in ids {
-    invariant every entry in entries { entry.is_of(exam) }
     invariant every other in ids[..at] {
       if exam.is_finished(other) {
         any entry in entries { entry.essay == other }

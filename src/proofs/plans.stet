@@ -107,7 +107,6 @@ proof fn appeals_came_first(after_appeals: Rota, rota: Rota, readings: Map<Essay
     <= rotas.appeals_read(exam, id => readings.has(id))
 
   minutes_fit(rota, readings)
-  prove every id, reading in readings { rota.reader_of.get(id) == reading.reader }
   prove every id in exam.appeals { readings.has(id) or not after_appeals.reader_of.has(id) }
   prove every id, reading in readings {
     after_appeals.flexible.has(reading.reader) or after_appeals.reader_of.get(id) == reading.reader

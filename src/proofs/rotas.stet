@@ -21,9 +21,6 @@ proof fn finished_reading_fits(exam: Exam, at: Int) {
     < capacity(exam, reader)
 
   prove exam.finished_count(reader) * exam.minutes_per_reading <= exam.spare_minutes[reader]
-  prove exam.finished_count(reader) <= capacity(exam, reader)
-  prove exam.finished_count(reader)
-    == entries.count(other => other.value.reader == reader and other.value.is_finished())
 }
 
 // Another way to hand out the essays, which has the same readings staying.
@@ -84,7 +81,6 @@ pub proof fn reads_most_appeals(rota: Rota, rival: Map<EssayId, Name>) {
         + Int(is_held_outside(rota.flexible, rival, id))
   } by {
     cases rota.staying.has(id)
-    cases exam.appeals.has(id)
     cases rota.has_ruled_out(id)
   }
 
@@ -129,7 +125,6 @@ proof fn count_by_names(fewer: [Name], more: [Name], is_member: fn(Name) -> Bool
 
   last = fewer.last() else return
   if is_member(last) {
-    prove more.has(last)
     at = more.find(last) else return
     count_by_names(fewer[..fewer.size - 1], more.without(at), is_member)
   } else {
