@@ -25,9 +25,9 @@ None.
 ## Other rules
 - Names and ids are compared exactly. An unknown or blank name, an unknown field, a repeated key or a
   score above the maximum refuses the whole exam.
-- A handed-out reading refuses the exam, naming its essay, if the essay or the reader is unknown, the
-  reader marked it or teaches its student, or its second score is above the maximum. So do finished
-  readings that alone exceed their reader's minutes, naming the reader. Unfinished ones may exceed them.
+- A faulty entry in `handed_out` is refused by its essay's id, and finished readings that exceed their
+  reader's minutes by the reader's name. Unfinished readings may exceed them. A blank reader or a
+  negative second score is refused by its line, like any other blank name or negative number.
 - Staff who have left have to be listed, with 0 minutes or those of their finished readings, to keep
   their record. They count as possible readers, so an essay that only they may read has "no time".
 - An exam needs a boundary above 0, and no two grades may share one. Scores below the lowest boundary

@@ -8,6 +8,8 @@ a library with a small command. Readings go to, in this order:
 3. **Grades at risk:** the essays where a second score is likeliest to cross a boundary, going by how
    close it is and by the marker's past disagreements.
 
+Once readings have been handed out, it can [carry on](#carrying-on) from there.
+
 ## The command
 
     stet build
@@ -53,6 +55,68 @@ An exam has these fields, as in [examples/history.json](examples/history.json). 
 | `appeals` | Optional. Essay ids, earliest first |
 | `disagreements` | Optional. Past essays that were read twice, on the same scale: the first `marker`, `first_score` and `second_score`. Include those where the scores agreed |
 | `checks_per_marker` | Optional. How many bands to check, 3 by default |
+| `handed_out` | Optional. Each reading's `reader` so far, by essay id, and its `second_score` once it's finished |
+
+## Carrying on
+
+Appeals come late, readers fall ill and scores come back. Bring the same exam up to date, add what's
+been handed out, and run it again. In [examples/under_way.json](examples/under_way.json), the plan
+above is under way. Ann fell ill after one reading, H03 has been appealed, and Cy has found five more
+minutes:
+
+    "spare_minutes": { "Ann": 15, "Bo": 30, "Cy": 45 },
+    "appeals": ["H04", "H01", "H03"],
+    "handed_out": {
+      "H01": { "reader": "Cy" },
+      "H04": { "reader": "Cy", "second_score": 42 },
+      "H06": { "reader": "Ann", "second_score": 40 },
+      "H07": { "reader": "Bo" },
+      "H08": { "reader": "Ann" },
+      "H10": { "reader": "Bo" }
+    }
+
+`spare_minutes` is still each person's whole time, including the readings that they've finished. Don't
+copy those into `disagreements`, as they count already. `tmp/main examples/under_way.json` prints
+
+    6 of 10 essays will be read again.
+
+    Changes
+    Essay  Change
+    H03    give to Cy
+    H08    take back from Ann
+
+    Readings
+    Reader  Essay  Marker  Score  Why
+    Ann     H06    Bo      40     42% risk (-1 loses A)
+    Bo      H07    Ann     22     check 1 of 2 (scores 12-22); 49% risk (+2 gains C)
+    Bo      H10    Ann     30     49% risk (+2 gains B)
+    Cy      H01    Bo      18     appeal; check 1 of 2 (scores 18-28)
+    Cy      H03    Bo      46     appeal; check 2 of 2 (scores 31-46)
+    Cy      H04    Ann     39     appeal; check 2 of 2 (scores 30-39); 65% risk (+1 gains A)
+
+    Second scores
+    Essay  Marker  Reader  First  Second  Grade
+    H04    Ann     Cy      39     42      B to A
+    H06    Bo      Ann     40     40      stays A
+
+    Minutes
+    Reader  Assigned  Spare
+    Ann     15        15
+    Bo      30        30
+    Cy      45        45
+
+Make the changes, and make them in `handed_out` too before the next run. The plan is settled in this
+order:
+
+1. A finished reading stays, and its time is gone, even for an appeal. It serves as its essay's appeal
+   and covers its band, and its scores count in every risk.
+2. Which appeals are read, and how many bands each marker has checked, is decided as if no unfinished
+   reading had been handed out.
+3. Each unfinished reading stays with its reader if some plan has room for it there, along with all
+   that's settled so far. Appeals go first, earliest first, and then the rest by risk.
+4. The time that's left is shared as usual. No reading that stays is traded, even for a riskier essay.
+
+The JSON always ends with `changes` and `second_scores`, where nobody, or no grade, is `null`.
 
 ## The library
 
@@ -74,23 +138,33 @@ pub fn print_readers(exam_json: Str) {
 
 Behind it, src/risks.stet ranks the essays, src/checks.stet spreads the checks, and src/rotas.stet
 finds the readers, passing essays between them when that makes room. Last, src/trades.stet trades
-safer essays for riskier ones, wherever the checks allow it.
+safer essays for riskier ones, wherever the checks allow it. When a plan is under way,
+src/handouts.stet first decides which readings stay, and src/progress.stet makes the plan's `changes`
+and `second_scores`.
 
 ## What's proved, and what's tested
 
 **Proved** of `make_plan`:
 - It refuses an exam exactly when a name or an appeal is unknown, a score or a boundary is above the
-  maximum, two grades share a boundary, or no boundary is above 0. The fault that it names is real.
+  maximum, two grades share a boundary, no boundary is above 0, a reading was handed to the essay's
+  marker or its student's teacher or is of an unknown essay, or somebody's finished readings exceed
+  their minutes. The fault that it names is real.
 - Any other exam gets a plan: the call comes to an end, and doesn't panic. That leaves out running out
-  of memory or stack, and the lookups in `Checks.substitutes`, which are checked as it runs.
+  of memory or stack.
 
 **Proved** of every plan:
 - Nobody rereads an essay that they marked, or whose student lists them as a teacher.
 - Nobody's readings add up to more minutes than they have to spare, and the totals that the plan
   reports are those of its readings, for all of the staff.
 - An essay goes unread only if everybody who may read it has no time for another reading.
-- An appeal goes unread only if, besides, those people read nothing but appeals. The waiting appeals
-  that are listed are exactly those that are unread.
+- An appeal goes unread only if, besides, those people have nothing but appeals and finished readings.
+  The waiting appeals that are listed are exactly those that are unread.
+- No other way to hand out the essays, with the finished readings as they are, reads more appeals. So
+  unfinished readings never lower the number that are read.
+- A finished reading is in the plan, with the same reader. Each is among the second scores, with its
+  true scores and grades, and nothing else is.
+- If anything was handed out, the changes list every essay whose reader differs and no other, with its
+  true old and new reader. Otherwise there are none.
 - Every reading has a reason, and "appeal" is among them exactly when the essay was appealed. An essay
   can't have two readings, since the plan holds them by its id.
 - A check's band is the essay's own, by its place among its marker's scores, and shows that band's
@@ -107,17 +181,21 @@ safer essays for riskier ones, wherever the checks allow it.
 
 The proofs stop at the `Exam` and `Plan` values, and take Stet's standard library as given.
 
-**Only tested,** against a search of every alternative on 4,000 small exams, and more that are drawn
-on each run:
-- As many appeals are read as any choice of readers allows, with the earliest preferred.
+**Only tested,** against a search of every alternative on 8,000 small exams, half of them drawn with
+readings handed out, and more that are drawn on each run:
+- Of the appeals, the earliest are preferred, whatever unfinished readings there are.
 - Given those, as many bands are checked as possible, as evenly as possible, with the markers taking
   their turns in order.
+- An unfinished reading stays with its reader exactly when step 3 of "Carrying on" says so.
 - The time that's left goes to the essays that rank highest for risk. The search works out that order
   for itself.
-- No unread essay could take a safer one's place without costing an appeal or a check. That's one
-  essay for one: changing several at once may sometimes do better.
+- No unread essay could take a safer one's place without costing an appeal, a check or a reading that
+  stays. That's one essay for one: changing several at once may sometimes do better.
 - A band has just one check, which is an appeal if it has one that's read, and otherwise its reading
   that's most at risk. Nothing is listed twice, and the lists are in order.
+
+**Only tested,** on 2,000 small exams and two large ones: a plan that's handed out whole stays the
+same, whatever second scores come back.
 
 **Only tested,** against a separate calculation in exact fractions on 2,000 exams of varied scales, and
 against Python's on exams of up to 50,000 essays: the chances. They're estimates from a simple model,
@@ -127,6 +205,8 @@ and haven't been compared with a real school's results.
 essay, reading JSON, printing, and the exit codes. Blank names and negative numbers are refused as an
 exam is read.
 
-With a few checks for each marker, 50,000 essays and 500 markers take under a second. Many checks on
-thousands of essays can take far longer: 12,000 essays by three markers, with 1,200 checks each, took
-half a minute. The time can also grow with the square of one reader's load.
+With a few checks for each marker, 50,000 essays and 500 markers take under a second. So did every
+trial of 2,000 essays with 400 handed out. Many checks on thousands of essays can take far longer: one
+marker's 12,000 essays, all as checks, took 15 seconds. The time can also grow with the square of one
+reader's load, and with the number handed out times the size of a band: 50,000 essays by three markers,
+all handed out, took 6 seconds.

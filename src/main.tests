@@ -4,6 +4,7 @@ import server/scenarios { CommandResult, run_command, start_command }
 import ./samples { add_essay, exam_with_staff, hand_out }
 
 const example_bytes: [u8] = embed "../examples/history.json"
+const under_way_bytes: [u8] = embed "../examples/under_way.json"
 
 const example_report = """
   6 of 10 essays will be read again.
@@ -94,12 +95,12 @@ test "a faulty exam is refused, with the reason" with scenarios {
   })
 }
 
-// Changes one byte of the example, or cuts it short there.
+// Changes one byte of either example, or cuts it short there.
 test "damaged input is planned or refused, without a panic or a hang" (
   position: u16,
   new_byte: u8?,
 ) {
-  var input = copy example_bytes
+  var input = copy if each(false, true) { under_way_bytes } else { example_bytes }
   index = Int(position) % input.size
   if new_byte is some(byte) { input[index] = byte } else { input.truncate(index) }
   tasks.isolated(limits: tasks.Limits { cpu: :total(1s), memory: 1 << 28 }, () => {
@@ -415,4 +416,38 @@ test "an empty handed_out is the same as none, and the JSON still has both lists
     expect run_command("--json exam.json").stdout
       .ends_with("  \"changes\": [],\n  \"second_scores\": []\n}\n")
   })
+}
+
+test "the README's example of carrying on" with scenarios {
+  report = """
+    6 of 10 essays will be read again.
+
+    Changes
+    Essay  Change
+    H03    give to Cy
+    H08    take back from Ann
+
+    Readings
+    Reader  Essay  Marker  Score  Why
+    Ann     H06    Bo      40     42% risk (-1 loses A)
+    Bo      H07    Ann     22     check 1 of 2 (scores 12-22); 49% risk (+2 gains C)
+    Bo      H10    Ann     30     49% risk (+2 gains B)
+    Cy      H01    Bo      18     appeal; check 1 of 2 (scores 18-28)
+    Cy      H03    Bo      46     appeal; check 2 of 2 (scores 31-46)
+    Cy      H04    Ann     39     appeal; check 2 of 2 (scores 30-39); 65% risk (+1 gains A)
+
+    Second scores
+    Essay  Marker  Reader  First  Second  Grade
+    H04    Ann     Cy      39     42      B to A
+    H06    Bo      Ann     40     40      stays A
+
+    Minutes
+    Reader  Assigned  Spare
+    Ann     15        15
+    Bo      30        30
+    Cy      45        45
+
+    """
+
+  expect_run(json.decode_strict<Exam>(under_way_bytes), CommandResult { stdout: report })
 }
