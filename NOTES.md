@@ -1,7 +1,12 @@
 # Notes
 
 ## Open questions about the spec
-None.
+1. What should become of an essay that's withdrawn after its reading was finished? The ticket only
+   takes back unfinished ones. Rules 2, 3 and 7 are kept, so the reading stays in the plan with its
+   minutes and its second score, and its one reason is that it was read before it was withdrawn. In
+   the JSON that's a new `type` of reason, `read_before_withdrawal`, and no new field.
+2. Should that reading's scores still count in its marker's record? They do, as they say as much about
+   the marker as before. That might be unwanted for an essay that was pulled for malpractice.
 
 ## Rules that must always hold
 1. Nobody rereads an essay that they marked, or that their own student wrote.
@@ -21,6 +26,10 @@ None.
    already staying, and the appeals and the numbers of checks of rule 5. One that stays is never moved
    or traded. So a plan that's handed out whole stays the same, whatever second scores come back.
 9. If anything was handed out, every essay whose reader isn't as handed out is listed as a change.
+10. Nobody is asked to read a withdrawn essay. It has no rank, band or appeal, so rules 4, 5, 6 and 8
+    pass over it, and its unfinished reading is taken back. A finished one stays, under rule 7.
+11. An exam with nothing withdrawn gets the same plan, report and JSON as if there were no such list,
+    and as quickly.
 
 ## Other rules
 - Names and ids are compared exactly. An unknown or blank name, an unknown field, a repeated key or a
@@ -28,6 +37,10 @@ None.
 - A faulty entry in `handed_out` is refused by its essay's id, and finished readings that exceed their
   reader's minutes by the reader's name. Unfinished readings may exceed them. A blank reader or a
   negative second score is refused by its line, like any other blank name or negative number.
+- A withdrawn essay is checked for faults like any other, and so is its entry in `handed_out`. If
+  several withdrawn ids are unknown, the lowest is named, whatever their order.
+- A withdrawn essay's finished reading is never an appeal or a check, and has no risk. It does count
+  among the plan's readings, in the report's first line and in the n below.
 - Staff who have left have to be listed, with 0 minutes or those of their finished readings, to keep
   their record. They count as possible readers, so an essay that only they may read has "no time".
 - An exam needs a boundary above 0, and no two grades may share one. Scores below the lowest boundary
@@ -36,7 +49,8 @@ None.
   to other readings.
 - Several appeals for one essay count as one, at the place of the first.
 - A marker's bands hold equal numbers of essays, as nearly as can be, with equal scores split by id.
-  A marker with fewer essays than `checks_per_marker` has a band for each.
+  A marker with fewer essays than `checks_per_marker` has a band for each. Withdrawn essays don't
+  count, here or in the order of the markers' turns.
 - An appeal that's read, a finished reading or one that stays counts as the check of its band. A
   finished reading also serves as its essay's appeal, however late that came.
 - Checks go in rounds, so that every marker who can have one gets it before anybody is given a second.
