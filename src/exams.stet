@@ -31,6 +31,7 @@ pub data Exam {
   appeals: List<EssayId> = [],  // Earliest first.
   disagreements: List<Disagreement> = [],
   handed_out: Map<EssayId, Handout> = Map(),
+  withdrawn: List<EssayId> = [],  // In any order. They're still in `essays`.
 }
 
 pub Exam is Json
@@ -44,6 +45,7 @@ pub type Problem =
   | unknown_student(essay: EssayId, student: Name)
   | score_too_high(essay: EssayId)
   | unknown_appeal(essay: EssayId)
+  | unknown_withdrawal(essay: EssayId)
   | unknown_past_marker(index: Int, marker: Name)
   | past_score_too_high(index: Int)
   | unknown_handout(essay: EssayId)
@@ -64,6 +66,7 @@ pub Problem is Shown {
       :unknown_student(essay, student) => "essay {essay}: student {student} isn't in teachers"
       :score_too_high(essay) => "essay {essay}: the score is above max_score"
       :unknown_appeal(essay) => "appeal {essay} isn't in essays"
+      :unknown_withdrawal(essay) => "withdrawn: essay {essay} isn't in essays"
       :unknown_past_marker(index, marker) =>
         "disagreements[{index}]: marker {marker} isn't in spare_minutes"
       :past_score_too_high(index) => "disagreements[{index}]: a score is above max_score"
@@ -91,6 +94,7 @@ pub spec fn Exam.is_sound(self) -> Bool {
         and essay.score <= @max_score
     }
     and every id in @appeals { @essays.has(id) }
+    and every id in @withdrawn { @essays.has(id) }
     and every past in @disagreements {
       @spare_minutes.has(past.marker)
         and past.first_score <= @max_score
@@ -143,6 +147,7 @@ pub spec fn Exam.has_problem(self, problem: Problem) -> Bool {
       @essays.get(id)?.student == student and not @teachers.has(student)
     :score_too_high(id) => @essays.get(id) is some(essay) and essay.score > @max_score
     :unknown_appeal(id) => @appeals.has(id) and not @essays.has(id)
+    :unknown_withdrawal(id) => @withdrawn.has(id) and not @essays.has(id)
     :unknown_past_marker(index, marker) =>
       @disagreements.get(index)?.marker == marker and not @spare_minutes.has(marker)
     :past_score_too_high(index) => @disagreements.get(index) is some(past)
@@ -181,6 +186,10 @@ pub fn Exam.validate(self) fails Problem {
   for id in @appeals {
     if not @essays.has(id) { fail :unknown_appeal(id) }
   }
+
+  // It names the lowest id, so that the list's order makes no difference.
+  unknown = @withdrawn.filter(id => not @essays.has(id))
+  if unknown.min() is some(id) { fail :unknown_withdrawal(id) }
 
   for index, past in @disagreements {
     if not @spare_minutes.has(past.marker) { fail :unknown_past_marker(index, past.marker) }

@@ -103,6 +103,23 @@ test "only finished readings have to fit in their reader's minutes" {
   expect exam.validate() fails :finished_too_many("Bo")
 }
 
+test "an unknown withdrawn essay is refused, by the same id whatever the order" {
+  validate_after(exam => exam.withdrawn = ["e1", "e1"])
+  ids: List<EssayId> = each(["e2"], ["e1", "e2", "e3"], ["e3", "e2", "e1", "e3"])
+  expect validate_after(exam => exam.withdrawn = ids) fails :unknown_withdrawal("e2")
+}
+
+test "a withdrawn essay is checked for faults like any other" {
+  var exam = valid_exam()
+  exam.withdrawn = ["e1"]
+  hand_out(edit exam, "e1", "Bo")
+  expect exam.validate() fails :conflict_of_interest("e1", "Bo")
+  hand_out(edit exam, "e1", "Cy", 50)
+  expect exam.validate() fails :finished_too_many("Cy")
+  exam.essays["e1"].score = 101
+  expect exam.validate() fails :score_too_high("e1")
+}
+
 fn message_of(problem: Problem) -> Text { "{problem}" }
 
 test message_of {
@@ -114,6 +131,7 @@ test message_of {
   :unknown_student("e1", "Sam")     => "essay e1: student Sam isn't in teachers"
   :score_too_high("e1")             => "essay e1: the score is above max_score"
   :unknown_appeal("e1")             => "appeal e1 isn't in essays"
+  :unknown_withdrawal("e1")         => "withdrawn: essay e1 isn't in essays"
   :unknown_past_marker(2, "Ed")     => "disagreements[2]: marker Ed isn't in spare_minutes"
   :past_score_too_high(2)           => "disagreements[2]: a score is above max_score"
   :unknown_handout("e1")            => "handed_out: essay e1 isn't in essays"
