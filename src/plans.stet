@@ -272,7 +272,8 @@ fn place_appeals(edit rota: Rota, marker_checks: Checks, ranking: Map<EssayId, R
   claim puts_appeals_first(rota)
 
   exam = marker_checks.exam
-  place_all(edit rota, exam.appeals)
+  appeals = rota.appealed.keys()
+  place_all(edit rota, appeals)
   spec first = rota
   if exam.handed_out.all((_, handout) => handout.is_finished()) {
     proof no_appeal_is_lost(first, rota)
@@ -286,7 +287,7 @@ fn place_appeals(edit rota: Rota, marker_checks: Checks, ranking: Map<EssayId, R
   // What stays leaves room for the same appeals and as many checks, so they're found again.
   spec trial = rota
   rota.start_again()
-  place_all(edit rota, exam.appeals)
+  place_all(edit rota, appeals)
   proof rotas.keeps_appeal_count(first, trial)
   proof rotas.reads_most_appeals(rota, trial.reader_of)
   proof no_appeal_is_lost(first, rota)

@@ -196,3 +196,13 @@ test "a late appeal goes to whoever has the most time left after the readings th
   exam.appeals = ["e5"]
   expect make_plan(exam).readings.map((_, reading) => reading.reader) == ["Bo", "Cy", "Bo"]
 }
+
+test "a withdrawn essay's appeal lapses, and leaves its time to the next" {
+  var exam = exam_of([5, 10, 59], readings: 1)
+  exam.appeals = ["e59", "e5", "e10", "e59"]
+  exam.withdrawn = ["e59"]
+
+  plan = make_plan(exam)
+  expect choices(plan) == ["e5: appeal"]
+  expect plan.waiting_appeals.map(appeal => appeal.essay) == ["e10"]
+}

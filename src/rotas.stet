@@ -5,7 +5,7 @@ import ./exams { EssayId, Exam, Name }
 
 pub type Rota {
   pub readonly exam: read Exam,
-  pub readonly appealed: Set<EssayId>,
+  pub readonly appealed: Set<EssayId>,  // Earliest first, without the withdrawn essays.
   pub readonly reader_of: Map<EssayId, Name>,
 
   // The readings that stay with the reader they were handed to. They're never moved or given up.
@@ -161,7 +161,8 @@ pub fn Rota.new(exam: Exam) -> Rota {
   }
 
   prove every name: Name { (openings.get(name) else 0) == capacity(exam, name) }
-  appealed = Set.of(exam.appeals)
+  withdrawn = Set.of(exam.withdrawn)
+  appealed = Set.of(exam.appeals.filter(id => not withdrawn.has(id)))
   flexible = Set.of(openings.keys())
   var rota = Rota {
     exam,
