@@ -1,7 +1,7 @@
 // Reserves readings for a spread of each marker's work.
 //
 // A marker's essays are sorted by score and cut into bands of equal size, and a band is checked
-// once any of its essays is reread.
+// once any of its essays is reread. A withdrawn essay has no rank, and so is in no band.
 part proofs/checks
 
 import json { Json }
@@ -338,10 +338,11 @@ pub fn Checks.substitutes(self, rota: Rota, id: EssayId, is_repeat: Bool = false
   // An essay that's in no band checks nobody, so nothing could stand in for it.
   essay = @exam.essays.get(id) else return []
   spread = @by_marker.get(essay.marker) else return []
-  if is_repeat { return spread.members[spread.band_of[id]] }
+  own_band = spread.band_of.get(id) else return []
+  if is_repeat { return spread.members[own_band] }
 
   var checked = spread.checked_bands(rota)
-  checked.swap_remove(spread.band_of[id])
+  checked.swap_remove(own_band)
   spread.essays_outside(checked)
 }
 

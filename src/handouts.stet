@@ -8,6 +8,7 @@ import ./risks { Risk }
 import ./rotas { Rota }
 
 // Takes the unfinished readings in turn: appeals first, earliest first, and then the rest by rank.
+// A withdrawn essay has neither an appeal nor a rank, so its reading gets no turn.
 pub fn keep_unfinished(edit trial: Rota, marker_checks: Checks, ranking: Map<EssayId, Risk>) {
   proved require identical(marker_checks.exam, trial.exam) and trial.exam.has_sound_handouts()
   claim trial.is_open() and trial.keeps_appeals_of(old trial)

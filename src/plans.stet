@@ -10,7 +10,12 @@ import ./risks { Risk }
 import ./rotas { Rota }
 import ./trades
 
-pub type Reason = appeal | marker_check(Band) | grade_risk(Risk)
+pub type Reason =
+  | appeal
+  | marker_check(Band)
+  | grade_risk(Risk)
+  | read_before_withdrawal  // The reading is finished, so it stays though nothing calls for it.
+
 pub Reason is Json { tag = :member("type") }
 
 pub data Reading { reader: Name, reasons: List<Reason> }
@@ -401,7 +406,11 @@ fn explain_readings(
         == entries[..at].count(other => other.value == name)
     }
 
-    reasons = reasons_for(entry.key, rota, band_checked_by.get(entry.key), ranking[entry.key])
+    reasons: List<Reason> = match ranking.get(entry.key) {
+      some(risk) => reasons_for(entry.key, rota, band_checked_by.get(entry.key), risk)
+      none => [:read_before_withdrawal]
+    }
+
     readings[entry.key] = Reading { reader: entry.value, reasons }
   }
 

@@ -10,6 +10,7 @@ fn label(reason: Reason) -> Text {
     :appeal => "appeal"
     :marker_check(band) => "check {band.number}/{band.out_of}"
     :grade_risk(_) => "grade_risk"
+    :read_before_withdrawal => "read_before_withdrawal"
   }
 }
 
@@ -205,4 +206,56 @@ test "a withdrawn essay's appeal lapses, and leaves its time to the next" {
   plan = make_plan(exam)
   expect choices(plan) == ["e5: appeal"]
   expect plan.waiting_appeals.map(appeal => appeal.essay) == ["e10"]
+}
+
+test "a withdrawn essay isn't read, even with time to spare" {
+  var exam = exam_of([5, 59], readings: 9)
+  exam.checks_per_marker = each(0, 2)
+  if each(false, true) { exam.appeals = ["e59"] }
+  exam.withdrawn = ["e59"]
+  expect make_plan(exam).readings.keys() == ["e5"]
+}
+
+test "a marker whose essays are all withdrawn has no checks, and misses none" {
+  var exam = exam_of([5, 59], readings: each(0, 2))
+  exam.checks_per_marker = 2
+  exam.withdrawn = ["e5", "e59"]
+
+  plan = make_plan(exam)
+  expect plan.readings.is_empty() and plan.missed_checks.is_empty()
+}
+
+test "a withdrawn essay's unfinished reading is taken back, even with time to spare" {
+  var exam = exam_of([59], readings: 9)
+  if each(false, true) { exam.appeals = ["e59"] }
+  hand_out(edit exam, "e59", "Bo")
+  exam.withdrawn = ["e59"]
+
+  plan = make_plan(exam)
+  expect plan.readings.is_empty()
+  expect plan.changes == [Change { essay: "e59", old_reader: "Bo", new_reader: none }]
+}
+
+test "a withdrawn essay's finished reading stays and its time is gone, but it checks no band" {
+  var exam = exam_of([5, 59], readings: 1)
+  exam.checks_per_marker = 1
+  if each(false, true) { exam.appeals = ["e59"] }
+  hand_out(edit exam, "e59", "Bo", 61)
+  exam.withdrawn = ["e59"]
+
+  plan = make_plan(exam)
+  expect choices(plan) == ["e59: read_before_withdrawal"]
+  expect plan.assigned_minutes["Bo"] == 10 and plan.changes.is_empty()
+  expect plan.second_scores.map(entry => entry.essay) == ["e59"]
+  expect plan.missed_checks.map(missed => (missed.band.lowest_score, missed.band.highest_score))
+    == [(5, 5)]
+}
+
+test "a withdrawn essay's second score still shows which way its marker errs" {
+  var exam = exam_of([20, 58, 61], readings: 2)
+  exam.withdrawn = ["e20"]
+  hand_out(edit exam, "e20", "Bo", 26)
+  expect make_plan(exam).readings.keys() == ["e20", "e58"]
+  hand_out(edit exam, "e20", "Bo", 14)
+  expect make_plan(exam).readings.keys() == ["e20", "e61"]
 }

@@ -84,6 +84,7 @@ fn describe_reason(reason: Reason) -> Text {
     :appeal => "appeal"
     :marker_check(band) => "check {describe_band(band)}"
     :grade_risk(risk) => describe_risk(risk)
+    :read_before_withdrawal => "read before it was withdrawn"
   }
 }
 

@@ -63,7 +63,7 @@ pub spec fn ranks_all_of(ranking: Map<EssayId, Risk>, exam: Exam) -> Bool {
     and every _, risk in ranking { risk.rank <= ranking.size }
 }
 
-// Returns every essay's risk, in order of rank.
+// Returns the risk of every essay that isn't withdrawn, in order of rank.
 pub fn rank_essays(exam: Exam) -> Map<EssayId, Risk> {
   proved require exam.is_sound()
   claim every id: EssayId { result.has(id) == exam.essays.has(id) }
@@ -76,6 +76,7 @@ pub fn rank_essays(exam: Exam) -> Map<EssayId, Risk> {
   }
 
   shifts = shifts_by_marker(exam)
+  withdrawn = Set.of(exam.withdrawn)
   var risks = List<(EssayId, Risk)>()
   for id, essay in exam.essays {
     invariant risks.all_distinct(entry => entry.0)
@@ -89,6 +90,7 @@ pub fn rank_essays(exam: Exam) -> Map<EssayId, Risk> {
       _rest.has(other) or any entry in risks { entry.0 == other }
     }
 
+    if withdrawn.has(id) { continue }
     risks.push((id, assess(exam, essay, shifts[essay.marker])))
   }
 
