@@ -72,6 +72,25 @@ fn under_way(take exam: Exam, seed: Int) -> Exam {
   exam
 }
 
+// Withdraws some of an exam's essays, in any order, and now and then twice.
+fn with_withdrawals(take exam: Exam, seed: Int) -> Exam {
+  var rng = random.new(seed)
+  ids = exam.essays.keys()
+  for _ in 0..1 + rng.below(1 + rng.below(ids.size)) {
+    exam.withdrawn.push(ids[rng.below(ids.size)])
+  }
+
+  exam
+}
+
+fn remaining_essays(exam: Exam) -> List<EssayId> {
+  exam.essays.keys().filter(id => not exam.withdrawn.has(id))
+}
+
+fn standing_appeals(exam: Exam) -> List<EssayId> {
+  exam.appeals.filter(id => not exam.withdrawn.has(id))
+}
+
 // The essays that have to be read by one particular person, and who that is.
 type Pins = Map<EssayId, Name>
 
@@ -112,14 +131,14 @@ fn add_greedily(exam: Exam, pins: Pins, take chosen: List<Text>, wanted: [Text])
 // The finished readings, and the appeals that can be read besides.
 fn first_claims(exam: Exam) -> List<Text> {
   finished = finished_readings(exam)
-  add_greedily(exam, finished, finished.keys(), exam.appeals)
+  add_greedily(exam, finished, finished.keys(), standing_appeals(exam))
 }
 
 // Every choice of essays that has those in it, and fits around the finished readings.
 fn alternatives(exam: Exam) -> List<List<Text>> {
   first = first_claims(exam)
   finished = finished_readings(exam)
-  subsets(exam.essays.keys().filter(id => not first.has(id)))
+  subsets(remaining_essays(exam).filter(id => not first.has(id)))
     .map(others => first + others)
     .filter(chosen => fits(exam, finished, chosen))
 }
@@ -131,7 +150,7 @@ fn subsets(ids: [Text]) -> List<List<Text>> {
 }
 
 fn bands_of(exam: Exam, marker: Str) -> List<List<Text>> {
-  marked = exam.essays.filter((_, essay) => essay.marker == marker)
+  marked = exam.essays.filter((id, essay) => essay.marker == marker and not exam.withdrawn.has(id))
   ids = marked.keys().sorted_by(id => (marked[id].score, id[..]))
   count = min(exam.checks_per_marker, ids.size)
   List.filled_by(count, i => copy ids[i * ids.size / count..(i + 1) * ids.size / count])
@@ -148,7 +167,11 @@ fn expect_rules(exam: Exam, plan: Plan) {
   for id, reading in plan.readings {
     expect exam.spare_minutes.has(reading.reader) and not has_conflict(exam, reading.reader, id)
     expect not reading.reasons.is_empty()
-    expect reading.reasons.has(:appeal) == exam.appeals.has(id)
+    expect reading.reasons.has(:appeal) == standing_appeals(exam).has(id)
+    expect reading.reasons.has(:read_before_withdrawal) == exam.withdrawn.has(id)
+    if exam.withdrawn.has(id) {
+      expect finished_readings(exam).has(id) and reading.reasons.size == 1
+    }
   }
 
   for name, spare in exam.spare_minutes {
@@ -158,9 +181,9 @@ fn expect_rules(exam: Exam, plan: Plan) {
 }
 
 fn expect_best_choices(exam: Exam, pins: Pins, plan: Plan) {
-  appeals = first_claims(exam).filter(id => exam.appeals.has(id))
+  appeals = first_claims(exam).filter(id => standing_appeals(exam).has(id))
   expect plan.waiting_appeals.map(appeal => appeal.essay)
-    == Set.of(exam.appeals).keys().filter(id => not appeals.has(id))
+    == Set.of(standing_appeals(exam)).keys().filter(id => not appeals.has(id))
 
   reserved = plan.readings
     .filter((_, reading) => reading.reasons.any(reason => reason is :appeal | :marker_check(_)))
@@ -190,7 +213,7 @@ fn obstacle_to(exam: Exam, ids: [Text]) -> Obstacle {
 // Those with more essays come first, and then it goes by name.
 fn markers_in_turn(exam: Exam) -> List<Text> {
   exam.spare_minutes.keys().sorted_by(name => {
-    (-exam.essays.count((_, essay) => essay.marker == name), name[..])
+    (-remaining_essays(exam).count(id => exam.essays[id].marker == name), name[..])
   })
 }
 
@@ -231,7 +254,7 @@ fn staying_readings(exam: Exam) -> Pins {
   var pins = finished_readings(exam)
   checked = fair_turns(exam)
   possible = alternatives(exam).filter(chosen => checks_in_turn(exam, chosen) == checked)
-  for id in exam.appeals + plain_risks.order_of_risk(exam) {
+  for id in standing_appeals(exam) + plain_risks.order_of_risk(exam) {
     handout = exam.handed_out.get(id) else continue
     var wanted = copy pins
     wanted[id] = handout.reader
@@ -359,6 +382,14 @@ test "the same holds when handed-out readings compete with the checks" {
   for seed in 0..2000 { expect_right_plan(under_way(crowded_exam(seed), seed + 1)) }
 }
 
+test "the same holds when essays are withdrawn" {
+  set_time_limit(120s)
+  for seed in 0..2000 {
+    exam = if seed % 2 == 0 { small_exam(seed) } else { crowded_exam(seed) }
+    expect_right_plan(with_withdrawals(under_way(exam, seed + 1), seed + 2))
+  }
+}
+
 test "the same holds for exams that change from run to run" (seed: Int) {
   expect_right_plan(small_exam(seed))
   expect_right_plan(crowded_exam(seed))
@@ -367,6 +398,35 @@ test "the same holds for exams that change from run to run" (seed: Int) {
 test "the same holds for handouts that change from run to run" (seed: Int, handout_seed: Int) {
   expect_right_plan(under_way(small_exam(seed), handout_seed))
   expect_right_plan(under_way(crowded_exam(seed), handout_seed))
+}
+
+test "the same holds for withdrawals that change from run to run" (
+  seed: Int,
+  handout_seed: Int,
+  withdrawal_seed: Int,
+) {
+  expect_right_plan(with_withdrawals(under_way(small_exam(seed), handout_seed), withdrawal_seed))
+  expect_right_plan(with_withdrawals(crowded_exam(seed), withdrawal_seed))
+}
+
+test "withdrawing an essay that's unread gives the readings that deleting it would" {
+  set_time_limit(120s)
+  for seed in 0..2000 {
+    drawn = if seed % 2 == 0 { small_exam(seed) } else { crowded_exam(seed) }
+    var exam = with_withdrawals(under_way(drawn, seed + 1), seed + 2)
+    finished = finished_readings(exam)
+    exam.withdrawn.retain(id => not finished.has(id))
+    deleted = Exam {
+      ..exam,
+      essays: exam.essays.filter((id, _) => not exam.withdrawn.has(id)),
+      appeals: standing_appeals(exam),
+      handed_out: exam.handed_out.filter((id, _) => not exam.withdrawn.has(id)),
+      withdrawn: [],
+    }
+
+    expect Plan { ..plans.make_plan(exam), changes: [] }
+      == Plan { ..plans.make_plan(deleted), changes: [] }
+  }
 }
 
 test "a plan that's handed out whole stays the same, whatever second scores come back" {

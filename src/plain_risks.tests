@@ -81,9 +81,10 @@ pub fn chance(exam: Exam, id: Str) -> F64 {
   total
 }
 
-// Every essay, with the one that's most at risk first.
+// Every essay that isn't withdrawn, with the one that's most at risk first.
 pub fn order_of_risk(exam: Exam) -> List<EssayId> {
   exam.essays.keys()
+    .filter(id => not exam.withdrawn.has(id))
     .map(id => (-chance(exam, id), marks_to_cross(exam, id).abs(), id))
     .sorted_by(key => (key.0, key.1, key.2[..]))
     .map(key => key.2)
