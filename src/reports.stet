@@ -9,7 +9,7 @@ import ./risks { Risk }
 pub fn report(exam: Exam, plan: Plan) -> Text {
   essays = exam.essays.size.with_noun("essay", "essays")
   sections = [
-    "{plan.readings.size.with_commas()} of {essays} will be read again.\n",
+    "{plan.readings.size.with_commas()} of {essays} will be read again.\n{withdrawn_line(exam)}",
     section("Appeals that have no reader", ["Essay", "Why"], waiting_rows(plan)),
     section("Checks that have no reader", ["Marker", "Band", "Why"], missed_rows(plan)),
     section("Changes", ["Essay", "Change"], change_rows(plan)),
@@ -22,6 +22,14 @@ pub fn report(exam: Exam, plan: Plan) -> Text {
     section("Minutes", ["Reader", "Assigned", "Spare"], minute_rows(exam, plan)),
   ]
   sections.filter(text => not text.is_empty()).join("\n")
+}
+
+// It's a table of one cell, so that an id is made as safe to print as it is in the other tables.
+fn withdrawn_line(exam: Exam) -> Text {
+  if exam.withdrawn.is_empty() { return "" }
+
+  ids = Set.of(exam.withdrawn).keys().sorted()
+  unicode.format_table([["Withdrawn: {ids.join(", ")}"]], [])
 }
 
 // A table under a title, or nothing if it has no rows.

@@ -88,3 +88,35 @@ test "changes come between what didn't fit and the readings" {
     Readings
     """)
 }
+
+test "the withdrawn essays are listed under the first line, once each and in order of id as text" {
+  var exam = exam_with_staff([("Ann", 0), ("Bo", 10)])
+  for id in ["e9", "e2", "e10"] { add_essay(edit exam, id, "Ann", 59) }
+  hand_out(edit exam, "e9", "Bo", 60)
+  exam.withdrawn = ["e9", "e10", "e2", "e9"]
+  expect report_of(exam) == """
+    1 of 3 essays will be read again.
+    Withdrawn: e10, e2, e9
+
+    Readings
+    Reader  Essay  Marker  Score  Why
+    Bo      e9     Ann     59     read before it was withdrawn
+
+    Second scores
+    Essay  Marker  Reader  First  Second  Grade
+    e9     Ann     Bo      59     60      C to B
+
+    Minutes
+    Reader  Assigned  Spare
+    Ann     0         0
+    Bo      10        10
+
+    """
+}
+
+test "a withdrawn id can't add a line or control the terminal" {
+  var exam = exam_with_staff([("Ann", 0)])
+  add_essay(edit exam, "e1\n\u{1b}[2J", "Ann", 59)
+  exam.withdrawn = exam.essays.keys()
+  expect report_of(exam).lines()[1] == "Withdrawn: e1\u{fffd}\u{fffd}[2J"
+}
