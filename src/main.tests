@@ -451,3 +451,246 @@ test "the README's example of carrying on" with scenarios {
 
   expect_run(json.decode_strict<Exam>(under_way_bytes), CommandResult { stdout: report })
 }
+
+test "withdrawn essays leave their time to safer ones" with scenarios {
+  var exam = exam_out_of_50([("Ann", 0), ("Bo", 30)], 0, [
+    ("Ann", 39),
+    ("Ann", 12),
+    ("Ann", 30),
+    ("Ann", 40),
+    ("Ann", 27),
+  ])
+  exam.withdrawn = ["E4", "E1", "E4"]
+  report = """
+    2 of 5 essays will be read again.
+    Withdrawn: E1, E4
+
+    Readings
+    Reader  Essay  Marker  Score  Why
+    Bo      E3     Ann     30     28% risk (+2 gains B)
+    Bo      E5     Ann     27     12% risk (-4 loses C)
+
+    Minutes
+    Reader  Assigned  Spare
+    Ann     0         0
+    Bo      30        30
+
+    """
+
+  expect_run(exam, CommandResult { stdout: report })
+}
+
+test "the bands are cut from the essays that aren't withdrawn" with scenarios {
+  var exam = exam_out_of_50([("Ann", 0), ("Bo", 30), ("Cy", 0)], 2, [
+    ("Ann", 10),
+    ("Ann", 14),
+    ("Ann", 22),
+    ("Ann", 31),
+    ("Ann", 36),
+    ("Ann", 46),
+    ("Cy", 39),
+  ])
+  exam.withdrawn = ["E1", "E2", "E7"]
+  report = """
+    2 of 7 essays will be read again.
+    Withdrawn: E1, E2, E7
+
+    Readings
+    Reader  Essay  Marker  Score  Why
+    Bo      E4     Ann     31     check 1 of 2 (scores 22-31); 42% risk (+1 gains B)
+    Bo      E5     Ann     36     check 2 of 2 (scores 36-46)
+
+    Minutes
+    Reader  Assigned  Spare
+    Ann     0         0
+    Bo      30        30
+    Cy      0         0
+
+    """
+
+  expect_run(exam, CommandResult { stdout: report })
+}
+
+test "a withdrawn essay's appeal doesn't wait, or change the exit code" with scenarios {
+  var exam = exam_out_of_50([("Ann", 0), ("Bo", 15)], 0, [("Ann", 39), ("Ann", 20), ("Ann", 30)])
+  exam.appeals = ["E1", "E2"]
+  exam.withdrawn = ["E1"]
+  report = """
+    1 of 3 essays will be read again.
+    Withdrawn: E1
+
+    Readings
+    Reader  Essay  Marker  Score  Why
+    Bo      E2     Ann     20     appeal
+
+    Minutes
+    Reader  Assigned  Spare
+    Ann     0         0
+    Bo      15        15
+
+    """
+
+  expect_run(exam, CommandResult { stdout: report })
+}
+
+test "a withdrawn essay is taken back from its reader" with scenarios {
+  var exam = exam_out_of_50([("Ann", 0), ("Bo", 30)], 0, [
+    ("Ann", 39),
+    ("Ann", 31),
+    ("Ann", 22),
+    ("Ann", 12),
+  ])
+  hand_out(edit exam, "E1", "Bo")
+  hand_out(edit exam, "E2", "Bo", 33)
+  exam.withdrawn = ["E1"]
+  report = """
+    2 of 4 essays will be read again.
+    Withdrawn: E1
+
+    Changes
+    Essay  Change
+    E1     take back from Bo
+    E3     give to Bo
+
+    Readings
+    Reader  Essay  Marker  Score  Why
+    Bo      E2     Ann     31     48% risk (+1 gains B)
+    Bo      E3     Ann     22     32% risk (+2 gains C)
+
+    Second scores
+    Essay  Marker  Reader  First  Second  Grade
+    E2     Ann     Bo      31     33      C to B
+
+    Minutes
+    Reader  Assigned  Spare
+    Ann     0         0
+    Bo      30        30
+
+    """
+
+  expect_run(exam, CommandResult { stdout: report })
+}
+
+test "withdrawn essays don't count toward whose turn it is for a check" with scenarios {
+  var exam = exam_out_of_50([("Ann", 0), ("Bo", 15), ("Cy", 0)], 1, [
+    ("Ann", 39),
+    ("Ann", 31),
+    ("Ann", 22),
+    ("Cy", 30),
+    ("Cy", 12),
+  ])
+  exam.withdrawn = ["E2", "E3"]
+  report = """
+    1 of 5 essays will be read again.
+    Withdrawn: E2, E3
+
+    Checks that have no reader
+    Marker  Band                   Why
+    Ann     1 of 1 (scores 39-39)  nobody who may read it has time left
+
+    Readings
+    Reader  Essay  Marker  Score  Why
+    Bo      E4     Cy      30     check 1 of 1 (scores 12-30)
+
+    Minutes
+    Reader  Assigned  Spare
+    Ann     0         0
+    Bo      15        15
+    Cy      0         0
+
+    """
+
+  expect_run(exam, CommandResult { exit_code: 1, stdout: report })
+}
+
+test "the JSON gains no field for a withdrawn essay" with scenarios {
+  var exam = exam_out_of_50([("Ann", 0), ("Bo", 30)], 0, [("Ann", 39), ("Ann", 20)])
+  exam.appeals = ["E1", "E2"]
+  hand_out(edit exam, "E1", "Bo")
+  exam.withdrawn = ["E1"]
+  plan = """
+    \{
+      "readings": \{
+        "E2": \{
+          "reader": "Bo",
+          "reasons": [
+            \{
+              "type": "appeal"
+            },
+            \{
+              "type": "grade_risk",
+              "rank": 1,
+              "chance": 0.08075665923377104,
+              "nearest_boundary": "C",
+              "marks_to_cross": 4
+            }
+          ]
+        }
+      },
+      "assigned_minutes": \{
+        "Ann": 0,
+        "Bo": 15
+      },
+      "waiting_appeals": [],
+      "missed_checks": [],
+      "changes": [
+        \{
+          "essay": "E1",
+          "old_reader": "Bo",
+          "new_reader": null
+        },
+        \{
+          "essay": "E2",
+          "old_reader": null,
+          "new_reader": "Bo"
+        }
+      ],
+      "second_scores": []
+    }
+
+    """
+
+  expect_run(exam, CommandResult { stdout: plan }, "--json -")
+}
+
+test "an empty withdrawn adds no line" with scenarios {
+  var exam = exam_out_of_50([("Ann", 0), ("Bo", 15)], 0, [("Ann", 39), ("Ann", 20)])
+  exam.withdrawn = []
+  report = """
+    1 of 2 essays will be read again.
+
+    Readings
+    Reader  Essay  Marker  Score  Why
+    Bo      E1     Ann     39     42% risk (+1 gains A)
+
+    Minutes
+    Reader  Assigned  Spare
+    Ann     0         0
+    Bo      15        15
+
+    """
+
+  expect_run(exam, CommandResult { stdout: report })
+}
+
+test "a withdrawn essay that isn't there is refused" with scenarios {
+  var exam = exam_out_of_50([("Ann", 0), ("Bo", 15)], 0, [("Ann", 39), ("Ann", 20)])
+  exam.withdrawn = ["E1", "E9"]
+  expect_run(exam, refusal("withdrawn: essay E9 isn't in essays"))
+}
+
+test "the JSON gives a withdrawn essay's finished reading a reason" with scenarios {
+  var exam = exam_out_of_50([("Ann", 0), ("Bo", 15)], 1, [("Ann", 39)])
+  hand_out(edit exam, "E1", "Bo", 40)
+  exam.withdrawn = ["E1"]
+  with_tool(() => {
+    printed = run_command("--json -", input: json.encode(exam))
+    expect printed.exit_code == 0
+    expect printed.stdout.words()
+      .list()
+      .join("")
+      .starts_with(
+        `{"readings":{"E1":{"reader":"Bo","reasons":[{"type":"read_before_withdrawal"}]}},`
+      )
+  })
+}
