@@ -33,6 +33,7 @@ def make_exam(spare_minutes, marker_of, teachers_of, appeal_count, checks_per_ma
             for n in range(size // 10)
         ],
         "handed_out": {},
+        "withdrawn": [],
     }
 
 
@@ -70,8 +71,9 @@ def check_risks(title, exam, readings, may_read, staying):
     """Each chance is its essay's, and nobody reads an essay that's safer than an unread one that
     they may read, unless an appeal or a check needs it, or it stays as handed out."""
     chances = chances_of(exam)
+    withdrawn = set(exam["withdrawn"])
     scores_read = collections.defaultdict(dict)
-    for essay_id in readings:
+    for essay_id in readings.keys() - withdrawn:
         essay = exam["essays"][essay_id]
         scores_read[essay["marker"]][essay_id] = essay["score"]
 
@@ -96,7 +98,7 @@ def check_risks(title, exam, readings, may_read, staying):
             least_chance[reader] = min(least_chance.get(reader, 1), chances[essay_id])
 
     readers = sorted(least_chance, key=least_chance.get)
-    for essay_id in chances.keys() - readings.keys():
+    for essay_id in chances.keys() - readings.keys() - withdrawn:
         reader = next((reader for reader in readers if may_read(reader, essay_id)), None)
         assert reader is None or chances[essay_id] < least_chance[reader] + 1e-12, (title, essay_id)
 
@@ -137,7 +139,10 @@ def check(title, exam, reading_count, exit_code, seconds=math.inf):
     finished = {key for key, handout in exam["handed_out"].items() if "second_score" in handout}
     assert [entry["essay"] for entry in plan["second_scores"]] == sorted(finished), title
 
-    appeals = set(exam["appeals"])
+    withdrawn = set(exam["withdrawn"])
+    assert withdrawn & readings.keys() == withdrawn & finished, title
+
+    appeals = set(exam["appeals"]) - withdrawn
     minutes_left = collections.Counter(exam["spare_minutes"])
     could_take_an_appeal = set()
     for essay_id, reading in readings.items():
@@ -212,7 +217,7 @@ check(
 
 
 def carry_on(size, seconds):
-    """Hands out a whole plan, finishes a third of it, and then has appeals come late."""
+    """Hands out a whole plan, finishes a third of it, has appeals come late, and withdraws essays."""
     markers = size // 100
     exam = make_exam(
         staff(markers, 20), lambda n: f"m{n % markers}", lambda n: [f"m{n // 100}"], size // 25, size=size
@@ -228,6 +233,13 @@ def carry_on(size, seconds):
     unread = [essay_id for essay_id in exam["essays"] if essay_id not in first["readings"]]
     exam["appeals"] += unread[:markers]
     assert len(check("appeals come late", exam, size // 5, 0, seconds)["changes"]) == 2 * markers
+
+    exam["withdrawn"] = [essay_id for n, essay_id in enumerate(exam["essays"]) if n % 7 < 3] * 2
+    check("nearly half of the essays are withdrawn", exam, size // 5, 0, seconds)
+
+    exam["withdrawn"] = list(exam["essays"])
+    finished_count = sum("second_score" in handout for handout in exam["handed_out"].values())
+    check("every essay is withdrawn", exam, finished_count, 0, seconds)
 
 
 # The aim for 2,000 essays is a second. The limits here leave room for a slow machine.
