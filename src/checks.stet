@@ -14,11 +14,12 @@ pub data Band { marker: Name, number: Int, out_of: Int, lowest_score: Score, hig
 
 pub Band is Json
 
+// A withdrawn essay is no part of its marker's work.
 pub spec fn is_marked_by(exam: Exam, id: Str, marker: Str) -> Bool {
-  exam.essays.get(id) is some(essay) and essay.marker == marker
+  exam.essays.get(id) is some(essay) and essay.marker == marker and not exam.withdrawn.has(id)
 }
 
-// How many essays somebody marked.
+// How many essays somebody marked, not counting those withdrawn.
 pub spec fn workload(exam: Exam, marker: Str) -> Int {
   exam.essays.keys().count(id => is_marked_by(exam, id, marker))
 }
@@ -27,7 +28,7 @@ pub spec fn workload(exam: Exam, marker: Str) -> Int {
 pub spec fn is_at_or_below(exam: Exam, id: Str, other_id: Str) -> Bool {
   exam.essays.get(id) is some(essay)
     and exam.essays.get(other_id) is some(other)
-    and essay.marker == other.marker
+    and is_marked_by(exam, id, other.marker)
     and (essay.score < other.score or (essay.score == other.score and id <= other_id))
 }
 
@@ -90,27 +91,30 @@ spec fn Spread.is_of(self, exam: Exam, marker: Str) -> Bool {
 
 pub type Checks { pub readonly exam: read Exam, by_marker: Map<Name, Spread> }
   claim every marker, spread in @by_marker { spread.is_of(@exam, marker) }
-  claim every _, essay in @exam.essays {
-    @by_marker.has(essay.marker) == (@exam.checks_per_marker > 0)
+  claim every id, essay in @exam.essays {
+    @exam.withdrawn.has(id) or @by_marker.has(essay.marker) == (@exam.checks_per_marker > 0)
   }
 
 // The markers with the most essays come first, as their errors reach the most students.
 pub fn Checks.new(exam: Exam, ranking: Map<EssayId, Risk>) -> Checks {
-  proved require every id: EssayId { ranking.has(id) == exam.essays.has(id) }
+  proved require every id: EssayId { ranking.has(id) == exam.is_in_play(id) }
   claim identical(result.exam, exam)
 
   if exam.checks_per_marker == 0 { return Checks { exam, by_marker: Map() } }
 
-  var work = ranking.keys().group_by(id => exam.essays[id].marker).into_list()
+  by_risk = ranking.keys()
+  prove every id in by_risk { exam.is_in_play(id) }
+  var work = by_risk.group_by(id => exam.essays[id].marker).into_list()
+  prove every entry in work { entry.1.all_distinct(id => id) }
   prove every entry in work { is_work_of(exam, entry.0, entry.1) }
-  prove every _, essay in exam.essays {
-    any entry in work { entry.0 == essay.marker }
+  prove every id, essay in exam.essays {
+    exam.withdrawn.has(id) or any entry in work { entry.0 == essay.marker }
   }
 
   work.sort_by(((marker, ids)) => (-ids.size, marker[..]))
   prove every entry in work { is_work_of(exam, entry.0, entry.1) }
-  prove every _, essay in exam.essays {
-    any entry in work { entry.0 == essay.marker }
+  prove every id, essay in exam.essays {
+    exam.withdrawn.has(id) or any entry in work { entry.0 == essay.marker }
   }
 
   var by_marker = Map<Name, Spread>()
@@ -201,6 +205,7 @@ fn cut(size: Size, count: Size, out_of: Int) -> Int {
 
 pub spec fn share_a_band(exam: Exam, id: Str, other_id: Str) -> Bool {
   exam.essays.get(id) is some(essay)
+    and exam.is_in_play(id)
     and is_marked_by(exam, other_id, essay.marker)
     and band_number(exam, id) == band_number(exam, other_id)
 }
@@ -212,8 +217,8 @@ pub spec fn is_covered(rota: Rota, id: Str) -> Bool {
 
 // Each of a marker's bands is checked, or else none of its essays can ever be read.
 pub spec fn is_settled(rota: Rota, marker: Str) -> Bool {
-  every id, essay in rota.exam.essays {
-    if essay.marker == marker { is_covered(rota, id) or rota.has_ruled_out(id) }
+  every id, _ in rota.exam.essays {
+    if is_marked_by(rota.exam, id, marker) { is_covered(rota, id) or rota.has_ruled_out(id) }
   }
 }
 
@@ -273,8 +278,8 @@ fn Checks.take_turn(self, marker: Name, round: Int, edit rota: Rota) -> Bool {
   spec before = rota
   choices = spread.essays_outside(checked)
   prove spread.is_of(@exam, marker)
-  prove every id, essay in @exam.essays {
-    if essay.marker == marker { choices.has(id) == not is_covered(before, id) }
+  prove every id, _ in @exam.essays {
+    if is_marked_by(@exam, id, marker) { choices.has(id) == not is_covered(before, id) }
   }
 
   is_placed = rota.place_one_of(choices, (now, id, is_repeat) => @substitutes(now, id, is_repeat))
@@ -297,7 +302,7 @@ fn Checks.take_turn(self, marker: Name, round: Int, edit rota: Rota) -> Bool {
 
 // Whether a band would go unchecked without the reading of `id`.
 pub fn Checks.depends_on(self, rota: Rota, id: EssayId) -> Bool {
-  proved require @exam.essays.has(id)
+  proved require @exam.is_in_play(id)
   claim if result { @exam.checks_per_marker > 0 }
 
   spread = @by_marker.get(@exam.essays[id].marker) else return false
@@ -309,7 +314,7 @@ pub fn Checks.depends_on(self, rota: Rota, id: EssayId) -> Bool {
 
 // The essays of the band that `id` is in.
 pub fn Checks.band_around(self, id: EssayId) -> List<EssayId> {
-  proved require @exam.essays.has(id)
+  proved require @exam.is_in_play(id)
 
   spread = @by_marker.get(@exam.essays[id].marker) else return []
   spread.members[spread.band_of[id]]
@@ -318,7 +323,7 @@ pub fn Checks.band_around(self, id: EssayId) -> List<EssayId> {
 // A check that could be given up if `id` were read, and leave its marker with as many bands
 // checked. That's the check of its own band, or if that band is unchecked, any of the marker's.
 pub fn Checks.spared_by(self, rota: Rota, id: EssayId) -> EssayId? {
-  proved require @exam.essays.has(id)
+  proved require @exam.is_in_play(id)
   claim if result is some(other) { rota.reader_of.has(other) and rota.may_give_way(other) }
 
   spread = try @by_marker.get(@exam.essays[id].marker)
@@ -331,6 +336,7 @@ pub fn Checks.spared_by(self, rota: Rota, id: EssayId) -> EssayId? {
 // They're in order of risk. A repeat leaves out the unchecked bands, which are the same for all of
 // a marker's essays, so that a search goes through them only once.
 pub fn Checks.substitutes(self, rota: Rota, id: EssayId, is_repeat: Bool = false) -> List<EssayId> {
+  claim every other in result { @exam.is_in_play(other) }
   claim if identical(@exam, rota.exam) {
     every other in result { may_replace(rota, other, id) }
   }
@@ -366,13 +372,16 @@ fn Spread.essays_outside(self, bands: Set<Int>) -> List<EssayId> {
 pub fn Checks.bands(self) -> List<(Band, List<EssayId>)> {
   claim every entry in result { entry.0.has_members(@exam, entry.1) }
   claim every id, _ in @exam.essays {
-    @exam.checks_per_marker == 0 or any entry in result { entry.0.holds(@exam, id) }
+    @exam.checks_per_marker == 0
+      or @exam.withdrawn.has(id)
+      or any entry in result { entry.0.holds(@exam, id) }
   }
 
   var all = List<(Band, List<EssayId>)>()
   for marker, spread in @by_marker {
     invariant every id, essay in @exam.essays {
       @exam.checks_per_marker == 0
+        or @exam.withdrawn.has(id)
         or _rest.has(essay.marker)
         or any entry in all { entry.0.holds(@exam, id) }
     }
@@ -386,8 +395,8 @@ pub fn Checks.bands(self) -> List<(Band, List<EssayId>)> {
 fn Spread.bands_with_members(self, exam: Exam, marker: Name) -> List<(Band, List<EssayId>)> {
   proved require @is_of(exam, marker)
   claim every entry in result { entry.0.has_members(exam, entry.1) }
-  claim every id, essay in exam.essays {
-    essay.marker != marker or any entry in result { entry.0.holds(exam, id) }
+  claim every id, _ in exam.essays {
+    not is_marked_by(exam, id, marker) or any entry in result { entry.0.holds(exam, id) }
   }
 
   bands = List.filled_by(@bands.size, index => (@bands[index], @members[index]))

@@ -120,6 +120,17 @@ pub spec fn Exam.is_finished(self, id: Str) -> Bool {
   @handed_out.get(id) is some(handout) and handout.second_score is not none
 }
 
+// It's one of the exam's essays, and hasn't been withdrawn.
+pub spec fn Exam.is_in_play(self, id: Str) -> Bool { @essays.has(id) and not @withdrawn.has(id) }
+
+// It has an appeal that hasn't lapsed.
+pub spec fn Exam.has_appeal(self, id: Str) -> Bool { @appeals.has(id) and not @withdrawn.has(id) }
+
+// A withdrawn essay may be among the readings only if it's been read already.
+pub spec fn Exam.may_have_reading(self, id: Str) -> Bool {
+  not @withdrawn.has(id) or @is_finished(id)
+}
+
 pub spec fn Exam.finished_count(self, reader: Str) -> Int {
   @handed_out.values()
     .count(handout => handout.reader == reader and handout.second_score is not none)

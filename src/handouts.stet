@@ -4,13 +4,14 @@
 // can stay exactly when that rota can be rearranged around it, and lose neither.
 import ./checks { Checks }
 import ./exams { EssayId, Name }
-import ./risks { Risk }
+import ./risks { Risk, ranks_all_of }
 import ./rotas { Rota }
 
 // Takes the unfinished readings in turn: appeals first, earliest first, and then the rest by rank.
 // A withdrawn essay has neither an appeal nor a rank, so its reading gets no turn.
 pub fn keep_unfinished(edit trial: Rota, marker_checks: Checks, ranking: Map<EssayId, Risk>) {
   proved require identical(marker_checks.exam, trial.exam) and trial.exam.has_sound_handouts()
+  proved require ranks_all_of(ranking, trial.exam)
   claim trial.is_open() and trial.keeps_appeals_of(old trial)
   claim every id in (old trial).staying { trial.staying.has(id) }
 

@@ -51,7 +51,7 @@ pub spec fn is_full(exam: Exam, readings: Map<EssayId, Reading>, name: Str) -> B
 // All of their time goes on appeals, or has gone on finished readings.
 pub spec fn is_full_of_appeals(exam: Exam, readings: Map<EssayId, Reading>, name: Str) -> Bool {
   is_full(exam, readings, name) and every id, reading in readings {
-    if reading.reader == name { exam.appeals.has(id) or exam.is_finished(id) }
+    if reading.reader == name { exam.has_appeal(id) or exam.is_finished(id) }
   }
 }
 
@@ -70,6 +70,12 @@ pub spec fn records_risk(reasons: [Reason], risk: Risk, reading_count: Int) -> B
 pub spec fn records_own_band(exam: Exam, id: Str, reasons: [Reason]) -> Bool {
   every reason in reasons {
     if reason is :marker_check(band) { band.is_of(exam) and band.holds(exam, id) }
+  }
+}
+
+pub spec fn records_withdrawal(exam: Exam, id: Str, reasons: [Reason]) -> Bool {
+  every reason in reasons {
+    (reason is :read_before_withdrawal) == exam.withdrawn.has(id)
   }
 }
 
@@ -112,6 +118,16 @@ pub fn make_plan(exam: Exam) -> Plan fails exams.Problem {
     every id, reading in result.readings { exam.is_impartial(reading.reader, id) }
   }
 
+  // Nobody is asked to read a withdrawn essay: one that's in the plan has been read already, and no
+  // change gives one to anybody.
+  claim if succeeds {
+    every id in exam.withdrawn {
+      (exam.is_finished(id) or not result.readings.has(id)) and every change in result.changes {
+        if change.essay == id { change.new_reader is none }
+      }
+    }
+  }
+
   // Nobody is given more minutes than they have.
   claim if succeeds {
     every name: Name {
@@ -132,14 +148,20 @@ pub fn make_plan(exam: Exam) -> Plan fails exams.Problem {
   // Every reading has a reason, and an appeal is always given as one.
   claim if succeeds {
     every id, reading in result.readings {
-      reading.reasons.size > 0 and reading.reasons.has(:appeal) == exam.appeals.has(id)
+      reading.reasons.size > 0 and reading.reasons.has(:appeal) == exam.has_appeal(id)
     }
+  }
+
+  // That it was read before it was withdrawn is a withdrawn essay's one reason, and no other's.
+  claim if succeeds {
+    every id, reading in result.readings { records_withdrawal(exam, id, reading.reasons) }
   }
 
   // The risk beside an essay is its own, and is given exactly when it's a reason.
   claim if succeeds {
     every id, reading in result.readings {
-      records_risk(reading.reasons, risks.rank_essays(exam)[id], result.readings.size)
+      exam.withdrawn.has(id)
+        or records_risk(reading.reasons, risks.rank_essays(exam)[id], result.readings.size)
     }
   }
 
@@ -152,7 +174,7 @@ pub fn make_plan(exam: Exam) -> Plan fails exams.Problem {
   // with readings that they've finished.
   claim if succeeds {
     every id in exam.appeals {
-      result.readings.has(id) or every name: Name {
+      exam.withdrawn.has(id) or result.readings.has(id) or every name: Name {
         if exam.is_impartial(name, id) { is_full_of_appeals(exam, result.readings, name) }
       }
     }
@@ -172,7 +194,7 @@ pub fn make_plan(exam: Exam) -> Plan fails exams.Problem {
   // No time goes unused that an unread essay could have had.
   claim if succeeds {
     every id, _ in exam.essays {
-      result.readings.has(id) or every name: Name {
+      exam.withdrawn.has(id) or result.readings.has(id) or every name: Name {
         if exam.is_impartial(name, id) { is_full(exam, result.readings, name) }
       }
     }
@@ -181,21 +203,23 @@ pub fn make_plan(exam: Exam) -> Plan fails exams.Problem {
   // No appeal is dropped without a word.
   claim if succeeds {
     every id in exam.appeals {
-      result.waiting_appeals.any(waiting => waiting.essay == id) == not result.readings.has(id)
+      result.waiting_appeals.any(waiting => waiting.essay == id)
+        == (exam.has_appeal(id) and not result.readings.has(id))
     }
   }
 
   // Only appeals that are unread are listed, each with its true obstacle.
   claim if succeeds {
     every waiting in result.waiting_appeals {
-      exam.appeals.has(waiting.essay) and waiting.has_true_obstacle(exam)
+      exam.has_appeal(waiting.essay) and waiting.has_true_obstacle(exam)
     }
   }
 
   // No check is dropped without a word: every essay's band has one, or is listed as missed.
   claim if succeeds and exam.checks_per_marker > 0 {
     every id, _ in exam.essays {
-      has_check_for(exam, result.readings, id)
+      exam.withdrawn.has(id)
+        or has_check_for(exam, result.readings, id)
         or any missed in result.missed_checks { missed.band.holds(exam, id) }
     }
   }
@@ -270,6 +294,7 @@ pub fn make_plan(exam: Exam) -> Plan fails exams.Problem {
 // Settles which unfinished readings stay, and places the appeals around them.
 fn place_appeals(edit rota: Rota, marker_checks: Checks, ranking: Map<EssayId, Risk>) {
   proved require identical(marker_checks.exam, rota.exam) and rota.exam.has_sound_handouts()
+  proved require risks.ranks_all_of(ranking, rota.exam)
   proved require rota.is_open() and rota.has_added_only_appeals()
   proved require every id: EssayId { rota.staying.has(id) == rota.exam.is_finished(id) }
   claim identical(rota.exam, (old rota).exam) and rota.has_added_only_appeals()
@@ -299,8 +324,9 @@ fn place_appeals(edit rota: Rota, marker_checks: Checks, ranking: Map<EssayId, R
 }
 
 fn place_all(edit rota: Rota, ids: [EssayId]) {
+  proved require every id in ids { not rota.exam.withdrawn.has(id) }
   claim rota.builds_on(old rota) and rota.keeps_readings_of(old rota)
-  claim if (old rota).has_added_only_appeals() and ids == rota.exam.appeals {
+  claim if (old rota).has_added_only_appeals() and ids.all(id => rota.exam.has_appeal(id)) {
     rota.has_added_only_appeals()
   }
 
@@ -332,7 +358,7 @@ fn place_by_risk(
   }
 
   claim rota.changes_only(readers, old rota)
-  claim every id, _ in rota.exam.essays { rota.reader_of.has(id) or rota.has_ruled_out(id) }
+  claim every id, _ in ranking { rota.reader_of.has(id) or rota.has_ruled_out(id) }
 
   place_all(edit rota, ranking.keys())
   trades.trade_up(edit rota, marker_checks, ranking, readers)
@@ -351,7 +377,9 @@ fn review_checks(rota: Rota, marker_checks: Checks) -> (Map<EssayId, Band>, List
 
   claim every missed in result.1 { is_missed(rota, missed) }
   claim every id, _ in rota.exam.essays {
-    rota.exam.checks_per_marker == 0 or is_accounted_for(rota.exam, id, result.0, result.1)
+    rota.exam.checks_per_marker == 0
+      or rota.exam.withdrawn.has(id)
+      or is_accounted_for(rota.exam, id, result.0, result.1)
   }
 
   var made = Map<EssayId, Band>(), missed = List<MissedCheck>()
@@ -383,10 +411,10 @@ fn explain_readings(
   band_checked_by: Map<EssayId, Band>,
   ranking: Map<EssayId, Risk>,
 ) -> Map<EssayId, Reading> {
-  proved require every id, _ in rota.exam.essays { ranking.has(id) }
+  proved require risks.ranks_all_of(ranking, rota.exam)
   claim has_same_readers(rota, result)
   claim every id, reading in result {
-    ranking.has(id) and explains(reading.reasons, id, rota, band_checked_by.get(id), ranking[id])
+    explains(reading.reasons, id, rota, band_checked_by.get(id), ranking.get(id))
   }
 
   var readings = Map<EssayId, Reading>()
@@ -395,8 +423,7 @@ fn explain_readings(
   for at, entry in entries {
     invariant every id, reading in readings {
       rota.reader_of.get(id) == reading.reader
-        and ranking.has(id)
-        and explains(reading.reasons, id, rota, band_checked_by.get(id), ranking[id])
+        and explains(reading.reasons, id, rota, band_checked_by.get(id), ranking.get(id))
     }
 
     invariant readings.size == at
@@ -452,12 +479,12 @@ fn assigned_minutes(rota: Rota) -> Map<Name, Int> {
 }
 
 fn waiting_appeals(rota: Rota) -> List<WaitingAppeal> {
-  claim every id in rota.exam.appeals {
+  claim every id in rota.appealed {
     result.any(appeal => appeal.essay == id) == not rota.reader_of.has(id)
   }
 
   claim every appeal in result {
-    rota.exam.appeals.has(appeal.essay) and appeal.has_true_obstacle(rota.exam)
+    rota.exam.has_appeal(appeal.essay) and appeal.has_true_obstacle(rota.exam)
   }
 
   waiting = rota.appealed.filter(id => not rota.reader_of.has(id))

@@ -59,14 +59,14 @@ pub spec fn may_precede(id: Str, risk: Risk, later_id: Str, later: Risk) -> Bool
 }
 
 pub spec fn ranks_all_of(ranking: Map<EssayId, Risk>, exam: Exam) -> Bool {
-  every id: EssayId { ranking.has(id) == exam.essays.has(id) }
+  every id: EssayId { ranking.has(id) == exam.is_in_play(id) }
     and every _, risk in ranking { risk.rank <= ranking.size }
 }
 
 // Returns the risk of every essay that isn't withdrawn, in order of rank.
 pub fn rank_essays(exam: Exam) -> Map<EssayId, Risk> {
   proved require exam.is_sound()
-  claim every id: EssayId { result.has(id) == exam.essays.has(id) }
+  claim every id: EssayId { result.has(id) == exam.is_in_play(id) }
   claim every index, entry in result.entry_list() { entry.value.rank == index + 1 }
   claim every id, risk in result { risk.has_nearest_boundary(exam, exam.essays[id].score) }
   claim every id, risk in result {
@@ -81,13 +81,13 @@ pub fn rank_essays(exam: Exam) -> Map<EssayId, Risk> {
   for id, essay in exam.essays {
     invariant risks.all_distinct(entry => entry.0)
     invariant every entry in risks {
-      exam.essays.has(entry.0)
+      exam.is_in_play(entry.0)
         and not _rest.has(entry.0)
         and entry.1.has_nearest_boundary(exam, exam.essays[entry.0].score)
     }
 
     invariant every other, _ in exam.essays {
-      _rest.has(other) or any entry in risks { entry.0 == other }
+      _rest.has(other) or exam.withdrawn.has(other) or any entry in risks { entry.0 == other }
     }
 
     if withdrawn.has(id) { continue }
@@ -98,11 +98,11 @@ pub fn rank_essays(exam: Exam) -> Map<EssayId, Risk> {
   spec sorted = risks
   prove sorted.all_distinct(entry => entry.0)
   prove every entry in sorted {
-    exam.essays.has(entry.0) and entry.1.has_nearest_boundary(exam, exam.essays[entry.0].score)
+    exam.is_in_play(entry.0) and entry.1.has_nearest_boundary(exam, exam.essays[entry.0].score)
   }
 
   prove every id, _ in exam.essays {
-    any entry in sorted { entry.0 == id }
+    exam.withdrawn.has(id) or any entry in sorted { entry.0 == id }
   }
 
   prove every j in 0..sorted.size {

@@ -22,8 +22,9 @@ pub type Rota {
   // reading is traded or the rota is reopened.
   pub readonly flexible: Set<Name>,
 }
-  claim every id: EssayId { @appealed.has(id) == @exam.appeals.has(id) }
+  claim every id: EssayId { @appealed.has(id) == @exam.has_appeal(id) }
   claim every id, reader in @reader_of { @exam.is_impartial(reader, id) }
+  claim every id, _ in @reader_of { @exam.may_have_reading(id) }
   claim every id in @staying {
     @exam.handed_out.get(id) is some(handout) and @reader_of.get(id) == handout.reader
   }
@@ -57,12 +58,12 @@ pub spec fn is_allowed(exam: Exam, reader_of: Map<EssayId, Name>) -> Bool {
 }
 
 pub spec fn appeals_read(exam: Exam, is_read: fn(EssayId) -> Bool) -> Int {
-  exam.essays.keys().count(id => exam.appeals.has(id) and is_read(id))
+  exam.essays.keys().count(id => exam.has_appeal(id) and is_read(id))
 }
 
 pub spec fn Rota.keeps_appeals_of(self, earlier: Rota) -> Bool {
   identical(@exam, earlier.exam) and every id, _ in earlier.reader_of {
-    if @exam.appeals.has(id) { @reader_of.has(id) }
+    if @exam.has_appeal(id) { @reader_of.has(id) }
   }
 }
 
@@ -86,7 +87,7 @@ pub spec fn Rota.may_trade_among(self, readers: Set<Name>) -> Bool {
   every reader in readers { capacity(@exam, reader) > 0 }
     and every reader in @flexible { readers.has(reader) }
     and every id, reader in @reader_of {
-      readers.has(reader) or @exam.appeals.has(id) or @staying.has(id)
+      readers.has(reader) or @exam.has_appeal(id) or @staying.has(id)
     }
 }
 
@@ -116,13 +117,24 @@ pub spec fn Rota.has_substitute(
   substitutes(self, id, false).has(other) or substitutes(self, id, true).has(other)
 }
 
+pub spec fn offers_none_withdrawn(
+  exam: Exam,
+  substitutes: fn(Rota, EssayId, Bool) -> List<EssayId>,
+) -> Bool {
+  every rota: Rota {
+    every id: EssayId {
+      every other in exam.withdrawn { not rota.has_substitute(id, other, substitutes) }
+    }
+  }
+}
+
 // Everybody who may reread the essay is full, and will stay so.
 pub spec fn Rota.has_ruled_out(self, id: Str) -> Bool {
   every reader in @flexible { not @exam.is_impartial(reader, id) }
 }
 
 pub spec fn Rota.has_added_only_appeals(self) -> Bool {
-  every id, _ in @reader_of { @exam.appeals.has(id) or @staying.has(id) }
+  every id, _ in @reader_of { @exam.has_appeal(id) or @staying.has(id) }
 }
 
 // Those who aren't flexible have no essay that they could pass to somebody who is.
@@ -141,7 +153,7 @@ pub spec fn Rota.is_open(self) -> Bool {
 pub spec fn Rota.has_placed_appeals(self) -> Bool {
   @has_added_only_appeals()
     and @is_sealed()
-    and every id in @exam.appeals { @reader_of.has(id) or @has_ruled_out(id) }
+    and every id in @appealed { @reader_of.has(id) or @has_ruled_out(id) }
 }
 
 // It starts with the finished readings.
@@ -203,10 +215,11 @@ pub fn Rota.may_give_way(self, id: Str) -> Bool { not @appealed.has(id) and not 
 // Finds a reader for an essay, unless it has one already, and returns whether it has one now. Other
 // essays may change readers to make room, but none loses its reading.
 pub fn Rota.place(edit self, id: EssayId) -> Bool {
+  proved require not @exam.withdrawn.has(id)
   claim @builds_on(old self) and @keeps_readings_of(old self)
   claim if result { @reader_of.has(id) } else { @has_ruled_out(id) }
   claim if (old self).is_sealed() { @is_sealed() }
-  claim if (old self).has_added_only_appeals() and @exam.appeals.has(id) {
+  claim if (old self).has_added_only_appeals() and @exam.has_appeal(id) {
     @has_added_only_appeals()
   }
 
@@ -226,6 +239,8 @@ pub fn Rota.place_one_of(
   choices: [EssayId],
   substitutes: pure fn(Rota, EssayId, Bool) -> List<EssayId>,
 ) -> Bool {
+  proved require every id in choices { not @exam.withdrawn.has(id) }
+  proved require offers_none_withdrawn(@exam, substitutes)
   claim @builds_on(old self) and @makes_up_for_losses(old self, substitutes)
   claim if (old self).is_sealed() { @is_sealed() }
   claim if result {
@@ -238,7 +253,7 @@ pub fn Rota.place_one_of(
       and every id in choices { @reader_of.has(id) or @has_ruled_out(id) }
   }
 
-  claim if (old self).has_added_only_appeals() and choices.all(id => @exam.appeals.has(id)) {
+  claim if (old self).has_added_only_appeals() and choices.all(id => @exam.has_appeal(id)) {
     @has_added_only_appeals()
   }
 
@@ -260,7 +275,7 @@ pub fn Rota.place_one_of(
 // again.
 pub fn Rota.trade(edit self, id: EssayId, choices: [EssayId], readers: Set<Name>) -> Bool {
   proved require @may_trade_among(readers) and @reader_of.has(id) and @may_give_way(id)
-  proved require not choices.has(id)
+  proved require not choices.has(id) and every choice in choices { not @exam.withdrawn.has(choice) }
   claim @changes_only(readers, old self)
   claim every other, _ in old @reader_of { @reader_of.has(other) or (result and other == id) }
   claim if result {
@@ -305,6 +320,7 @@ pub fn Rota.keep(
   substitutes: pure fn(Rota, EssayId, Bool) -> List<EssayId>,
 ) -> Bool {
   proved require @is_open() and not @staying.has(id)
+  proved require not @exam.withdrawn.has(id) and offers_none_withdrawn(@exam, substitutes)
   proved require @exam.handed_out.get(id) is some(handout)
     and @exam.is_impartial(handout.reader, id)
   proved require if @reader_of.has(id) {
@@ -340,7 +356,7 @@ pub fn Rota.keep(
   prove @builds_on(released) and identical(@flexible, released.flexible)
   prove @is_open()
   prove every other, _ in old @reader_of {
-    other == id or not @exam.appeals.has(other) or @reader_of.has(other)
+    other == id or not @exam.has_appeal(other) or @reader_of.has(other)
   }
 
   @assign_for_good(id, reader)
@@ -431,6 +447,7 @@ fn Rota.make_room(
   substitutes: pure fn(Rota, EssayId, Bool) -> List<EssayId>,
 ) -> Opening? {
   proved require every reader in search.unasked { @flexible.has(reader) }
+  proved require offers_none_withdrawn(@exam, substitutes)
   decreases (search.unasked.size, 0)
   claim if result is some(opening) {
     choices.has(opening.essay)
@@ -498,6 +515,7 @@ fn Rota.free_time_of(
   proved require every other in search.unasked { @flexible.has(other) }
   proved require @flexible.has(reader) and not search.unasked.has(reader)
   proved require not @openings.has(reader)
+  proved require offers_none_withdrawn(@exam, substitutes)
   decreases (search.unasked.size, 1)
   claim if result {
     @openings.has(reader)
@@ -607,7 +625,7 @@ spec fn Rota.differs_only_in(self, id: EssayId, earlier: Rota) -> Bool {
 
 fn Rota.assign(edit self, id: EssayId, reader: Name) {
   proved require @exam.is_impartial(reader, id) and @openings.has(reader)
-  proved require not @reader_of.has(id)
+  proved require not @reader_of.has(id) and @exam.may_have_reading(id)
   claim @differs_only_in(id, old self) and @reader_of.get(id) == reader
   claim @reader_of.size == (old @reader_of).size + 1
   claim every name: Name {
@@ -623,6 +641,7 @@ fn Rota.assign(edit self, id: EssayId, reader: Name) {
 fn Rota.assign_for_good(edit self, id: EssayId, reader: Name) {
   proved require @exam.is_impartial(reader, id) and @openings.has(reader)
   proved require not @reader_of.has(id) and @exam.handed_out.get(id)?.reader == reader
+  proved require @exam.may_have_reading(id)
   claim identical(@exam, old @exam) and identical(@flexible, old @flexible)
   claim if (old self).is_open() { @is_open() }
   claim every other: EssayId {

@@ -27,8 +27,8 @@ spec fn is_work_by_score(exam: Exam, marker: Str, work: [(Score, EssayId)]) -> B
   every entry in work {
     is_marked_by(exam, entry.1, marker) and exam.essays[entry.1].score == entry.0
   }
-    and every id, essay in exam.essays {
-      if essay.marker == marker {
+    and every id, _ in exam.essays {
+      if is_marked_by(exam, id, marker) {
         any entry in work { entry.1 == id }
       }
     }

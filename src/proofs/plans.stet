@@ -16,15 +16,17 @@ spec fn records_band(reasons: [Reason], checked_band: Band?) -> Bool {
   } and if checked_band is some(band) { reasons.has(:marker_check(band)) }
 }
 
-// All that `reasons_for` says of one essay's reasons.
+// All that `explain_readings` says of one essay's reasons. Only a withdrawn essay has no risk.
 spec fn explains(
   reasons: [Reason],
   id: EssayId,
   rota: Rota,
   checked_band: Band?,
-  risk: Risk,
+  ranked: Risk?,
 ) -> Bool {
+  risk = ranked else return reasons.size == 1 and reasons[0] is :read_before_withdrawal
   reasons.size > 0
+    and not reasons.has(:read_before_withdrawal)
     and reasons.has(:appeal) == rota.appealed.has(id)
     and records_band(reasons, checked_band)
     and records_risk(reasons, risk, rota.reader_of.size)
@@ -51,10 +53,10 @@ spec fn puts_appeals_first(rota: Rota) -> Bool {
         <= rotas.appeals_read(exam, id => rota.reader_of.has(id))
     }
   }
-    and every id in exam.appeals {
+    and every id in rota.appealed {
       rota.reader_of.has(id)
         or rota.has_ruled_out(id) and every other, reader in rota.reader_of {
-          if exam.is_impartial(reader, id) { exam.appeals.has(other) or exam.is_finished(other) }
+          if exam.is_impartial(reader, id) { exam.has_appeal(other) or exam.is_finished(other) }
         }
     }
 }
@@ -84,9 +86,9 @@ proof fn no_appeal_is_lost(first: Rota, rota: Rota) {
   rotas.is_rival(rota, first)
   rotas.reads_most_appeals(first, rota.reader_of)
   prove every id, _ in exam.essays { not first.is_wasted_by(rota.reader_of, id) }
-  prove every id in exam.appeals { rota.reader_of.has(id) or first.has_ruled_out(id) }
+  prove every id in rota.appealed { rota.reader_of.has(id) or first.has_ruled_out(id) }
   prove every id, reader in rota.reader_of {
-    first.flexible.has(reader) or exam.appeals.has(id) or exam.is_finished(id)
+    first.flexible.has(reader) or exam.has_appeal(id) or exam.is_finished(id)
   }
 }
 
@@ -97,7 +99,7 @@ proof fn appeals_came_first(after_appeals: Rota, rota: Rota, readings: Map<Essay
   require puts_appeals_first(after_appeals), rota.builds_on(after_appeals)
   require has_same_readers(rota, readings)
 
-  claim every id in exam.appeals {
+  claim every id in rota.appealed {
     readings.has(id) or every name: Name {
       if exam.is_impartial(name, id) { is_full_of_appeals(exam, readings, name) }
     }
@@ -107,7 +109,7 @@ proof fn appeals_came_first(after_appeals: Rota, rota: Rota, readings: Map<Essay
     <= rotas.appeals_read(exam, id => readings.has(id))
 
   minutes_fit(rota, readings)
-  prove every id in exam.appeals { readings.has(id) or not after_appeals.reader_of.has(id) }
+  prove every id in rota.appealed { readings.has(id) or not after_appeals.reader_of.has(id) }
   prove every id, reading in readings {
     after_appeals.flexible.has(reading.reader) or after_appeals.reader_of.get(id) == reading.reader
   }

@@ -46,7 +46,7 @@ pub proof fn keeps_appeal_count(earlier: Rota, rota: Rota) {
 // A rival has let an appeal wait that a flexible reader may read, or has given an optional essay to
 // a reader who isn't flexible.
 pub spec fn Rota.is_wasted_by(self, rival: Map<EssayId, Name>, id: EssayId) -> Bool {
-  if @exam.appeals.has(id) {
+  if @exam.has_appeal(id) {
     not rival.has(id) and not @has_ruled_out(id)
   } else {
     not @staying.has(id) and is_held_outside(@flexible, rival, id)
@@ -74,10 +74,10 @@ pub proof fn reads_most_appeals(rota: Rota, rival: Map<EssayId, Name>) {
   count_by_essays(exam, rival, rota.flexible)
   count_by_essays(exam, rota.reader_of, rota.flexible)
   prove every id in ids {
-    Int(exam.appeals.has(id) and rival.has(id))
+    Int(exam.has_appeal(id) and rival.has(id))
         + Int(is_held_outside(rota.flexible, rota.reader_of, id))
         + Int(rota.is_wasted_by(rival, id))
-      <= Int(exam.appeals.has(id) and rota.reader_of.has(id))
+      <= Int(exam.has_appeal(id) and rota.reader_of.has(id))
         + Int(is_held_outside(rota.flexible, rival, id))
   } by {
     cases rota.staying.has(id)
@@ -86,10 +86,10 @@ pub proof fn reads_most_appeals(rota: Rota, rival: Map<EssayId, Name>) {
 
   counts_add_up(
     ids,
-    id => exam.appeals.has(id) and rival.has(id),
+    id => exam.has_appeal(id) and rival.has(id),
     id => is_held_outside(rota.flexible, rota.reader_of, id),
     id => rota.is_wasted_by(rival, id),
-    id => exam.appeals.has(id) and rota.reader_of.has(id),
+    id => exam.has_appeal(id) and rota.reader_of.has(id),
     id => is_held_outside(rota.flexible, rival, id),
   )
   count_range(ids, id => rota.is_wasted_by(rival, id))
