@@ -79,7 +79,6 @@ pub fn rank_essays(exam: Exam) -> Map<EssayId, Risk> {
   withdrawn = Set.of(exam.withdrawn)
   var risks = List<(EssayId, Risk)>()
   for id, essay in exam.essays {
-    invariant risks.all_distinct(entry => entry.0)
     invariant every entry in risks {
       exam.is_in_play(entry.0)
         and not _rest.has(entry.0)

@@ -45,6 +45,8 @@ proof fn trade_lowers_weight(
     id => if before.reader_of.has(id) { 0 } else { weight(ranking, id) },
     id => if before.reader_of.has(id) and id != lost { 0 } else { weight(ranking, id) },
   )
+
+  // What's unread now is at most what was before, with `lost` in place of `gained`.
   sum_le(
     ids,
     id => if rota.reader_of.has(id) { 0 } else { weight(ranking, id) },
