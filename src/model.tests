@@ -431,9 +431,11 @@ test "withdrawing an essay that's unread gives the readings that deleting it wou
 
 test "a plan that's handed out whole stays the same, whatever second scores come back" {
   set_time_limit(120s)
+  has_withdrawals = each(false, true)
   for seed in 0..2000 {
     var rng = random.new(seed + 1)
     var exam = if seed % 2 == 0 { small_exam(seed) } else { crowded_exam(seed) }
+    if has_withdrawals { exam = with_withdrawals(exam, seed + 3) }
     first = plans.make_plan(under_way(exam, seed + 2))
     finished_chance = rng.float()
     for id, reading in first.readings {
