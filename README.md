@@ -8,7 +8,8 @@ a library with a small command. Readings go to, in this order:
 3. **Grades at risk:** the essays where a second score is likeliest to cross a boundary, going by how
    close it is and by the marker's past disagreements.
 
-Once readings have been handed out, it can [carry on](#carrying-on) from there.
+Once readings have been handed out, it can [carry on](#carrying-on) from there. No more time goes to
+an essay that's been [withdrawn](#withdrawn-essays).
 
 ## The command
 
@@ -56,6 +57,7 @@ An exam has these fields, as in [examples/history.json](examples/history.json). 
 | `disagreements` | Optional. Past essays that were read twice, on the same scale: the first `marker`, `first_score` and `second_score`. Include those where the scores agreed |
 | `checks_per_marker` | Optional. How many bands to check, 3 by default |
 | `handed_out` | Optional. Each reading's `reader` so far, by essay id, and its `second_score` once it's finished |
+| `withdrawn` | Optional. The ids of essays that no more time should go to, such as `["H03", "H08"]`. Order and repeats make no difference. Leave the essays in `essays` and the other lists |
 
 ## Carrying on
 
@@ -118,6 +120,34 @@ order:
 
 The JSON always ends with `changes` and `second_scores`, where nobody, or no grade, is `null`.
 
+## Withdrawn essays
+
+When a student leaves, or an essay is pulled for malpractice, add its id to `withdrawn` and change
+nothing else. It's still checked for faults, and an id that isn't in `essays` is refused.
+
+- It has no rank and no band, and doesn't count toward how many essays its marker has. A marker whose
+  essays are all withdrawn has no checks, and misses none.
+- Its appeal lapses, so it isn't listed as waiting and doesn't affect the exit code.
+- If its reader has yet to read it, it's taken back.
+- If they've finished, the reading stays in the plan, since its time is gone, and its scores still
+  count in the other essays' risks. It's neither an appeal nor a check. Its one reason is "read before
+  it was withdrawn", or in the JSON `{ "type": "read_before_withdrawal" }`.
+
+With `"withdrawn": ["H10", "H06"]` added to the example above, the report begins
+
+    5 of 10 essays will be read again.
+    Withdrawn: H06, H10
+
+    Changes
+    Essay  Change
+    H03    give to Cy
+    H08    take back from Ann
+    H10    take back from Bo
+
+    Readings
+    Reader  Essay  Marker  Score  Why
+    Ann     H06    Bo      40     read before it was withdrawn
+
 ## The library
 
 `plans.make_plan` takes an `exams.Exam`, which is a plain record with the fields above, and returns a
@@ -145,18 +175,22 @@ and `second_scores`.
 ## What's proved, and what's tested
 
 **Proved** of `make_plan`:
-- It refuses an exam exactly when a name or an appeal is unknown, a score or a boundary is above the
-  maximum, two grades share a boundary, no boundary is above 0, a reading was handed to the essay's
-  marker or its student's teacher or is of an unknown essay, or somebody's finished readings exceed
-  their minutes. The fault that it names is real.
+- It refuses an exam exactly when a name, an appeal or a withdrawn essay is unknown, a score or a
+  boundary is above the maximum, two grades share a boundary, no boundary is above 0, a reading was
+  handed to the essay's marker or its student's teacher or is of an unknown essay, or somebody's
+  finished readings exceed their minutes. The fault that it names is real.
 - Any other exam gets a plan: the call comes to an end, and doesn't panic. That leaves out running out
   of memory or stack.
 
-**Proved** of every plan:
+**Proved** of every plan, where a withdrawn essay's appeal doesn't count as one:
 - Nobody rereads an essay that they marked, or whose student lists them as a teacher.
+- Nobody is asked to read a withdrawn essay: it's in the plan only if its reading is finished, and no
+  change gives it to anybody. That it was read before it was withdrawn is then its only reason, and is
+  never another essay's.
 - Nobody's readings add up to more minutes than they have to spare, and the totals that the plan
   reports are those of its readings, for all of the staff.
-- An essay goes unread only if everybody who may read it has no time for another reading.
+- An essay goes unread only if it's withdrawn, or everybody who may read it has no time for another
+  reading.
 - An appeal goes unread only if, besides, those people have nothing but appeals and finished readings.
   The waiting appeals that are listed are exactly those that are unread.
 - No other way to hand out the essays, with the finished readings as they are, reads more appeals. So
@@ -168,21 +202,21 @@ and `second_scores`.
 - Every reading has a reason, and "appeal" is among them exactly when the essay was appealed. An essay
   can't have two readings, since the plan holds them by its id.
 - A check's band is the essay's own, by its place among its marker's scores, and shows that band's
-  true lowest and highest score.
+  true lowest and highest score. Withdrawn essays are in no band, and don't affect where one is cut.
 - Every band is given as some reading's check, or else is listed as missed. No essay of a listed band
   is read.
 - The obstacle to a waiting appeal or a missed check is "no time" exactly when somebody on the staff
   may read that essay, or one in that band. Otherwise it's "no impartial reader".
 - The risk beside an essay is the one that the ranking has for it. It's given exactly when the essay
   has no other reason, or ranks among the first n, where n is the number of readings.
-- The ranking has every essay, by its computed chance, then by its distance from a boundary, and then
-  by id. Each risk names the boundary that's nearest to that essay's score, and the marks to cross it.
-  The chances themselves are only tested.
+- The ranking has just the essays that aren't withdrawn, by their computed chance, then by distance
+  from a boundary, and then by id. Each risk names the boundary that's nearest to that essay's score,
+  and the marks to cross it. The chances themselves are only tested.
 
 The proofs stop at the `Exam` and `Plan` values, and take Stet's standard library as given.
 
-**Only tested,** against a search of every alternative on 8,000 small exams, half of them drawn with
-readings handed out, and more that are drawn on each run:
+**Only tested,** against a search of every alternative on 10,000 small exams, 6,000 of them drawn with
+readings handed out and 2,000 of those with essays withdrawn, and more that are drawn on each run:
 - Of the appeals, the earliest are preferred, whatever unfinished readings there are.
 - Given those, as many bands are checked as possible, as evenly as possible, with the markers taking
   their turns in order.
@@ -194,8 +228,11 @@ readings handed out, and more that are drawn on each run:
 - A band has just one check, which is an appeal if it has one that's read, and otherwise its reading
   that's most at risk. Nothing is listed twice, and the lists are in order.
 
-**Only tested,** on 2,000 small exams and two large ones: a plan that's handed out whole stays the
+**Only tested,** on 4,000 small exams and two large ones: a plan that's handed out whole stays the
 same, whatever second scores come back.
+
+**Only tested,** on 2,000 small exams: withdrawing essays that have no finished reading gives the same
+plan as deleting them from every list, apart from its changes.
 
 **Only tested,** against a separate calculation in exact fractions on 2,000 exams of varied scales, and
 against Python's on exams of up to 50,000 essays: the chances. They're estimates from a simple model,

@@ -452,6 +452,30 @@ test "the README's example of carrying on" with scenarios {
   expect_run(json.decode_strict<Exam>(under_way_bytes), CommandResult { stdout: report })
 }
 
+test "the README's example of withdrawn essays" with scenarios {
+  var exam = json.decode_strict<Exam>(under_way_bytes)
+  exam.withdrawn = ["H10", "H06"]
+  beginning = """
+    5 of 10 essays will be read again.
+    Withdrawn: H06, H10
+
+    Changes
+    Essay  Change
+    H03    give to Cy
+    H08    take back from Ann
+    H10    take back from Bo
+
+    Readings
+    Reader  Essay  Marker  Score  Why
+    Ann     H06    Bo      40     read before it was withdrawn
+
+    """
+
+  with_tool(() => {
+    expect run_command("-", input: json.encode(exam)).stdout.starts_with(beginning)
+  })
+}
+
 test "withdrawn essays leave their time to safer ones" with scenarios {
   var exam = exam_out_of_50([("Ann", 0), ("Bo", 30)], 0, [
     ("Ann", 39),
