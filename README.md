@@ -174,46 +174,59 @@ and `second_scores`.
 
 ## What's proved, and what's tested
 
-**Proved** of `make_plan`:
-- It refuses an exam exactly when a name, an appeal or a withdrawn essay is unknown, a score or a
-  boundary is above the maximum, two grades share a boundary, no boundary is above 0, a reading was
-  handed to the essay's marker or its student's teacher or is of an unknown essay, or somebody's
-  finished readings exceed their minutes. The fault that it names is real.
-- Any other exam gets a plan: the call comes to an end, and doesn't panic. That leaves out running out
-  of memory or stack.
+The proofs are about `make_plan`, and take Stet's standard library as given. Three gaps apply to all
+of them:
+- They stop at the `Exam` and `Plan` values, so they don't cover the command.
+- They know people only by name, exactly as written. If `spare_minutes` has both "Ann" and "ann", those
+  are two people, and one may reread what the other marked.
+- They say little about which essays are chosen. That earlier appeals win, that checks come before
+  risks, that riskier essays come first and that unfinished readings stay are all only tested.
 
-**Proved** of every plan, where a withdrawn essay's appeal doesn't count as one:
+A withdrawn essay's appeal has lapsed, so it doesn't count as one below.
+
+**Proved** about refusals:
+- An exam is refused exactly when it has one of these faults, and the fault that's named is real:
+  - A person is unknown, or an appealed, withdrawn or handed-out essay is.
+  - A score or a boundary is above the maximum.
+  - Two grades share a boundary, or no boundary is above 0.
+  - An essay was handed to its marker, or to its student's teacher.
+  - Somebody's finished readings exceed their minutes.
+- Any other exam gets a plan, unless memory or stack runs out.
+
+**Proved** about readers and their time:
 - Nobody rereads an essay that they marked, or whose student lists them as a teacher.
-- Nobody is asked to read a withdrawn essay: it's in the plan only if its reading is finished, and no
-  change gives it to anybody. That it was read before it was withdrawn is then its only reason, and is
-  never another essay's.
-- Nobody's readings add up to more minutes than they have to spare, and the totals that the plan
-  reports are those of its readings, for all of the staff.
-- An essay goes unread only if it's withdrawn, or everybody who may read it has no time for another
-  reading.
-- An appeal goes unread only if, besides, those people have nothing but appeals and finished readings.
-  The waiting appeals that are listed are exactly those that are unread.
-- No other way to hand out the essays, with the finished readings as they are, reads more appeals. So
-  unfinished readings never lower the number that are read.
-- A finished reading is in the plan, with the same reader. Each is among the second scores, with its
-  true scores and grades, and nothing else is.
-- If anything was handed out, the changes list every essay whose reader differs and no other, with its
-  true old and new reader. Otherwise there are none.
-- Every reading has a reason, and "appeal" is among them exactly when the essay was appealed. An essay
-  can't have two readings, since the plan holds them by its id.
-- A check's band is the essay's own, by its place among its marker's scores, and shows that band's
-  true lowest and highest score. Withdrawn essays are in no band, and don't affect where one is cut.
-- Every band is given as some reading's check, or else is listed as missed. No essay of a listed band
-  is read.
-- The obstacle to a waiting appeal or a missed check is "no time" exactly when somebody on the staff
-  may read that essay, or one in that band. Otherwise it's "no impartial reader".
-- The risk beside an essay is the one that the ranking has for it. It's given exactly when the essay
-  has no other reason, or ranks among the first n, where n is the number of readings.
-- The ranking has just the essays that aren't withdrawn, by their computed chance, then by distance
-  from a boundary, and then by id. Each risk names the boundary that's nearest to that essay's score,
-  and the marks to cross it. The chances themselves are only tested.
+- No essay has two readings in the plan.
+- Nobody is given more minutes than they have to spare, and everybody's reported total is right.
+- Nobody is asked to read a withdrawn essay. It's in the plan only if its reading is finished.
+- Any other essay goes unread only if nobody who may read it has time for another reading.
 
-The proofs stop at the `Exam` and `Plan` values, and take Stet's standard library as given.
+**Proved** about appeals:
+- An appeal waits only if everybody who may read it is full with appeals and finished readings.
+- As many appeals are read as the finished readings leave room for, whatever else was handed out.
+- The appeals that are listed as waiting are exactly those that are unread. One is put down to lack of
+  time exactly when somebody on the staff may read its essay.
+
+**Proved** about checks:
+- Every band has a check, or else is listed as missed. It's listed only if none of its essays is read.
+- A check names its essay's own band, with that band's true lowest and highest score. Bands are cut
+  as if the withdrawn essays weren't there.
+- A missed check is put down to lack of time exactly when somebody on the staff may read an essay in
+  its band.
+
+**Proved** about carrying on:
+- A finished reading stays in the plan, with the same reader.
+- The second scores list just the finished readings, all of them, with their true scores and grades.
+- The changes list exactly the essays whose readers aren't as handed out, with the true old and new
+  reader. If nothing was handed out, there are none.
+
+**Proved** about reasons and risks:
+- Every reading has a reason, and "appeal" is one exactly when the essay was appealed.
+- "Read before it was withdrawn" is a withdrawn essay's only reason, and no other essay has it.
+- All but the withdrawn essays are ranked: by chance of a new grade, then by closeness to a boundary,
+  and then by id. The chances themselves are only tested.
+- The risk beside an essay is its own, and names the nearest boundary and the marks to cross it.
+- A reading shows its risk if it has no other reason. An appeal or a check shows it only if it ranks
+  high enough: in a plan of 20 readings, in the top 20.
 
 **Only tested,** against a search of every alternative on 10,000 small exams, 6,000 of them drawn with
 readings handed out and 2,000 of those with essays withdrawn, and more that are drawn on each run:
