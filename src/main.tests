@@ -718,3 +718,27 @@ test "the JSON gives a withdrawn essay's finished reading a reason" with scenari
       )
   })
 }
+
+// Its essays are as in `exam_out_of_50`, with a pass mark of 50 out of 100.
+fn pass_or_fail_exam(staff: [(Str, Int)], checks_per_marker: Int, essays: [(Str, Int)]) -> Exam {
+  Exam {
+    ..exam_out_of_50(staff, checks_per_marker, essays),
+    max_score: 100,
+    boundaries: Map.of_pairs([("Pass", 50)]),
+    minutes_per_reading: 10,
+  }
+}
+
+test "somebody who's listed again in capitals is refused" with scenarios {
+  exam = pass_or_fail_exam([("Ann", 0), ("Bo", 0), ("ANN", 10)], 0, [("Ann", 49)])
+  expect_run(exam, refusal("spare_minutes: Ann and ANN look like the same person"))
+}
+
+test "somebody who's listed again with odd spaces and a hidden mark is refused" with scenarios {
+  staff: List<(Str, Int)> = [("Ann Lee", 0), ("Bo", 0), ("Ann\u{a0} Lee\u{200e} ", 10)]
+  names = "\"Ann Lee\" and \"Ann\u{a0} Lee\\xe2\\x80\\x8e \""
+  expect_run(
+    pass_or_fail_exam(staff, 0, [("Ann Lee", 49)]),
+    refusal("spare_minutes: {names} look like the same person"),
+  )
+}
