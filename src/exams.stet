@@ -1,5 +1,6 @@
 // What the head of marking supplies, and who may reread what.
 import json { Json }
+import ./names
 
 // A person's or a grade's name, or an essay's id. They're compared exactly as they're written.
 pub type Name = Text where not it.is_blank(), "can't be blank"
@@ -81,10 +82,11 @@ pub Problem is Shown {
   }
 }
 
-// Every name is known, every score is on the scale, the boundaries tell the grades apart, and a
-// plan could have what's been handed out and finished.
+// Every name is known, nobody is listed twice, every score is on the scale, the boundaries tell the
+// grades apart, and a plan could have what's been handed out and finished.
 pub spec fn Exam.is_sound(self) -> Bool {
   @has_sound_boundaries()
+    and @has_distinct_staff()
     and every _, teachers in @teachers {
       every teacher in teachers { @spare_minutes.has(teacher) }
     }
@@ -101,6 +103,14 @@ pub spec fn Exam.is_sound(self) -> Bool {
         and past.second_score <= @max_score
     }
     and @has_sound_handouts()
+}
+
+pub spec fn Exam.has_distinct_staff(self) -> Bool {
+  opaque
+
+  every name, _ in @spare_minutes {
+    every other, _ in @spare_minutes { other == name or not names.look_alike(name, other) }
+  }
 }
 
 pub spec fn Exam.has_sound_handouts(self) -> Bool {
