@@ -30,10 +30,15 @@
     pass over it, and its unfinished reading is taken back. A finished one stays, under rule 7.
 11. An exam with nothing withdrawn gets the same plan, report and JSON as if there were no such list,
     and as quickly.
+12. An exam gets no plan if two staff names are the same apart from case, spaces at either end, the
+    kind or number of spaces between words, invisible formatting marks, or how an accent is typed.
 
 ## Other rules
-- Names and ids are compared exactly. An unknown or blank name, an unknown field, a repeated key or a
-  score above the maximum refuses the whole exam.
+- Apart from rule 12, names and ids are compared exactly. An unknown or blank name, an unknown field, a
+  repeated key or a score above the maximum refuses the whole exam.
+- In rule 12, case follows Unicode's rules, so "Strauß" is "STRAUSS", or else Turkish ones, so "Yıldız"
+  is "YILDIZ". The marks are Unicode's format and default-ignorable characters, so a zero-width space
+  is a mark and not a space. "Jo Ann" and "Joann" are two people.
 - A faulty entry in `handed_out` is refused by its essay's id, and finished readings that exceed their
   reader's minutes by the reader's name. Unfinished readings may exceed them. A blank reader or a
   negative second score is refused by its line, like any other blank name or negative number.

@@ -59,6 +59,11 @@ An exam has these fields, as in [examples/history.json](examples/history.json). 
 | `handed_out` | Optional. Each reading's `reader` so far, by essay id, and its `second_score` once it's finished |
 | `withdrawn` | Optional. The ids of essays that no more time should go to, such as `["H03", "H08"]`. Order and repeats make no difference. Leave the essays in `essays` and the other lists |
 
+Give each member of staff one spelling, and use it exactly. An exam is refused, with both names, if two
+in `spare_minutes` differ only in case, spacing, invisible formatting marks, or whether an accent is
+typed as one character or two. "Zoe" and "Zoë" are two people. So are "A. Lee" and "Ann Lee": that
+mistake can't be caught, and one of them may be given what the other marked.
+
 ## Carrying on
 
 Appeals come late, readers fall ill and scores come back. Bring the same exam up to date, add what's
@@ -177,8 +182,7 @@ and `second_scores`.
 The proofs are about `make_plan`, and take Stet's standard library as given. Three gaps apply to all
 of them:
 - They stop at the `Exam` and `Plan` values, so they don't cover the command.
-- They know people only by name, exactly as written. If `spare_minutes` has both "Ann" and "ann", those
-  are two people, and one may reread what the other marked.
+- They know people only by name, so "A. Lee" and "Ann Lee" are two people.
 - They say little about which essays are chosen. That earlier appeals win, that checks come before
   risks, that riskier essays come first and that unfinished readings stay are all only tested.
 
@@ -187,6 +191,7 @@ A withdrawn essay's appeal has lapsed, so it doesn't count as one below.
 **Proved** about refusals:
 - An exam is refused exactly when it has one of these faults, and the fault that's named is real:
   - A person is unknown, or an appealed, withdrawn or handed-out essay is.
+  - Two staff names look alike. Which names those are is only tested.
   - A score or a boundary is above the maximum.
   - Two grades share a boundary, or no boundary is above 0.
   - An essay was handed to its marker, or to its student's teacher.
@@ -246,6 +251,9 @@ same, whatever second scores come back.
 
 **Only tested,** on 2,000 small exams: withdrawing essays that have no finished reading gives the same
 plan as deleting them from every list, apart from its changes.
+
+**Only tested,** on 3,000 lists of staff, whose names are typed in many ways: an exam is refused exactly
+when somebody is listed twice.
 
 **Only tested,** against a separate calculation in exact fractions on 2,000 exams of varied scales, and
 against Python's on exams of up to 50,000 essays: the chances. They're estimates from a simple model,

@@ -41,6 +41,7 @@ pub type Problem =
   | no_boundaries
   | boundary_too_high(grade: Name)
   | shared_boundary(grade: Name, other: Name)
+  | listed_twice(name: Name, other: Name)
   | unknown_teacher(student: Name, teacher: Name)
   | unknown_marker(essay: EssayId, marker: Name)
   | unknown_student(essay: EssayId, student: Name)
@@ -61,6 +62,7 @@ pub Problem is Shown {
       :no_boundaries => "no grade begins above 0, so no score could change a grade"
       :boundary_too_high(grade) => "grade {grade} begins above max_score"
       :shared_boundary(grade, other) => "grades {grade} and {other} begin at the same score"
+      :listed_twice(name, other) => "spare_minutes: {name} and {other} look like the same person"
       :unknown_teacher(student, teacher) =>
         "student {student}: teacher {teacher} isn't in spare_minutes"
       :unknown_marker(essay, marker) => "essay {essay}: marker {marker} isn't in spare_minutes"
@@ -159,6 +161,10 @@ pub spec fn Exam.has_problem(self, problem: Problem) -> Bool {
     :boundary_too_high(grade) => @boundaries.get(grade) is some(lowest) and lowest > @max_score
     :shared_boundary(grade, other) =>
       grade != other and @boundaries.has(grade) and @boundaries.get(grade) == @boundaries.get(other)
+    :listed_twice(name, other) => name != other
+      and @spare_minutes.has(name)
+      and @spare_minutes.has(other)
+      and names.look_alike(name, other)
     :unknown_teacher(student, teacher) => @teachers.get(student) is some(teachers)
       and teachers.has(teacher)
       and not @spare_minutes.has(teacher)
@@ -185,12 +191,14 @@ pub spec fn Exam.has_problem(self, problem: Problem) -> Bool {
   }
 }
 
-// Every name has to be known, since a misspelled one would hide a conflict of interest.
+// Every name has to be known, and nobody may have two, since a misspelled one would hide a conflict
+// of interest.
 pub fn Exam.validate(self) fails Problem {
   claim succeeds == @is_sound()
   claim if fails problem { @has_problem(problem) }
 
   @validate_boundaries()
+  @validate_staff()
 
   for student, teachers in @teachers {
     for teacher in teachers {
@@ -219,6 +227,33 @@ pub fn Exam.validate(self) fails Problem {
 
   prove @is_sound() == @has_sound_handouts()
   @validate_handouts()
+}
+
+fn Exam.validate_staff(self) fails Problem {
+  claim succeeds == @has_distinct_staff()
+  claim if fails problem { @has_problem(problem) }
+
+  var name_with = Map<names.NameKey, Name>()
+  for name, _ in @spare_minutes {
+    invariant every key, other in name_with {
+      @spare_minutes.has(other) and not _rest.has(other) and names.keys_of(other).has(key)
+    }
+
+    invariant every other, _ in @spare_minutes {
+      _rest.has(other) or every key in names.keys_of(other) { name_with.get(key) == other }
+    }
+
+    keys = names.keys_of(name)
+    for key in keys {
+      if name_with.get(key) is some(earlier) {
+        prove earlier != name and names.look_alike(earlier, name)
+        fail :listed_twice(earlier, name)
+      }
+    }
+
+    name_with[keys[0]] = name
+    name_with[keys[1]] = name
+  }
 }
 
 fn Exam.validate_handouts(self) fails Problem {

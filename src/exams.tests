@@ -46,6 +46,15 @@ test "a misspelled name is refused" {
   )
 }
 
+test "only the staff have to look different" {
+  validate_after(exam => {
+    add_essay(edit exam, "E1", "Ann", 50)
+    exam.boundaries["a"] = 90
+  })
+
+  expect validate_after(exam => exam.spare_minutes["bo "] = 0) fails :listed_twice("Bo", "bo ")
+}
+
 test "a score above the maximum is refused" {
   expect validate_after(exam => exam.essays["e1"].score = 101) fails :score_too_high("e1")
   expect validate_after(exam => exam.disagreements[0].first_score = 101) fails :past_score_too_high(
@@ -126,6 +135,7 @@ test message_of {
   :no_boundaries                    => "no grade begins above 0, so no score could change a grade"
   :boundary_too_high("A")           => "grade A begins above max_score"
   :shared_boundary("B", "C")        => "grades B and C begin at the same score"
+  :listed_twice("Ann", "ANN")       => "spare_minutes: Ann and ANN look like the same person"
   :unknown_teacher("Sam", "Ed")     => "student Sam: teacher Ed isn't in spare_minutes"
   :unknown_marker("e1", "Ed")       => "essay e1: marker Ed isn't in spare_minutes"
   :unknown_student("e1", "Sam")     => "essay e1: student Sam isn't in teachers"
