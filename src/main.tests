@@ -742,3 +742,62 @@ test "somebody who's listed again with odd spaces and a hidden mark is refused" 
     refusal("spare_minutes: {names} look like the same person"),
   )
 }
+
+// Bo has been handed both of Ann's checks.
+fn exam_with_checks_handed_out() -> Exam {
+  essays: List<(Str, Int)> = [("Ann", 10), ("Ann", 49), ("Ann", 50), ("Ann", 90)]
+  var exam = pass_or_fail_exam([("Ann", 0), ("Bo", 20)], 2, essays)
+  for id in ["E2", "E3"] { hand_out(edit exam, id, "Bo") }
+  exam
+}
+
+test "withdrawing an unread essay leaves the checks that were handed out" with scenarios {
+  var exam = exam_with_checks_handed_out()
+  exam.withdrawn = ["E4"]
+  report = """
+    2 of 4 essays will be read again.
+    Withdrawn: E4
+
+    Readings
+    Reader  Essay  Marker  Score  Why
+    Bo      E2     Ann     49     check 1 of 2 (scores 10-49); 46% risk (+1 gains Pass)
+    Bo      E3     Ann     50     check 2 of 2 (scores 50-90); 46% risk (-1 loses Pass)
+
+    Minutes
+    Reader  Assigned  Spare
+    Ann     0         0
+    Bo      20        20
+
+    """
+
+  expect_run(exam, CommandResult { stdout: report })
+}
+
+test "withdrawing an unread essay misses no check once the checks are finished" {
+  var exam = exam_with_checks_handed_out()
+  for id in ["E2", "E3"] { hand_out(edit exam, id, "Bo", 50) }
+  exam.withdrawn = ["E4"]
+  expect plans.make_plan(exam).missed_checks == []
+}
+
+test "a band whose essays are all withdrawn has no check, and isn't missed" with scenarios {
+  essays: List<(Str, Int)> = [("Zoe", 10), ("Zoe", 20), ("Zoe", 48), ("Zoe", 90)]
+  var exam = pass_or_fail_exam([("Zoe", 0), ("Zoë", 10)], 2, essays)
+  exam.withdrawn = ["E1", "E2"]
+  report = """
+    1 of 4 essays will be read again.
+    Withdrawn: E1, E2
+
+    Readings
+    Reader  Essay  Marker  Score  Why
+    Zoë     E3     Zoe     48     check 2 of 2 (scores 48-90); 38% risk (+2 gains Pass)
+
+    Minutes
+    Reader  Assigned  Spare
+    Zoe     0         0
+    Zoë     10        10
+
+    """
+
+  expect_run(exam, CommandResult { stdout: report })
+}
