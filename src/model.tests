@@ -452,3 +452,42 @@ test "a plan that's handed out whole stays the same, whatever second scores come
     expect again.missed_checks == first.missed_checks
   }
 }
+
+// Hands out a whole plan, with some second scores back, and then withdraws essays that it left out.
+fn expect_harmless_withdrawals(take exam: Exam, seed: Int) {
+  var rng = random.new(seed)
+  first = plans.make_plan(exam)
+  finished = finished_readings(exam)
+  finished_chance = rng.float()
+  exam.handed_out.clear()
+  for id, reading in first.readings {
+    is_finished = finished.has(id) or rng.chance(finished_chance)
+    hand_out(edit exam, id, reading.reader, if is_finished { rng.below(101) } else { none })
+  }
+
+  withdrawal_chance = rng.float()
+  unread = exam.essays.keys().filter(id => not first.readings.has(id))
+  exam.withdrawn += unread.filter(_ => rng.chance(withdrawal_chance))
+
+  again = plans.make_plan(exam)
+  expect again.readings.map((id, reading) => (id, reading.reader))
+    == first.readings.map((id, reading) => (id, reading.reader))
+  expect again.changes.is_empty()
+  for missed in again.missed_checks {
+    expect first.missed_checks.any(earlier => earlier.band == missed.band)
+  }
+}
+
+// Any of the kinds above: new or under way, and with or without withdrawals.
+fn any_exam(seed: Int) -> Exam {
+  var rng = random.new(seed)
+  var exam = if rng.chance(0.5) { small_exam(seed + 1) } else { crowded_exam(seed + 1) }
+  if rng.chance(0.5) { exam = under_way(exam, seed + 2) }
+  if rng.chance(0.5) { exam = with_withdrawals(exam, seed + 3) }
+  exam
+}
+
+test "once a plan is handed out, withdrawing unread essays changes no reading and misses no check" {
+  set_time_limit(120s)
+  for seed in 0..4000 { expect_harmless_withdrawals(any_exam(seed), seed + 4) }
+}
