@@ -26,12 +26,15 @@
    already staying, and the appeals and the numbers of checks of rule 5. One that stays is never moved
    or traded. So a plan that's handed out whole stays the same, whatever second scores come back.
 9. If anything was handed out, every essay whose reader isn't as handed out is listed as a change.
-10. Nobody is asked to read a withdrawn essay. It has no rank, band or appeal, so rules 4, 5, 6 and 8
-    pass over it, and its unfinished reading is taken back. A finished one stays, under rule 7.
+10. Nobody is asked to read a withdrawn essay. It has no rank or appeal and is never a check, so rules
+    4, 5, 6 and 8 pass over it, and its unfinished reading is taken back. A finished one stays, under
+    rule 7.
 11. An exam with nothing withdrawn gets the same plan, report and JSON as if there were no such list,
     and as quickly.
 12. An exam gets no plan if two staff names are the same apart from case, spaces at either end, the
     kind or number of spaces between words, invisible formatting marks, or how an accent is typed.
+13. Once a whole plan is handed out, withdrawing essays that have no reading changes nobody's readings,
+    and causes no missed check.
 
 ## Other rules
 - Apart from rule 12, names and ids are compared exactly. An unknown or blank name, an unknown field, a
@@ -54,8 +57,8 @@
   to other readings.
 - Several appeals for one essay count as one, at the place of the first.
 - A marker's bands hold equal numbers of essays, as nearly as can be, with equal scores split by id.
-  A marker with fewer essays than `checks_per_marker` has a band for each. Withdrawn essays don't
-  count, here or in the order of the markers' turns.
+  A marker with fewer essays than `checks_per_marker` has a band for each. Withdrawn essays still
+  count, here and in the order of the markers' turns.
 - An appeal that's read, a finished reading or one that stays counts as the check of its band. A
   finished reading also serves as its essay's appeal, however late that came.
 - Checks go in rounds, so that every marker who can have one gets it before anybody is given a second.

@@ -130,8 +130,12 @@ The JSON always ends with `changes` and `second_scores`, where nobody, or no gra
 When a student leaves, or an essay is pulled for malpractice, add its id to `withdrawn` and change
 nothing else. It's still checked for faults, and an id that isn't in `essays` is refused.
 
-- It has no rank and no band, and doesn't count toward how many essays its marker has. A marker whose
-  essays are all withdrawn has no checks, and misses none.
+- It has no rank, and is never a check.
+- The bands are cut, and the markers take their turns, as if nothing were withdrawn. So once a whole
+  plan is handed out, withdrawing essays that have no reading changes nobody's readings, and causes no
+  missed check.
+- A band whose essays are all withdrawn has no check, and isn't missed. Why any other band is missed
+  goes by its remaining essays.
 - Its appeal lapses, so it isn't listed as waiting and doesn't affect the exit code.
 - If its reader has yet to read it, it's taken back.
 - If they've finished, the reading stays in the plan, since its time is gone, and its scores still
@@ -212,11 +216,12 @@ A withdrawn essay's appeal has lapsed, so it doesn't count as one below.
   time exactly when somebody on the staff may read its essay.
 
 **Proved** about checks:
-- Every band has a check, or else is listed as missed. It's listed only if none of its essays is read.
-- A check names its essay's own band, with that band's true lowest and highest score. Bands are cut
-  as if the withdrawn essays weren't there.
-- A missed check is put down to lack of time exactly when somebody on the staff may read an essay in
-  its band.
+- Every band that has essays remaining has a check, or else is listed as missed. It's listed only if
+  it has some remaining, and none of those is read.
+- A check is never a withdrawn essay. It names its essay's own band, with that band's true lowest and
+  highest score. Bands are cut as if nothing were withdrawn.
+- A missed check is put down to lack of time exactly when somebody on the staff may read one of its
+  band's remaining essays.
 
 **Proved** about carrying on:
 - A finished reading stays in the plan, with the same reader.
@@ -249,8 +254,11 @@ readings handed out and 2,000 of those with essays withdrawn, and more that are 
 **Only tested,** on 4,000 small exams and two large ones: a plan that's handed out whole stays the
 same, whatever second scores come back.
 
-**Only tested,** on 2,000 small exams: withdrawing essays that have no finished reading gives the same
-plan as deleting them from every list, apart from its changes.
+**Only tested,** on 4,000 small exams: once a whole plan is handed out, withdrawing essays that have no
+reading changes nobody's readings, and causes no missed check.
+
+**Only tested,** on 2,000 small exams with no checks: withdrawing essays that have no finished reading
+gives the same plan as deleting them from every list, apart from its changes.
 
 **Only tested,** on 3,000 lists of staff, whose names are typed in many ways: an exam is refused exactly
 when somebody is listed twice.

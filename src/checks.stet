@@ -1,7 +1,8 @@
 // Reserves readings for a spread of each marker's work.
 //
 // A marker's essays are sorted by score and cut into bands of equal size, and a band is checked
-// once any of its essays is reread. A withdrawn essay has no rank, and so is in no band.
+// once any of its essays is reread. A withdrawn essay counts when the bands are cut, so that
+// withdrawing it moves no other essay, but it's never a check.
 part proofs/checks
 
 import json { Json }
@@ -14,12 +15,16 @@ pub data Band { marker: Name, number: Int, out_of: Int, lowest_score: Score, hig
 
 pub Band is Json
 
-// A withdrawn essay is no part of its marker's work.
 pub spec fn is_marked_by(exam: Exam, id: Str, marker: Str) -> Bool {
-  exam.essays.get(id) is some(essay) and essay.marker == marker and not exam.withdrawn.has(id)
+  exam.essays.get(id) is some(essay) and essay.marker == marker
 }
 
-// How many essays somebody marked, not counting those withdrawn.
+// Reading this essay would be a check on the marker.
+pub spec fn can_check(exam: Exam, id: Str, marker: Str) -> Bool {
+  is_marked_by(exam, id, marker) and not exam.withdrawn.has(id)
+}
+
+// How many essays somebody marked, counting those withdrawn.
 pub spec fn workload(exam: Exam, marker: Str) -> Int {
   exam.essays.keys().count(id => is_marked_by(exam, id, marker))
 }
@@ -50,8 +55,14 @@ pub spec fn band_number(exam: Exam, id: Str) -> Int {
   (place_by_score(exam, id) * band_count(exam, essay.marker)).ceil_div(size)
 }
 
-pub spec fn Band.holds(self, exam: Exam, id: Str) -> Bool {
+// The essay was cut into this band, though it may have been withdrawn.
+pub spec fn Band.spans(self, exam: Exam, id: Str) -> Bool {
   is_marked_by(exam, id, @marker) and band_number(exam, id) == @number
+}
+
+// It's one of the band's remaining essays.
+pub spec fn Band.holds(self, exam: Exam, id: Str) -> Bool {
+  @spans(exam, id) and not exam.withdrawn.has(id)
 }
 
 // It's one of the exam's bands, and its scores run from its lowest essay's to its highest's.
@@ -61,25 +72,25 @@ pub spec fn Band.is_of(self, exam: Exam) -> Bool {
   1 <= @number <= @out_of
     and @out_of == band_count(exam, @marker)
     and every id, essay in exam.essays {
-      if @holds(exam, id) { @lowest_score <= essay.score <= @highest_score }
+      if @spans(exam, id) { @lowest_score <= essay.score <= @highest_score }
     }
-    and any id, essay in exam.essays { @holds(exam, id) and essay.score == @lowest_score }
-    and any id, essay in exam.essays { @holds(exam, id) and essay.score == @highest_score }
+    and any id, essay in exam.essays { @spans(exam, id) and essay.score == @lowest_score }
+    and any id, essay in exam.essays { @spans(exam, id) and essay.score == @highest_score }
 }
 
 pub spec fn Band.has_members(self, exam: Exam, ids: [EssayId]) -> Bool {
-  @is_of(exam) and every id: EssayId { ids.has(id) == @holds(exam, id) }
+  @is_of(exam) and ids.size > 0 and every id: EssayId { ids.has(id) == @holds(exam, id) }
 }
 
 // One marker's work. `band_of` has each essay's position in `bands`, and `members` has each band's
-// essays. Both are in order of risk.
+// essays. Both are in order of risk, and leave out the withdrawn essays.
 type Spread { bands: List<Band>, band_of: Map<EssayId, Int>, members: List<List<EssayId>> }
 
 spec fn Spread.is_of(self, exam: Exam, marker: Str) -> Bool {
   every index, band in @bands {
     band.is_of(exam) and band.marker == marker and band.number == index + 1
   }
-    and every id: EssayId { @band_of.has(id) == is_marked_by(exam, id, marker) }
+    and every id: EssayId { @band_of.has(id) == can_check(exam, id, marker) }
     and every id, index in @band_of {
       0 <= index < @bands.size and band_number(exam, id) == index + 1
     }
@@ -91,30 +102,30 @@ spec fn Spread.is_of(self, exam: Exam, marker: Str) -> Bool {
 
 pub type Checks { pub readonly exam: read Exam, by_marker: Map<Name, Spread> }
   claim every marker, spread in @by_marker { spread.is_of(@exam, marker) }
-  claim every id, essay in @exam.essays {
-    @exam.withdrawn.has(id) or @by_marker.has(essay.marker) == (@exam.checks_per_marker > 0)
+  claim every _, essay in @exam.essays {
+    @by_marker.has(essay.marker) == (@exam.checks_per_marker > 0)
   }
 
-// The markers with the most essays come first, as their errors reach the most students.
+// The markers with the most essays come first, as their errors reach the most students. Withdrawn
+// essays count, so that withdrawing one changes nobody's turn.
 pub fn Checks.new(exam: Exam, ranking: Map<EssayId, Risk>) -> Checks {
   proved require every id: EssayId { ranking.has(id) == exam.is_in_play(id) }
   claim identical(result.exam, exam)
 
   if exam.checks_per_marker == 0 { return Checks { exam, by_marker: Map() } }
 
-  by_risk = ranking.keys()
-  prove every id in by_risk { exam.is_in_play(id) }
+  by_risk = all_by_risk(exam, ranking)
   var work = by_risk.group_by(id => exam.essays[id].marker).into_list()
   prove every entry in work { entry.1.all_distinct(id => id) }
   prove every entry in work { is_work_of(exam, entry.0, entry.1) }
-  prove every id, essay in exam.essays {
-    exam.withdrawn.has(id) or any entry in work { entry.0 == essay.marker }
+  prove every _, essay in exam.essays {
+    any entry in work { entry.0 == essay.marker }
   }
 
   work.sort_by(((marker, ids)) => (-ids.size, marker[..]))
   prove every entry in work { is_work_of(exam, entry.0, entry.1) }
-  prove every id, essay in exam.essays {
-    exam.withdrawn.has(id) or any entry in work { entry.0 == essay.marker }
+  prove every _, essay in exam.essays {
+    any entry in work { entry.0 == essay.marker }
   }
 
   var by_marker = Map<Name, Spread>()
@@ -122,14 +133,24 @@ pub fn Checks.new(exam: Exam, ranking: Map<EssayId, Risk>) -> Checks {
     invariant every name, spread in by_marker { spread.is_of(exam, name) }
     invariant every entry in work[..at] { by_marker.has(entry.0) }
 
-    by_marker[marker] = Spread(exam, marker, ids)
+    by_marker[marker] = Spread(exam, marker, ids, ranking)
   }
 
   Checks { exam, by_marker }
 }
 
-fn Spread.new(exam: Exam, marker: Name, by_risk: [EssayId]) -> Spread {
+// Every essay in order of rank, and then the withdrawn ones, which have none.
+fn all_by_risk(exam: Exam, ranking: Map<EssayId, Risk>) -> List<EssayId> {
+  proved require every id: EssayId { ranking.has(id) == exam.is_in_play(id) }
+  claim result.all_distinct(id => id) and every id in result { exam.essays.has(id) }
+  claim every id, _ in exam.essays { result.has(id) }
+
+  ranking.keys() + exam.essays.keys().filter(id => not ranking.has(id))
+}
+
+fn Spread.new(exam: Exam, marker: Name, by_risk: [EssayId], ranking: Map<EssayId, Risk>) -> Spread {
   proved require exam.checks_per_marker > 0 and is_work_of(exam, marker, by_risk)
+  proved require every id: EssayId { ranking.has(id) == exam.is_in_play(id) }
   claim result.is_of(exam, marker)
 
   prove every id in by_risk { is_marked_by(exam, id, marker) }
@@ -171,6 +192,8 @@ fn Spread.new(exam: Exam, marker: Name, by_risk: [EssayId]) -> Spread {
     bands.push(Band { marker, number: index + 1, out_of, lowest_score, highest_score })
   }
 
+  // Now that the bands are cut, the withdrawn essays have no more part to play.
+  band_of.retain((id, _) => ranking.has(id))
   Spread { bands, band_of, members: members_by_band(band_of, out_of) }
 }
 
@@ -206,7 +229,7 @@ fn cut(size: Size, count: Size, out_of: Int) -> Int {
 pub spec fn share_a_band(exam: Exam, id: Str, other_id: Str) -> Bool {
   exam.essays.get(id) is some(essay)
     and exam.is_in_play(id)
-    and is_marked_by(exam, other_id, essay.marker)
+    and can_check(exam, other_id, essay.marker)
     and band_number(exam, id) == band_number(exam, other_id)
 }
 
@@ -218,7 +241,7 @@ pub spec fn is_covered(rota: Rota, id: Str) -> Bool {
 // Each of a marker's bands is checked, or else none of its essays can ever be read.
 pub spec fn is_settled(rota: Rota, marker: Str) -> Bool {
   every id, _ in rota.exam.essays {
-    if is_marked_by(rota.exam, id, marker) { is_covered(rota, id) or rota.has_ruled_out(id) }
+    if can_check(rota.exam, id, marker) { is_covered(rota, id) or rota.has_ruled_out(id) }
   }
 }
 
@@ -279,7 +302,7 @@ fn Checks.take_turn(self, marker: Name, round: Int, edit rota: Rota) -> Bool {
   choices = spread.essays_outside(checked)
   prove spread.is_of(@exam, marker)
   prove every id, _ in @exam.essays {
-    if is_marked_by(@exam, id, marker) { choices.has(id) == not is_covered(before, id) }
+    if can_check(@exam, id, marker) { choices.has(id) == not is_covered(before, id) }
   }
 
   is_placed = rota.place_one_of(choices, (now, id, is_repeat) => @substitutes(now, id, is_repeat))
@@ -341,7 +364,7 @@ pub fn Checks.substitutes(self, rota: Rota, id: EssayId, is_repeat: Bool = false
     every other in result { may_replace(rota, other, id) }
   }
 
-  // An essay that's in no band checks nobody, so nothing could stand in for it.
+  // A withdrawn essay checks nobody, so nothing could stand in for it.
   essay = @exam.essays.get(id) else return []
   spread = @by_marker.get(essay.marker) else return []
   own_band = spread.band_of.get(id) else return []
@@ -349,6 +372,13 @@ pub fn Checks.substitutes(self, rota: Rota, id: EssayId, is_repeat: Bool = false
 
   var checked = spread.checked_bands(rota)
   checked.swap_remove(own_band)
+  prove spread.is_of(@exam, essay.marker)
+  prove if identical(@exam, rota.exam) {
+    every other, band in spread.band_of {
+      band == own_band or checked.has(band) or not is_covered(rota, other)
+    }
+  }
+
   spread.essays_outside(checked)
 }
 
@@ -368,7 +398,7 @@ fn Spread.essays_outside(self, bands: Set<Int>) -> List<EssayId> {
   @band_of.filter_map((id, band) => if bands.has(band) { none } else { id })
 }
 
-// Every band, with its essays in order of risk.
+// Every band that has essays remaining, with those in order of risk.
 pub fn Checks.bands(self) -> List<(Band, List<EssayId>)> {
   claim every entry in result { entry.0.has_members(@exam, entry.1) }
   claim every id, _ in @exam.essays {
@@ -396,10 +426,10 @@ fn Spread.bands_with_members(self, exam: Exam, marker: Name) -> List<(Band, List
   proved require @is_of(exam, marker)
   claim every entry in result { entry.0.has_members(exam, entry.1) }
   claim every id, _ in exam.essays {
-    not is_marked_by(exam, id, marker) or any entry in result { entry.0.holds(exam, id) }
+    not can_check(exam, id, marker) or any entry in result { entry.0.holds(exam, id) }
   }
 
   bands = List.filled_by(@bands.size, index => (@bands[index], @members[index]))
   prove every id, index in @band_of { bands[index].0.holds(exam, id) }
-  bands
+  bands.filter(((_, ids)) => not ids.is_empty())
 }

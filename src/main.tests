@@ -504,7 +504,7 @@ test "withdrawn essays leave their time to safer ones" with scenarios {
   expect_run(exam, CommandResult { stdout: report })
 }
 
-test "the bands are cut from the essays that aren't withdrawn" with scenarios {
+test "the bands are cut as if nothing were withdrawn" with scenarios {
   var exam = exam_out_of_50([("Ann", 0), ("Bo", 30), ("Cy", 0)], 2, [
     ("Ann", 10),
     ("Ann", 14),
@@ -521,8 +521,8 @@ test "the bands are cut from the essays that aren't withdrawn" with scenarios {
 
     Readings
     Reader  Essay  Marker  Score  Why
-    Bo      E4     Ann     31     check 1 of 2 (scores 22-31); 42% risk (+1 gains B)
-    Bo      E5     Ann     36     check 2 of 2 (scores 36-46)
+    Bo      E3     Ann     22     check 1 of 2 (scores 10-22); 27% risk (+2 gains C)
+    Bo      E4     Ann     31     check 2 of 2 (scores 31-46); 42% risk (+1 gains B)
 
     Minutes
     Reader  Assigned  Spare
@@ -595,7 +595,7 @@ test "a withdrawn essay is taken back from its reader" with scenarios {
   expect_run(exam, CommandResult { stdout: report })
 }
 
-test "withdrawn essays don't count toward whose turn it is for a check" with scenarios {
+test "withdrawn essays still count toward whose turn it is for a check" with scenarios {
   var exam = exam_out_of_50([("Ann", 0), ("Bo", 15), ("Cy", 0)], 1, [
     ("Ann", 39),
     ("Ann", 31),
@@ -610,11 +610,11 @@ test "withdrawn essays don't count toward whose turn it is for a check" with sce
 
     Checks that have no reader
     Marker  Band                   Why
-    Ann     1 of 1 (scores 39-39)  nobody who may read it has time left
+    Cy      1 of 1 (scores 12-30)  nobody who may read it has time left
 
     Readings
     Reader  Essay  Marker  Score  Why
-    Bo      E4     Cy      30     check 1 of 1 (scores 12-30)
+    Bo      E1     Ann     39     check 1 of 1 (scores 22-39); 42% risk (+1 gains A)
 
     Minutes
     Reader  Assigned  Spare

@@ -149,11 +149,17 @@ fn subsets(ids: [Text]) -> List<List<Text>> {
   rest + rest.map(subset => subset + [id])
 }
 
-fn bands_of(exam: Exam, marker: Str) -> List<List<Text>> {
-  marked = exam.essays.filter((id, essay) => essay.marker == marker and not exam.withdrawn.has(id))
+// A marker's bands, cut as if nothing were withdrawn.
+fn whole_bands_of(exam: Exam, marker: Str) -> List<List<Text>> {
+  marked = exam.essays.filter((_, essay) => essay.marker == marker)
   ids = marked.keys().sorted_by(id => (marked[id].score, id[..]))
   count = min(exam.checks_per_marker, ids.size)
   List.filled_by(count, i => copy ids[i * ids.size / count..(i + 1) * ids.size / count])
+}
+
+// The essays that remain in each of those.
+fn bands_of(exam: Exam, marker: Str) -> List<List<Text>> {
+  whole_bands_of(exam, marker).map(band => band.filter(id => not exam.withdrawn.has(id)))
 }
 
 // How many bands each marker has checked, fewest first. So the greater list is the fairer one.
@@ -210,10 +216,10 @@ fn obstacle_to(exam: Exam, ids: [Text]) -> Obstacle {
   }
 }
 
-// Those with more essays come first, and then it goes by name.
+// Those with more essays come first, withdrawn or not, and then it goes by name.
 fn markers_in_turn(exam: Exam) -> List<Text> {
   exam.spare_minutes.keys().sorted_by(name => {
-    (-remaining_essays(exam).count(id => exam.essays[id].marker == name), name[..])
+    (-exam.essays.count((_, essay) => essay.marker == name), name[..])
   })
 }
 
@@ -283,19 +289,23 @@ fn expect_no_better_trade(exam: Exam, pins: Pins, plan: Plan) {
   }
 }
 
-// Each band is either the reason for just one of its own essays, or is listed as missed.
+// Each band that has essays remaining is either the reason for just one of them, or is listed as
+// missed.
 fn expect_true_checks(exam: Exam, plan: Plan) {
   order = plain_risks.order_of_risk(exam)
   var missed = List<MissedCheck>(), made_count = 0
   for marker in markers_in_turn(exam) {
-    bands = bands_of(exam, marker)
-    for index, ids in bands {
+    bands = whole_bands_of(exam, marker)
+    for index, whole in bands {
+      ids = whole.filter(id => not exam.withdrawn.has(id))
+      if ids.is_empty() { continue }
+
       band = Band {
         marker,
         number: index + 1,
         out_of: bands.size,
-        lowest_score: exam.essays[ids[0]].score,
-        highest_score: exam.essays[ids[ids.size - 1]].score,
+        lowest_score: exam.essays[whole[0]].score,
+        highest_score: exam.essays[whole[whole.size - 1]].score,
       }
 
       given = plan.readings.filter((_, reading) => reading.reasons.has(:marker_check(band))).keys()
@@ -409,13 +419,15 @@ test "the same holds for withdrawals that change from run to run" (
   expect_right_plan(with_withdrawals(crowded_exam(seed), withdrawal_seed))
 }
 
-test "withdrawing an essay that's unread gives the readings that deleting it would" {
+// Deleting an essay would cut the bands again, and withdrawing it doesn't.
+test "with no checks, withdrawing an essay that's unread gives the plan that deleting it would" {
   set_time_limit(120s)
   for seed in 0..2000 {
     drawn = if seed % 2 == 0 { small_exam(seed) } else { crowded_exam(seed) }
     var exam = with_withdrawals(under_way(drawn, seed + 1), seed + 2)
     finished = finished_readings(exam)
     exam.withdrawn.retain(id => not finished.has(id))
+    exam.checks_per_marker = 0
     deleted = Exam {
       ..exam,
       essays: exam.essays.filter((id, _) => not exam.withdrawn.has(id)),

@@ -224,10 +224,12 @@ pub fn make_plan(exam: Exam) -> Plan fails exams.Problem {
     }
   }
 
-  // Only bands that have no reading are listed, each with its true obstacle.
+  // Only bands that have essays remaining, and none of those read, are listed, each with its true
+  // obstacle.
   claim if succeeds {
     every missed in result.missed_checks {
       missed.band.is_of(exam)
+        and any id, _ in exam.essays { missed.band.holds(exam, id) }
         and missed.has_true_obstacle(exam)
         and every id, _ in result.readings { not missed.band.holds(exam, id) }
     }

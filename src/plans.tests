@@ -249,7 +249,16 @@ test "a withdrawn essay's finished reading stays and its time is gone, but it ch
   expect plan.assigned_minutes["Bo"] == 10 and plan.changes.is_empty()
   expect plan.second_scores.map(entry => entry.essay) == ["e59"]
   expect plan.missed_checks.map(missed => (missed.band.lowest_score, missed.band.highest_score))
-    == [(5, 5)]
+    == [(5, 59)]
+}
+
+test "why a band is missed goes by its remaining essays" {
+  var exam = exam_of([59], readings: 0)
+  add_essay(edit exam, "by Bo's student", "Ann", 30, teachers: ["Bo"])
+  exam.checks_per_marker = 1
+  expect make_plan(exam).missed_checks.map(missed => missed.obstacle) == [:no_time]
+  exam.withdrawn = ["e59"]
+  expect make_plan(exam).missed_checks.map(missed => missed.obstacle) == [:no_impartial_reader]
 }
 
 test "a withdrawn essay's second score still shows which way its marker errs" {

@@ -89,7 +89,7 @@ proof fn cuts_make_band(
 // Reading `other` in place of `id` leaves their marker with as many bands checked.
 spec fn may_replace(rota: Rota, other: Str, id: Str) -> Bool {
   rota.exam.essays.get(id) is some(essay)
-    and is_marked_by(rota.exam, other, essay.marker)
+    and can_check(rota.exam, other, essay.marker)
     and (share_a_band(rota.exam, id, other) or not is_covered(rota, other))
 }
 
@@ -106,6 +106,6 @@ proof fn stays_settled(before: Rota, rota: Rota, marker: Str) {
 
   prove every id, _ in rota.reader_of { before.reader_of.has(id) or not before.has_ruled_out(id) }
   prove every id, _ in before.reader_of {
-    if is_marked_by(rota.exam, id, marker) { is_covered(rota, id) }
+    if can_check(rota.exam, id, marker) { is_covered(rota, id) }
   }
 }

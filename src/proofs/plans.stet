@@ -117,6 +117,7 @@ proof fn appeals_came_first(after_appeals: Rota, rota: Rota, readings: Map<Essay
 
 spec fn is_missed(rota: Rota, missed: MissedCheck) -> Bool {
   missed.band.is_of(rota.exam)
+    and any id, _ in rota.exam.essays { missed.band.holds(rota.exam, id) }
     and missed.has_true_obstacle(rota.exam)
     and every id, _ in rota.reader_of { not missed.band.holds(rota.exam, id) }
 }
