@@ -801,3 +801,36 @@ test "a band whose essays are all withdrawn has no check, and isn't missed" with
 
   expect_run(exam, CommandResult { stdout: report })
 }
+
+test "a withdrawn essay's zero doesn't take a borderline essay's reading" with scenarios {
+  staff: List<(Str, Int)> = [("Ann", 0), ("Bo", 0), ("Cy", 20)]
+  var exam = pass_or_fail_exam(staff, 0, [("Ann", 80), ("Ann", 65), ("Bo", 49)])
+  hand_out(edit exam, "E1", "Cy", 0)
+  exam.withdrawn = ["E1"]
+  report = """
+    2 of 3 essays will be read again.
+    Withdrawn: E1
+
+    Changes
+    Essay  Change
+    E3     give to Cy
+
+    Readings
+    Reader  Essay  Marker  Score  Why
+    Cy      E1     Ann     80     read before it was withdrawn
+    Cy      E3     Bo      49     46% risk (+1 gains Pass)
+
+    Second scores
+    Essay  Marker  Reader  First  Second  Grade
+    E1     Ann     Cy      80     0       Pass to ungraded
+
+    Minutes
+    Reader  Assigned  Spare
+    Ann     0         0
+    Bo      0         0
+    Cy      20        20
+
+    """
+
+  expect_run(exam, CommandResult { stdout: report })
+}
