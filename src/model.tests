@@ -503,3 +503,19 @@ test "once a plan is handed out, withdrawing unread essays changes no reading an
   set_time_limit(120s)
   for seed in 0..4000 { expect_harmless_withdrawals(any_exam(seed), seed + 4) }
 }
+
+test "a withdrawn essay's second score affects nothing but the list of second scores" {
+  set_time_limit(120s)
+  for seed in 0..2000 {
+    var rng = random.new(seed)
+    drawn = if seed % 2 == 0 { small_exam(seed) } else { crowded_exam(seed) }
+    var exam = with_withdrawals(under_way(drawn, seed + 1), seed + 2)
+    first = plans.make_plan(exam)
+    for id, reader in finished_readings(exam) {
+      if exam.withdrawn.has(id) { hand_out(edit exam, id, reader, rng.below(101)) }
+    }
+
+    expect Plan { ..plans.make_plan(exam), second_scores: [] }
+      == Plan { ..first, second_scores: [] }
+  }
+}
