@@ -1,12 +1,7 @@
 # Notes
 
 ## Open questions about the spec
-1. What should become of an essay that's withdrawn after its reading was finished? The ticket only
-   takes back unfinished ones. Rules 2, 3 and 7 are kept, so the reading stays in the plan with its
-   minutes and its second score, and its one reason is that it was read before it was withdrawn. In
-   the JSON that's a new `type` of reason, `read_before_withdrawal`, and no new field.
-2. Should that reading's scores still count in its marker's record? They do, as they say as much about
-   the marker as before. That might be unwanted for an essay that was pulled for malpractice.
+None.
 
 ## Rules that must always hold
 1. Nobody rereads an essay that they marked, or that their own student wrote.
@@ -35,6 +30,7 @@
     kind or number of spaces between words, invisible formatting marks, or how an accent is typed.
 13. Once a whole plan is handed out, withdrawing essays that have no reading changes nobody's readings,
     and causes no missed check.
+14. A withdrawn essay's second score never affects who reads what, or why.
 
 ## Other rules
 - Apart from rule 12, names and ids are compared exactly. An unknown or blank name, an unknown field, a
@@ -72,8 +68,8 @@
   marker's record. The record is blended with four typical essays, whose spread is the school's, and
   the school's is blended in the same way with 5% of `max_score`.
 - A disagreement is put down wholly to the first marker. A finished reading counts as one more, in the
-  marker's record and the school's, so it would count twice if it were in `disagreements` too. Its
-  essay's band and risk still go by the first score.
+  marker's record and the school's, unless its essay is withdrawn. So it would count twice if it were in
+  `disagreements` too. Its essay's band and risk still go by the first score.
 - Equal risks go to the essay that's closer to a boundary, and then to the lower id, compared as text.
   Chances are floats, so with very long records or huge scores, rounding may still separate two equal
   risks that come from different records.

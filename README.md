@@ -138,9 +138,10 @@ nothing else. It's still checked for faults, and an id that isn't in `essays` is
   goes by its remaining essays.
 - Its appeal lapses, so it isn't listed as waiting and doesn't affect the exit code.
 - If its reader has yet to read it, it's taken back.
-- If they've finished, the reading stays in the plan, since its time is gone, and its scores still
-  count in the other essays' risks. It's neither an appeal nor a check. Its one reason is "read before
-  it was withdrawn", or in the JSON `{ "type": "read_before_withdrawal" }`.
+- If they've finished, the reading stays in the plan, with its minutes and its second score. It's
+  neither an appeal nor a check. Its one reason is "read before it was withdrawn", or in the JSON
+  `{ "type": "read_before_withdrawal" }`.
+- Its scores are left out of its marker's record and the school's, so they count in no risk.
 
 With `"withdrawn": ["H10", "H06"]` added to the example above, the report begins
 
@@ -256,6 +257,9 @@ same, whatever second scores come back.
 
 **Only tested,** on 4,000 small exams: once a whole plan is handed out, withdrawing essays that have no
 reading changes nobody's readings, and causes no missed check.
+
+**Only tested,** on 2,000 small exams: a withdrawn essay's second score doesn't affect who reads what, or
+why.
 
 **Only tested,** on 2,000 small exams with no checks: withdrawing essays that have no finished reading
 gives the same plan as deleting them from every list, apart from its changes.

@@ -46,9 +46,10 @@ fn mean_square(shifts: [Int], typical_square: Ratio) -> Ratio {
   squares.over(Ratio(shifts.size + 4))
 }
 
-// A finished reading is one more past disagreement of its first marker.
+// A finished reading is one more past disagreement of its first marker, unless it's withdrawn.
 fn record(exam: Exam) -> List<Disagreement> {
   exam.disagreements + exam.essays.filter_map((id, essay) => {
+    if exam.withdrawn.has(id) { return none }
     second_score = try exam.handed_out.get(id)?.second_score
     Disagreement { marker: essay.marker, first_score: essay.score, second_score }
   })

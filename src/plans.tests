@@ -261,13 +261,11 @@ test "why a band is missed goes by its remaining essays" {
   expect make_plan(exam).missed_checks.map(missed => missed.obstacle) == [:no_impartial_reader]
 }
 
-test "a withdrawn essay's second score still shows which way its marker errs" {
+test "a withdrawn essay's second score doesn't show which way its marker errs" {
   var exam = exam_of([20, 58, 61], readings: 2)
   exam.withdrawn = ["e20"]
-  hand_out(edit exam, "e20", "Bo", 26)
+  hand_out(edit exam, "e20", "Bo", each(14, 26))
   expect make_plan(exam).readings.keys() == ["e20", "e58"]
-  hand_out(edit exam, "e20", "Bo", 14)
-  expect make_plan(exam).readings.keys() == ["e20", "e61"]
 }
 
 // Each row has the ways to type one letter. No two rows make the same name.

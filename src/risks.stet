@@ -75,8 +75,8 @@ pub fn rank_essays(exam: Exam) -> Map<EssayId, Risk> {
     }
   }
 
-  shifts = shifts_by_marker(exam)
   withdrawn = Set.of(exam.withdrawn)
+  shifts = shifts_by_marker(exam, withdrawn)
   var risks = List<(EssayId, Risk)>()
   for id, essay in exam.essays {
     invariant every entry in risks {
@@ -190,7 +190,8 @@ fn Shift.chance_of(self, marks: Int) -> F64 {
   (deviations_squared / 2.0).sqrt().copysign(distance).erfc() / 2.0
 }
 
-fn shifts_by_marker(exam: Exam) -> Map<Name, Shift> {
+// A withdrawn essay is in no record, as its second score may be a penalty and not a judgment.
+fn shifts_by_marker(exam: Exam, withdrawn: Set<EssayId>) -> Map<Name, Shift> {
   proved require exam.is_sound()
   claim every name, _ in exam.spare_minutes { result.has(name) }
 
@@ -204,6 +205,7 @@ fn shifts_by_marker(exam: Exam) -> Map<Name, Shift> {
   for id, handout in exam.handed_out {
     invariant every name, _ in exam.spare_minutes { records.has(name) }
 
+    if withdrawn.has(id) { continue }
     second_score = handout.second_score else continue
     essay = exam.essays[id]
     records[essay.marker].push(second_score - essay.score)

@@ -42,8 +42,9 @@ def chances_of(exam):
     records = collections.defaultdict(list)
     for past in exam["disagreements"]:
         records[past["marker"]].append(past["second_score"] - past["first_score"])
+    withdrawn = set(exam["withdrawn"])
     for essay_id, handout in exam["handed_out"].items():
-        if "second_score" in handout:
+        if "second_score" in handout and essay_id not in withdrawn:
             essay = exam["essays"][essay_id]
             records[essay["marker"]].append(handout["second_score"] - essay["score"])
 
