@@ -834,3 +834,30 @@ test "a withdrawn essay's zero doesn't take a borderline essay's reading" with s
 
   expect_run(exam, CommandResult { stdout: report })
 }
+
+test "only the minutes follow the order of the staff" with scenarios {
+  var exam = pass_or_fail_exam([("Cy", 10), ("Bo", 10), ("Ann", 10)], 1, [])
+  add_essay(edit exam, "E1", "Bo", 48)
+  add_essay(edit exam, "E2", "Ann", 90, teachers: ["Cy"])
+  add_essay(edit exam, "E3", "Cy", 48, teachers: ["Bo"])
+  add_essay(edit exam, "E4", "Cy", 48)
+  add_essay(edit exam, "E5", "Ann", 49, teachers: ["Bo"])
+  report = """
+    3 of 5 essays will be read again.
+
+    Readings
+    Reader  Essay  Marker  Score  Why
+    Ann     E1     Bo      48     check 1 of 1 (scores 48-48); 38% risk (+2 gains Pass)
+    Bo      E4     Cy      48     check 1 of 1 (scores 48-48)
+    Cy      E5     Ann     49     check 1 of 1 (scores 49-90); 46% risk (+1 gains Pass)
+
+    Minutes
+    Reader  Assigned  Spare
+    Cy      10        10
+    Bo      10        10
+    Ann     10        10
+
+    """
+
+  expect_run(exam, CommandResult { stdout: report })
+}
