@@ -519,3 +519,21 @@ test "a withdrawn essay's second score affects nothing but the list of second sc
       == Plan { ..first, second_scores: [] }
   }
 }
+
+test "the order of the staff affects nothing but the order of their minutes" {
+  set_time_limit(120s)
+  for seed in 0..10_000 {
+    var exam = any_exam(seed), rng = random.new(seed + 4)
+    expect exam.spare_minutes.keys().is_sorted()
+    by_name = plans.make_plan(exam)
+
+    var staff = exam.spare_minutes.map((name, minutes) => (name, minutes))
+    rng.shuffle(edit staff)
+    exam.spare_minutes = Map.of_pairs(staff)
+    plan = plans.make_plan(exam)
+
+    // Comparing two Maps ignores their order.
+    expect plan == by_name and plan.readings.keys() == by_name.readings.keys()
+    expect plan.assigned_minutes.keys() == exam.spare_minutes.keys()
+  }
+}
