@@ -30,7 +30,7 @@ None.
     kind or number of spaces between words, invisible formatting marks, or how an accent is typed.
 13. Once a whole plan is handed out, withdrawing essays that have no reading changes nobody's readings,
     and causes no missed check.
-14. A withdrawn essay's second score never affects who reads what, or why.
+14. Neither the order of the staff nor a withdrawn essay's second score affects who reads what, or why.
 
 ## Other rules
 - Apart from rule 12, names and ids are compared exactly. An unknown or blank name, an unknown field, a

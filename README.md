@@ -64,6 +64,9 @@ in `spare_minutes` differ only in case, spacing, invisible formatting marks, or 
 typed as one character or two. "Zoe" and "Zoë" are two people. So are "A. Lee" and "Ann Lee": that
 mistake can't be caught, and one of them may be given what the other marked.
 
+The staff may be listed in any order, and get the plan that they would if listed by name, compared as
+text. Only the "Minutes" table, and `assigned_minutes` in the JSON, keep the order that they're in.
+
 ## Carrying on
 
 Appeals come late, readers fall ill and scores come back. Bring the same exam up to date, add what's
@@ -257,6 +260,8 @@ same, whatever second scores come back.
 
 **Only tested,** on 4,000 small exams: once a whole plan is handed out, withdrawing essays that have no
 reading changes nobody's readings, and causes no missed check.
+
+**Only tested,** on 10,000 small exams: the order of the staff doesn't affect who reads what, or why.
 
 **Only tested,** on 2,000 small exams: a withdrawn essay's second score doesn't affect who reads what, or
 why.

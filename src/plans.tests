@@ -136,6 +136,20 @@ test "one trade can free an essay for another" {
   expect make_plan(exam).readings.keys() == ["Ann 37", "Bo 21", "Bo 28", "Cy 39"]
 }
 
+// Readers are asked to make room by name, so with any other order the 90 may be read and not
+// the 49.
+test "the staff's names are compared as text, whatever their order in the list" {
+  (first, second, third) = each(("Zed", "ann", "Émile"), ("T10", "T2", "T9"))
+  var exam = exam_with_staff([(third, 10), (second, 10), (first, 10)], checks_per_marker: 1)
+  exam.boundaries = Map.of_pairs([("Pass", 50)])
+  add_essay(edit exam, "e1", second, 48)
+  add_essay(edit exam, "e2", first, 90, teachers: [third])
+  add_essay(edit exam, "e3", third, 48, teachers: [second])
+  add_essay(edit exam, "e4", third, 48)
+  add_essay(edit exam, "e5", first, 49, teachers: [second])
+  expect make_plan(exam).readings.keys() == ["e1", "e4", "e5"]
+}
+
 test "a finished reading's time is gone, even for an appeal" {
   var exam = exam_of([5, 59], readings: 1)
   exam.appeals = ["e59"]

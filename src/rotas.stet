@@ -175,7 +175,7 @@ pub fn Rota.new(exam: Exam) -> Rota {
   prove every name: Name { (openings.get(name) else 0) == capacity(exam, name) }
   withdrawn = Set.of(exam.withdrawn)
   appealed = Set.of(exam.appeals.filter(id => not withdrawn.has(id)))
-  flexible = Set.of(openings.keys())
+  flexible = in_asking_order(openings.keys())
   var rota = Rota {
     exam,
     appealed,
@@ -306,7 +306,15 @@ pub fn Rota.reopen(edit self) {
     @piles.has(reader) and capacity(@exam, reader) > 0 and staff.has(reader)
   }
 
-  @flexible = Set.of(staff.filter(name => @openings.has(name) or @piles.has(name)))
+  @flexible = in_asking_order(staff.filter(name => @openings.has(name) or @piles.has(name)))
+}
+
+// Whoever is asked first to make room decides which essays move, and so may decide which are read.
+// That mustn't depend on how the staff were listed, so a search starts from their order by name.
+fn in_asking_order(readers: [Name]) -> Set<Name> {
+  claim every name: Name { result.has(name) == readers.has(name) }
+
+  Set.of(readers.sorted())
 }
 
 // Has `id` stay with the reader that it was handed to, in place of any `spared` reading, and
