@@ -861,3 +861,17 @@ test "only the minutes follow the order of the staff" with scenarios {
 
   expect_run(exam, CommandResult { stdout: report })
 }
+
+test "a half mark or a negative second score is refused by its essay's id" with scenarios {
+  essays: List<(Str, Int)> = [("Ann", 10), ("Ann", 49), ("Ann", 22), ("Ann", 90)]
+  var exam = pass_or_fail_exam([("Ann", 0), ("Bo", 20)], 0, essays)
+  hand_out(edit exam, "E1", "Bo", 12)
+  hand_out(edit exam, "E2", "Bo", 33)
+  one_line = json.encode(exam)
+  with_tool(() => {
+    expect run_command("-", input: one_line.replace("22", "22.5"))
+      == refusal(`essay E3: "essays.*.score": must be a whole number`)
+    expect run_command("-", input: one_line.replace("33", "-1"))
+      == refusal(`essay E2: "handed_out.*.second_score": must be at least 0`)
+  })
+}
