@@ -875,3 +875,36 @@ test "a half mark or a negative second score is refused by its essay's id" with 
       == refusal(`essay E2: "handed_out.*.second_score": must be at least 0`)
   })
 }
+
+test "any essay's faulty score is refused by its id, its field and its fault" with scenarios {
+  // A JSON error's own path would cut the long ids short, and make them the same.
+  long = "x".repeat(120)
+  ids: List<Text> = ["E1", "E10", "a.score", "line\nbreak", "李 \"明\"", long + "1", long + "2"]
+  id = ids[each(0..ids.size)]
+  is_second = each(false, true)
+  is_on_one_line = each(false, true)
+  (written, fault) = each(
+    ("22.5", "must be a whole number"),
+    ("-0.5", "must be a whole number"),
+    ("22.0", "must be a whole number, without a point"),
+    ("-1", "must be at least 0"),
+    ("-99999999999999999999", "is out of range"),
+  )
+
+  var exam = exam_with_staff([("Ann", 0), ("Bo", 100)])
+  for index, other in ids {
+    add_essay(edit exam, other, "Ann", 0)
+    hand_out(edit exam, other, "Bo", if index % 2 == 0 { 0 } else { none })
+  }
+
+  if is_second { hand_out(edit exam, id, "Bo", 77) } else { exam.essays[id].score = 77 }
+  input = if is_on_one_line { json.encode(exam) } else { json.pretty(json.encode(exam)) }
+  field = if is_second { "handed_out.*.second_score" } else { "essays.*.score" }
+  beginning: LogLine = "second-readings: essay {id}: "
+  with_tool(() => {
+    refused = run_command("-", input: input.replace("77", written))
+    expect refused.exit_code == 2 and refused.stdout == ""
+    expect refused.stderr.starts_with(beginning)
+    expect refused.stderr.contains(field) and refused.stderr.ends_with(": {fault}\n")
+  })
+}
