@@ -39,8 +39,11 @@ None.
   is "YILDIZ". The marks are Unicode's format and default-ignorable characters, so a zero-width space
   is a mark and not a space. "Jo Ann" and "Joann" are two people.
 - A faulty entry in `handed_out` is refused by its essay's id, and finished readings that exceed their
-  reader's minutes by the reader's name. Unfinished readings may exceed them. A blank reader or a
-  negative second score is refused by its line, like any other blank name or negative number.
+  reader's minutes by the reader's name. Unfinished readings may exceed them. A blank reader is refused
+  by its line, like any other blank name.
+- An essay's `score` or `second_score` that isn't a whole number from 0 up is refused by the essay's id,
+  the field and the fault. A score that's missing or null, and any other faulty number, is refused by
+  its field and line.
 - A withdrawn essay is checked for faults like any other, and so is its entry in `handed_out`. If
   several withdrawn ids are unknown, the lowest is named, whatever their order.
 - A withdrawn essay's finished reading is never an appeal or a check, and has no risk. It does count

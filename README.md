@@ -41,7 +41,8 @@ reader offered, before any was assigned.
 
 `--json` prints the plan as JSON, and `-` reads the exam from standard input. The exit code is 0 for
 a complete plan, 1 for a plan that lists an appeal or a check with no reader, 2 for input that's
-refused, and 3 if the output couldn't be written.
+refused, and 3 if the output couldn't be written. If an essay's score or second score is refused for
+being negative or having a decimal point, the message names the essay.
 
 An exam has these fields, as in [examples/history.json](examples/history.json). Numbers are whole.
 

@@ -88,7 +88,7 @@ test "a faulty exam is refused, with the reason" with scenarios {
     expect run_changed(`"student": "Ola"`, `"student": " "`)
       == refusal(`"essays.*.student, line 12": can't be blank`)
     expect run_changed(`"score": 18`, `"score": -1`)
-      == refusal(`"essays.*.score, line 12": must be at least 0`)
+      == refusal(`essay H01: "essays.*.score, line 12": must be at least 0`)
     expect run_changed(": 15", ": 0") == refusal(`"minutes_per_reading": must be at least 1`)
     expect run_changed(`["Cy"]`, `["Cyd"]`)
       == refusal("student Uma: teacher Cyd isn't in spare_minutes")
@@ -104,7 +104,11 @@ test "damaged input is planned or refused, without a panic or a hang" (
   index = Int(position) % input.size
   if new_byte is some(byte) { input[index] = byte } else { input.truncate(index) }
   tasks.isolated(limits: tasks.Limits { cpu: :total(1s), memory: 1 << 28 }, () => {
-    exam = json.decode_strict<Exam>(input) catch _ { return }
+    exam = json.decode_strict<Exam>(input) catch error {
+      _ = essay_at_fault(input, error)
+      return
+    }
+
     plan = plans.make_plan(exam) catch _ { return }
     _ = reports.report(exam, plan)
   })
@@ -873,6 +877,19 @@ test "a half mark or a negative second score is refused by its essay's id" with 
       == refusal(`essay E3: "essays.*.score": must be a whole number`)
     expect run_command("-", input: one_line.replace("33", "-1"))
       == refusal(`essay E2: "handed_out.*.second_score": must be at least 0`)
+  })
+}
+
+test "of several faults, the one that's reported decides which essay is named" with scenarios {
+  with_tool(() => {
+    halves = example().replace(`"score": 31`, `"score": 31.5`).replace(`: 46`, `: 46.5`)
+    first_half = refusal(`essay H02: "essays.*.score, line 13": must be a whole number`)
+    expect run_command("-", input: halves) == first_half
+    expect run_command("-", input: halves.replace(`"H10"`, `"H09"`)) == first_half
+    expect run_command("-", input: halves.replace(`"score": 18`, `"score": null`))
+      == refusal(`"essays.*.score, line 12": is null`)
+    expect run_command("-", input: halves.replace(`"Cy": 40`, `"Cy": -4`))
+      == refusal(`"spare_minutes.*, line 6": must be at least 0`)
   })
 }
 
