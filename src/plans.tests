@@ -139,7 +139,8 @@ test "one trade can free an essay for another" {
 // Readers are asked to make room by name, so with any other order the 90 may be read and not
 // the 49.
 test "the staff's names are compared as text, whatever their order in the list" {
-  (first, second, third) = each(("Zed", "ann", "Émile"), ("T10", "T2", "T9"))
+  (first, second, third) =
+    each(("MCGEE", "McAdam", "de Wit"), ("Zoë", "Ève", "Émile"), ("T10", "T2", "T9"))
   var exam = exam_with_staff([(third, 10), (second, 10), (first, 10)], checks_per_marker: 1)
   exam.boundaries = Map.of_pairs([("Pass", 50)])
   add_essay(edit exam, "e1", second, 48)
