@@ -1,4 +1,4 @@
-import ./samples { add_essay, exam_with_staff }
+import ./samples { add_essay, exam_with_staff, marked_by_ann_and_bo }
 
 // The essays that are read once the appeals and the checks are placed.
 fn chosen(exam: Exam) -> List<EssayId> {
@@ -8,16 +8,8 @@ fn chosen(exam: Exam) -> List<EssayId> {
   rota.reader_of.keys().sorted()
 }
 
-// Only Head has time. Each essay's id is its marker and score, as in "Ann 59".
-fn exam_of(ann: [Int], bo: [Int], readings: Int) -> Exam {
-  var exam = exam_with_staff([("Ann", 0), ("Bo", 0), ("Head", readings * 10)], checks_per_marker: 3)
-  for score in ann { add_essay(edit exam, "Ann {score}", "Ann", score) }
-  for score in bo { add_essay(edit exam, "Bo {score}", "Bo", score) }
-  exam
-}
-
 test "a marker's work is cut into bands by score, with no more bands than essays" {
-  exam = exam_of([90, 10, 50, 30, 70, 20, 60], [44, 33], readings: 0)
+  exam = marked_by_ann_and_bo([90, 10, 50, 30, 70, 20, 60], [44, 33], readings: 0)
   bands = Checks(exam, risks.rank_essays(exam)).bands().map(((band, ids)) => {
     "{band.marker} {band.number}/{band.out_of}: {ids.size} in {band.lowest_score}-{band.highest_score}"
   })
@@ -32,20 +24,20 @@ test "a marker's work is cut into bands by score, with no more bands than essays
 }
 
 test "each band is checked by its essay that's most at risk" {
-  expect chosen(exam_of([10, 20, 41, 50, 79, 95], [], readings: 9))
+  expect chosen(marked_by_ann_and_bo([10, 20, 41, 50, 79, 95], [], readings: 9))
     == ["Ann 20", "Ann 41", "Ann 79"]
 }
 
 test "every marker gets a check before anybody gets a second" {
-  expect chosen(exam_of([39, 58, 82], [10], readings: 2)) == ["Ann 39", "Bo 10"]
+  expect chosen(marked_by_ann_and_bo([39, 58, 82], [10], readings: 2)) == ["Ann 39", "Bo 10"]
 }
 
 test "a single check goes to the marker with more essays" {
-  expect chosen(exam_of([39], [10, 20], readings: 1)) == ["Bo 20"]
+  expect chosen(marked_by_ann_and_bo([39], [10, 20], readings: 1)) == ["Bo 20"]
 }
 
 test "an appeal is its band's check, and its marker's turn" {
-  var exam = exam_of([10, 20, 41, 50, 79, 95], [10], readings: 2)
+  var exam = marked_by_ann_and_bo([10, 20, 41, 50, 79, 95], [10], readings: 2)
   exam.appeals = ["Ann 95"]
   expect chosen(exam) == ["Ann 95", "Bo 10"]
 
@@ -62,7 +54,7 @@ test "one marker's check moves to another essay, if that lets a second marker be
 }
 
 test "any number of checks may be asked for" {
-  var exam = exam_of([10, 20], [30], readings: 9)
+  var exam = marked_by_ann_and_bo([10, 20], [30], readings: 9)
   exam.checks_per_marker = 0
   expect chosen(exam).is_empty()
   exam.checks_per_marker = Int.max_value()

@@ -1,7 +1,7 @@
 // These tests run the real main on a simulated machine.
 import tasks
 import server/scenarios { CommandResult, run_command, start_command }
-import ./samples { add_essay, exam_with_staff, hand_out }
+import ./samples { add_essay, exam_out_of_50, exam_with_staff, hand_out, pass_or_fail_exam }
 
 const example_bytes: [u8] = embed "../examples/history.json"
 const under_way_bytes: [u8] = embed "../examples/under_way.json"
@@ -120,16 +120,6 @@ test "a reader that goes away ends the tool with 141" with scenarios {
     process.close_output()
     expect process.wait_for_exit(1m) == 141
   })
-}
-
-// Its essays are E1, E2 and so on, each with a marker and a score.
-fn exam_out_of_50(staff: [(Str, Int)], checks_per_marker: Int, essays: [(Str, Int)]) -> Exam {
-  var exam = exam_with_staff(staff, checks_per_marker)
-  exam.max_score = 50
-  exam.boundaries = Map.of_pairs([("A", 40), ("B", 32), ("C", 24)])
-  exam.minutes_per_reading = 15
-  for index, (marker, score) in essays { add_essay(edit exam, "E{index + 1}", marker, score) }
-  exam
 }
 
 fn expect_run(exam: Exam, expected: CommandResult, args: Str = "-") {
@@ -721,16 +711,6 @@ test "the JSON gives a withdrawn essay's finished reading a reason" with scenari
         `{"readings":{"E1":{"reader":"Bo","reasons":[{"type":"read_before_withdrawal"}]}},`
       )
   })
-}
-
-// Its essays are as in `exam_out_of_50`, with a pass mark of 50 out of 100.
-fn pass_or_fail_exam(staff: [(Str, Int)], checks_per_marker: Int, essays: [(Str, Int)]) -> Exam {
-  Exam {
-    ..exam_out_of_50(staff, checks_per_marker, essays),
-    max_score: 100,
-    boundaries: Map.of_pairs([("Pass", 50)]),
-    minutes_per_reading: 10,
-  }
 }
 
 test "somebody who's listed again in capitals is refused" with scenarios {

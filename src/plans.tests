@@ -1,5 +1,5 @@
 import random
-import ./samples { add_essay, exam_with_staff, hand_out }
+import ./samples { add_essay, exam_with_staff, hand_out, marked_by_ann }
 
 // Each reading's id and reasons, as in "e1: appeal grade_risk".
 fn choices(plan: Plan) -> List<Text> {
@@ -15,33 +15,26 @@ fn label(reason: Reason) -> Text {
   }
 }
 
-// Ann marked an essay for each score, with an id such as "e59", and only Bo can reread them.
-fn exam_of(scores: [Int], readings: Int) -> Exam {
-  var exam = exam_with_staff([("Ann", 60), ("Bo", readings * 10)])
-  for score in scores { add_essay(edit exam, "e{score}", "Ann", score) }
-  exam
-}
-
 test "spare time goes to the essays that are nearest a boundary" {
-  plan = make_plan(exam_of([50, 59, 70, 81, 95], readings: 2))
+  plan = make_plan(marked_by_ann([50, 59, 70, 81, 95], readings: 2))
   expect choices(plan) == ["e59: grade_risk", "e81: grade_risk"]
   expect plan.assigned_minutes == Map.of_pairs([("Ann", 0), ("Bo", 20)])
 }
 
 test "an appeal comes before an essay on a boundary" {
-  var exam = exam_of([5, 59], readings: 1)
+  var exam = marked_by_ann([5, 59], readings: 1)
   exam.appeals = ["e5"]
   expect choices(make_plan(exam)) == ["e5: appeal"]
 }
 
 test "an essay that's appealed twice and is on a boundary uses one reading" {
-  var exam = exam_of([5, 59, 62], readings: 2)
+  var exam = marked_by_ann([5, 59, 62], readings: 2)
   exam.appeals = ["e59", "e59"]
   expect choices(make_plan(exam)) == ["e59: appeal grade_risk", "e62: grade_risk"]
 }
 
 test "when appeals don't all fit, the earliest win and the rest are listed once" {
-  var exam = exam_of([5, 10, 59], readings: 1)
+  var exam = marked_by_ann([5, 10, 59], readings: 1)
   add_essay(edit exam, "by Bo's student", "Ann", 30, teachers: ["Bo"])
   exam.appeals = ["by Bo's student", "e5", "e59", "e10", "e59"]
 
@@ -52,38 +45,38 @@ test "when appeals don't all fit, the earliest win and the rest are listed once"
 }
 
 test "time that no waiting appeal can use is still spent" {
-  var exam = exam_of([5], readings: 0)
+  var exam = marked_by_ann([5], readings: 0)
   add_essay(edit exam, "Bo's", "Bo", 59)
   exam.appeals = ["e5"]
   expect choices(make_plan(exam)) == ["Bo's: grade_risk"]
 }
 
 test "an exam with no essays or no staff has an empty plan" {
-  expect make_plan(exam_of([], readings: 1)).readings.is_empty()
+  expect make_plan(marked_by_ann([], readings: 1)).readings.is_empty()
   expect make_plan(exam_with_staff([])).readings.is_empty()
 }
 
 test "a faulty exam gets no plan" {
-  var exam = exam_of([50], readings: 1)
+  var exam = marked_by_ann([50], readings: 1)
   exam.appeals = ["e51"]
   expect make_plan(exam) fails :unknown_appeal("e51")
 }
 
 test "a marker's checks come before a second essay on a boundary" {
-  var exam = exam_of([5, 10, 59, 60], readings: 2)
+  var exam = marked_by_ann([5, 10, 59, 60], readings: 2)
   exam.checks_per_marker = 2
   expect choices(make_plan(exam)) == ["e10: check 1/2", "e59: check 2/2 grade_risk"]
 }
 
 test "one reading can be an appeal, a check and a grade at risk" {
-  var exam = exam_of([5, 59, 62], readings: 2)
+  var exam = marked_by_ann([5, 59, 62], readings: 2)
   exam.checks_per_marker = 1
   exam.appeals = ["e59"]
   expect choices(make_plan(exam)) == ["e59: appeal check 1/1 grade_risk", "e62: grade_risk"]
 }
 
 test "appeals come before checks, and the checks that are missed are listed" {
-  var exam = exam_of([5, 10, 50, 59], readings: 2)
+  var exam = marked_by_ann([5, 10, 50, 59], readings: 2)
   add_essay(edit exam, "by Ann's student", "Bo", 30, teachers: ["Ann"])
   exam.checks_per_marker = 2
   exam.appeals = ["e5", "e10"]
@@ -95,7 +88,7 @@ test "appeals come before checks, and the checks that are missed are listed" {
 }
 
 test "an appeal has its risk as a reason only if it ranks among as many essays as are read" {
-  var exam = exam_of([55, 57, 59], readings: 2)
+  var exam = marked_by_ann([55, 57, 59], readings: 2)
   exam.appeals = ["e57"]
   expect choices(make_plan(exam)) == ["e57: appeal grade_risk", "e59: grade_risk"]
   exam.appeals = ["e55"]
@@ -152,7 +145,7 @@ test "the staff's names are compared as text, whatever their order in the list" 
 }
 
 test "a finished reading's time is gone, even for an appeal" {
-  var exam = exam_of([5, 59], readings: 1)
+  var exam = marked_by_ann([5, 59], readings: 1)
   exam.appeals = ["e59"]
   hand_out(edit exam, "e5", "Bo", 5)
 
@@ -162,7 +155,7 @@ test "a finished reading's time is gone, even for an appeal" {
 }
 
 test "a finished reading serves as a late appeal, and as its band's check" {
-  var exam = exam_of([5, 10, 59, 70], readings: 2)
+  var exam = marked_by_ann([5, 10, 59, 70], readings: 2)
   exam.checks_per_marker = 2
   hand_out(edit exam, "e5", "Bo", 5)
   expect choices(make_plan(exam)) == ["e5: check 1/2", "e59: check 2/2 grade_risk"]
@@ -171,7 +164,7 @@ test "a finished reading serves as a late appeal, and as its band's check" {
 }
 
 test "a second score shows which way its marker errs" {
-  var exam = exam_of([20, 58, 61], readings: 2)
+  var exam = marked_by_ann([20, 58, 61], readings: 2)
   hand_out(edit exam, "e20", "Bo", 26)
   expect make_plan(exam).readings.keys() == ["e20", "e58"]
   hand_out(edit exam, "e20", "Bo", 14)
@@ -179,35 +172,35 @@ test "a second score shows which way its marker errs" {
 }
 
 test "an unfinished reading stays, even if a riskier essay goes unread" {
-  var exam = exam_of([5, 59], readings: 1)
+  var exam = marked_by_ann([5, 59], readings: 1)
   exam.checks_per_marker = each(0, 1)
   hand_out(edit exam, "e5", "Bo")
   expect make_plan(exam).readings.keys() == ["e5"]
 }
 
 test "a late appeal takes the time of the safest unfinished reading" {
-  var exam = exam_of([5, 30, 59], readings: 2)
+  var exam = marked_by_ann([5, 30, 59], readings: 2)
   for id in ["e30", "e59"] { hand_out(edit exam, id, "Bo") }
   exam.appeals = ["e5"]
   expect make_plan(exam).readings.keys() == ["e5", "e59"]
 }
 
 test "an unfinished appeal gives way to an earlier one" {
-  var exam = exam_of([5, 59], readings: 1)
+  var exam = marked_by_ann([5, 59], readings: 1)
   hand_out(edit exam, "e59", "Bo")
   exam.appeals = ["e5", "e59"]
   expect make_plan(exam).readings.keys() == ["e5"]
 }
 
 test "an unfinished reading may check a different band from the one that would have been chosen" {
-  var exam = exam_of([5, 30, 59], readings: 2)
+  var exam = marked_by_ann([5, 30, 59], readings: 2)
   exam.checks_per_marker = 3
   hand_out(edit exam, "e5", "Bo")
   expect choices(make_plan(exam)) == ["e5: check 1/3", "e59: check 3/3 grade_risk"]
 }
 
 test "a late appeal goes to whoever has the most time left after the readings that stay" {
-  var exam = exam_of([5, 30, 59], readings: 3)
+  var exam = marked_by_ann([5, 30, 59], readings: 3)
   exam.spare_minutes["Cy"] = 20
   for id in ["e30", "e59"] { hand_out(edit exam, id, "Bo") }
   exam.appeals = ["e5"]
@@ -215,7 +208,7 @@ test "a late appeal goes to whoever has the most time left after the readings th
 }
 
 test "a withdrawn essay's appeal lapses, and leaves its time to the next" {
-  var exam = exam_of([5, 10, 59], readings: 1)
+  var exam = marked_by_ann([5, 10, 59], readings: 1)
   exam.appeals = ["e59", "e5", "e10", "e59"]
   exam.withdrawn = ["e59"]
 
@@ -225,7 +218,7 @@ test "a withdrawn essay's appeal lapses, and leaves its time to the next" {
 }
 
 test "a withdrawn essay isn't read, even with time to spare" {
-  var exam = exam_of([5, 59], readings: 9)
+  var exam = marked_by_ann([5, 59], readings: 9)
   exam.checks_per_marker = each(0, 2)
   if each(false, true) { exam.appeals = ["e59"] }
   exam.withdrawn = ["e59"]
@@ -233,7 +226,7 @@ test "a withdrawn essay isn't read, even with time to spare" {
 }
 
 test "a marker whose essays are all withdrawn has no checks, and misses none" {
-  var exam = exam_of([5, 59], readings: each(0, 2))
+  var exam = marked_by_ann([5, 59], readings: each(0, 2))
   exam.checks_per_marker = 2
   exam.withdrawn = ["e5", "e59"]
 
@@ -242,7 +235,7 @@ test "a marker whose essays are all withdrawn has no checks, and misses none" {
 }
 
 test "a withdrawn essay's unfinished reading is taken back, even with time to spare" {
-  var exam = exam_of([59], readings: 9)
+  var exam = marked_by_ann([59], readings: 9)
   if each(false, true) { exam.appeals = ["e59"] }
   hand_out(edit exam, "e59", "Bo")
   exam.withdrawn = ["e59"]
@@ -253,7 +246,7 @@ test "a withdrawn essay's unfinished reading is taken back, even with time to sp
 }
 
 test "a withdrawn essay's finished reading stays and its time is gone, but it checks no band" {
-  var exam = exam_of([5, 59], readings: 1)
+  var exam = marked_by_ann([5, 59], readings: 1)
   exam.checks_per_marker = 1
   if each(false, true) { exam.appeals = ["e59"] }
   hand_out(edit exam, "e59", "Bo", 61)
@@ -268,7 +261,7 @@ test "a withdrawn essay's finished reading stays and its time is gone, but it ch
 }
 
 test "why a band is missed goes by its remaining essays" {
-  var exam = exam_of([59], readings: 0)
+  var exam = marked_by_ann([59], readings: 0)
   add_essay(edit exam, "by Bo's student", "Ann", 30, teachers: ["Bo"])
   exam.checks_per_marker = 1
   expect make_plan(exam).missed_checks.map(missed => missed.obstacle) == [:no_time]
@@ -277,7 +270,7 @@ test "why a band is missed goes by its remaining essays" {
 }
 
 test "a withdrawn essay's second score doesn't show which way its marker errs" {
-  var exam = exam_of([20, 58, 61], readings: 2)
+  var exam = marked_by_ann([20, 58, 61], readings: 2)
   exam.withdrawn = ["e20"]
   hand_out(edit exam, "e20", "Bo", each(14, 26))
   expect make_plan(exam).readings.keys() == ["e20", "e58"]

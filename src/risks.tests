@@ -1,14 +1,7 @@
 import random
 import ./exams { Disagreement }
 import ./plain_risks
-import ./samples { add_essay, exam_with_staff }
-
-// Each essay's id is its marker and score, as in "Ann 59".
-fn exam_of(essays: [(Str, Int)]) -> Exam {
-  var exam = exam_with_staff([("Ann", 0), ("Bo", 0)])
-  for (marker, score) in essays { add_essay(edit exam, "{marker} {score}", marker, score) }
-  exam
-}
+import ./samples { add_essay, exam_with_staff, marked_by_ann_and_bo }
 
 fn add_record(edit exam: Exam, marker: Str, shifts: [Int]) {
   for shift in shifts {
@@ -17,36 +10,40 @@ fn add_record(edit exam: Exam, marker: Str, shifts: [Int]) {
 }
 
 test "with no record, essays are ranked by closeness to a boundary, and then by id" {
-  risks = rank_essays(exam_of([("Ann", 50), ("Ann", 100), ("Ann", 62), ("Bo", 79), ("Ann", 80)]))
+  risks = rank_essays(marked_by_ann_and_bo([50, 100, 62, 80], [79]))
   expect risks.map((id, risk) => (risk.rank, id))
     == [(1, "Bo 79"), (2, "Ann 80"), (3, "Ann 62"), (4, "Ann 50"), (5, "Ann 100")]
-  expect rank_essays(exam_of([("Bo", 59), ("Ann", 60)])).keys() == ["Ann 60", "Bo 59"]
+
+  // The lower id is listed last.
+  var tied = marked_by_ann_and_bo([], [59])
+  add_essay(edit tied, "Ann 60", "Ann", 60)
+  expect rank_essays(tied).keys() == ["Ann 60", "Bo 59"]
 }
 
 test "a score on a boundary has that grade, and can only lose it" {
   (score, boundary, marks) = each((59, "B", 1), (60, "B", -1), (0, "C", 40), (100, "A", -21))
-  var exam = exam_of([("Ann", score)])
+  var exam = marked_by_ann_and_bo([score], [])
   exam.boundaries["U"] = 0
   risk = rank_essays(exam)["Ann {score}"]
   expect risk.nearest_boundary == boundary and risk.marks_to_cross == marks
 }
 
 test "a harsh marker's essays are most at risk below a boundary, and a generous one's above" {
-  var exam = exam_of([("Ann", 57), ("Ann", 61), ("Bo", 58), ("Bo", 62)])
+  var exam = marked_by_ann_and_bo([57, 61], [58, 62])
   add_record(edit exam, "Ann", [3, 4, 5, 4, 4, 3])
   add_record(edit exam, "Bo", [-3, -4, -5, -4, -4, -4])
   expect rank_essays(exam).keys() == ["Bo 62", "Ann 57", "Ann 61", "Bo 58"]
 }
 
 test "an erratic marker's essay can outrank a closer one of a steady marker's" {
-  var exam = exam_of([("Ann", 57), ("Bo", 56)])
+  var exam = marked_by_ann_and_bo([57], [56])
   add_record(edit exam, "Ann", [0, 0, 1, -1, 0, 0, 0, 0, 0, 0, 0, 0])
   add_record(edit exam, "Bo", [8, -8, 9, -9])
   expect rank_essays(exam).keys() == ["Bo 56", "Ann 57"]
 }
 
 test "closeness still decides when the chances are too small to tell apart" {
-  var exam = exam_of([("Ann", 10), ("Ann", 20)])
+  var exam = marked_by_ann_and_bo([10, 20], [])
   add_record(edit exam, "Ann", List.filled(1000, 0))
   expect rank_essays(exam).map((id, risk) => (id, risk.chance))
     == [("Ann 20", 0.0), ("Ann 10", 0.0)]
@@ -54,7 +51,7 @@ test "closeness still decides when the chances are too small to tell apart" {
 
 // Both are 41/14 of a mark from changing grade, with the same spread.
 test "rounding doesn't decide between equal risks that come from different records" {
-  var exam = exam_of([("Ann", 26), ("Bo", 31)])
+  var exam = marked_by_ann_and_bo([26], [31])
   exam.max_score = 32
   exam.boundaries = Map.of_pairs([("Pass", 30)])
   add_record(edit exam, "Ann", [0, -1, 5])
@@ -68,7 +65,7 @@ test "rounding doesn't decide between equal risks that come from different recor
 }
 
 test "the order of a record makes no difference, even with huge scores" {
-  var exam = exam_of([("Ann", 0), ("Bo", 0)])
+  var exam = marked_by_ann_and_bo([0], [0])
   exam.max_score = 1 << 54
   exam.boundaries = Map.of_pairs([("Pass", 1)])
   record = List.filled(1000, 1) + [1 << 53]
@@ -81,7 +78,7 @@ test "the order of a record makes no difference, even with huge scores" {
 
 // These figures come from Python's statistics.NormalDist.
 test "the chances match an independent calculation" {
-  var exam = exam_of([("Ann", 57), ("Bo", 50)])
+  var exam = marked_by_ann_and_bo([57], [50])
   expect rank_essays(exam).map((_, risk) => risk.chance.to_fixed(6)) == ["0.308770", "0.046581"]
 
   add_record(edit exam, "Ann", [2, 6, -1, 5])
@@ -93,7 +90,7 @@ test "a chance is from 0 to 1, however large the scores" (
   boundary: Score,
   record: List<(Score, Score)>,
 ) {
-  var exam = exam_of([("Ann", score)])
+  var exam = marked_by_ann_and_bo([score], [])
   exam.max_score = Int.max_value()
   exam.boundaries["another"] = boundary
   for (first_score, second_score) in record {
