@@ -1,7 +1,9 @@
 // These tests run the real main on a simulated machine.
 import tasks
 import server/scenarios { CommandResult, run_command, start_command }
-import ./samples { add_essay, exam_out_of_50, exam_with_staff, hand_out, pass_or_fail_exam }
+import ./samples {
+  add_essay, exam_out_of_50, exam_with_staff, hand_out, history_exam, pass_or_fail_exam,
+}
 
 const example_bytes: [u8] = embed "../examples/history.json"
 const under_way_bytes: [u8] = embed "../examples/under_way.json"
@@ -41,6 +43,18 @@ fn refusal(message: Str) -> CommandResult {
   CommandResult { exit_code: 2, stderr: "second-readings: {message}\n" }
 }
 
+fn expect_run(exam: Exam, expected: CommandResult, args: Str = "-") {
+  with_tool(() => {
+    expect run_command(args, input: json.encode(exam)) == expected
+  })
+}
+
+// Runs the command on an exam, and compares all that it prints. The other modules' tests use this
+// to show a rule in a whole report.
+pub fn expect_report(exam: Exam, report: Str, exit_code: u8 = 0) {
+  expect_run(exam, CommandResult { exit_code, stdout: report })
+}
+
 test "the example's plan is printed, from a file or from standard input" with scenarios {
   with_tool(() => {
     expect run_command("exam.json") == CommandResult { stdout: example_report }
@@ -52,8 +66,7 @@ test "--json prints the whole of the library's plan" with scenarios {
   with_tool(() => {
     printed = run_command("--json exam.json")
     expect printed.exit_code == 0
-    expect json.decode_strict<plans.Plan>(printed.stdout)
-      == plans.make_plan(json.decode<Exam>(example()))
+    expect json.decode_strict<plans.Plan>(printed.stdout) == plans.make_plan(history_exam())
   })
 }
 
@@ -122,201 +135,6 @@ test "a reader that goes away ends the tool with 141" with scenarios {
   })
 }
 
-fn expect_run(exam: Exam, expected: CommandResult, args: Str = "-") {
-  with_tool(() => {
-    expect run_command(args, input: json.encode(exam)) == expected
-  })
-}
-
-test "a plan that's handed out whole stays the same as scores come back" with scenarios {
-  var exam = json.decode<Exam>(example())
-  hand_out(edit exam, "H01", "Cy", 19)
-  hand_out(edit exam, "H04", "Cy", 42)
-  hand_out(edit exam, "H06", "Ann", 40)
-  hand_out(edit exam, "H07", "Bo", 24)
-  hand_out(edit exam, "H08", "Ann")
-  hand_out(edit exam, "H10", "Bo")
-  report = """
-    6 of 10 essays will be read again.
-
-    Readings
-    Reader  Essay  Marker  Score  Why
-    Ann     H06    Bo      40     check 2 of 2 (scores 31-46); 39% risk (-1 loses A)
-    Ann     H08    Bo      28     3% risk (+4 gains B)
-    Bo      H07    Ann     22     check 1 of 2 (scores 12-22); 50% risk (+2 gains C)
-    Bo      H10    Ann     30     50% risk (+2 gains B)
-    Cy      H01    Bo      18     appeal; check 1 of 2 (scores 18-28)
-    Cy      H04    Ann     39     appeal; check 2 of 2 (scores 30-39); 67% risk (+1 gains A)
-
-    Second scores
-    Essay  Marker  Reader  First  Second  Grade
-    H01    Bo      Cy      18     19      stays ungraded
-    H04    Ann     Cy      39     42      B to A
-    H06    Bo      Ann     40     40      stays A
-    H07    Ann     Bo      22     24      ungraded to C
-
-    Minutes
-    Reader  Assigned  Spare
-    Ann     30        30
-    Bo      30        30
-    Cy      30        40
-
-    """
-
-  expect_run(exam, CommandResult { stdout: report })
-}
-
-test "a late appeal takes the place of the check that it makes needless" with scenarios {
-  var exam = exam_out_of_50([("Ann", 0), ("Bo", 45)], 2, [
-    ("Ann", 10),
-    ("Ann", 15),
-    ("Ann", 20),
-    ("Ann", 30),
-    ("Ann", 39),
-    ("Ann", 47),
-  ])
-  exam.appeals = ["E6"]
-  hand_out(edit exam, "E1", "Bo")
-  hand_out(edit exam, "E4", "Bo")
-  hand_out(edit exam, "E5", "Bo")
-  report = """
-    3 of 6 essays will be read again.
-
-    Changes
-    Essay  Change
-    E4     take back from Bo
-    E6     give to Bo
-
-    Readings
-    Reader  Essay  Marker  Score  Why
-    Bo      E1     Ann     10     check 1 of 2 (scores 10-20)
-    Bo      E5     Ann     39     42% risk (+1 gains A)
-    Bo      E6     Ann     47     appeal; check 2 of 2 (scores 30-47)
-
-    Minutes
-    Reader  Assigned  Spare
-    Ann     0         0
-    Bo      45        45
-
-    """
-
-  expect_run(exam, CommandResult { stdout: report })
-}
-
-test "an appeal is passed on when its reader's time is cut" with scenarios {
-  var exam = json.decode<Exam>(example())
-  exam.spare_minutes["Cy"] = 15
-  exam.teachers["Ola"] = []
-  hand_out(edit exam, "H01", "Cy")
-  hand_out(edit exam, "H04", "Cy", 42)
-  hand_out(edit exam, "H06", "Ann")
-  hand_out(edit exam, "H07", "Bo")
-  hand_out(edit exam, "H08", "Ann")
-  hand_out(edit exam, "H10", "Bo")
-  report = """
-    5 of 10 essays will be read again.
-
-    Changes
-    Essay  Change
-    H01    pass from Cy to Ann
-    H08    take back from Ann
-
-    Readings
-    Reader  Essay  Marker  Score  Why
-    Ann     H01    Bo      18     appeal; check 1 of 2 (scores 18-28)
-    Ann     H06    Bo      40     check 2 of 2 (scores 31-46); 44% risk (-1 loses A)
-    Bo      H07    Ann     22     check 1 of 2 (scores 12-22); 49% risk (+2 gains C)
-    Bo      H10    Ann     30     49% risk (+2 gains B)
-    Cy      H04    Ann     39     appeal; check 2 of 2 (scores 30-39); 64% risk (+1 gains A)
-
-    Second scores
-    Essay  Marker  Reader  First  Second  Grade
-    H04    Ann     Cy      39     42      B to A
-
-    Minutes
-    Reader  Assigned  Spare
-    Ann     30        30
-    Bo      30        30
-    Cy      15        15
-
-    """
-
-  expect_run(exam, CommandResult { stdout: report })
-}
-
-test "an earlier appeal waits when finished readings have taken the time" with scenarios {
-  var exam = exam_out_of_50([("Ann", 0), ("Bo", 30)], 1, [("Ann", 24), ("Ann", 31), ("Ann", 36)])
-  exam.appeals = ["E3", "E2"]
-  hand_out(edit exam, "E1", "Bo", 22)
-  hand_out(edit exam, "E2", "Bo", 31)
-  report = """
-    2 of 3 essays will be read again.
-
-    Appeals that have no reader
-    Essay  Why
-    E3     nobody who may read it has time left
-
-    Readings
-    Reader  Essay  Marker  Score  Why
-    Bo      E1     Ann     24     47% risk (-1 loses C)
-    Bo      E2     Ann     31     appeal; check 1 of 1 (scores 24-36); 33% risk (+1 gains B)
-
-    Second scores
-    Essay  Marker  Reader  First  Second  Grade
-    E1     Ann     Bo      24     22      C to ungraded
-    E2     Ann     Bo      31     31      stays C
-
-    Minutes
-    Reader  Assigned  Spare
-    Ann     0         0
-    Bo      30        30
-
-    """
-
-  expect_run(exam, CommandResult { exit_code: 1, stdout: report })
-}
-
-test "the time that's left goes by the new risks, and a safe reading stays" with scenarios {
-  var exam = exam_out_of_50([("Ann", 0), ("Bo", 0), ("Cy", 60)], 0, [
-    ("Ann", 25),
-    ("Ann", 37),
-    ("Bo", 38),
-    ("Bo", 12),
-    ("Ann", 33),
-  ])
-  hand_out(edit exam, "E1", "Cy", 31)
-  hand_out(edit exam, "E5", "Cy", 39)
-  hand_out(edit exam, "E4", "Cy")
-  report = """
-    4 of 5 essays will be read again.
-
-    Changes
-    Essay  Change
-    E2     give to Cy
-
-    Readings
-    Reader  Essay  Marker  Score  Why
-    Cy      E1     Ann     25     36% risk (-2 loses C)
-    Cy      E2     Ann     37     50% risk (+3 gains A)
-    Cy      E4     Bo      12     0% risk (+12 gains C)
-    Cy      E5     Ann     33     36% risk (-2 loses B)
-
-    Second scores
-    Essay  Marker  Reader  First  Second  Grade
-    E1     Ann     Cy      25     31      stays C
-    E5     Ann     Cy      33     39      stays B
-
-    Minutes
-    Reader  Assigned  Spare
-    Ann     0         0
-    Bo      0         0
-    Cy      60        60
-
-    """
-
-  expect_run(exam, CommandResult { stdout: report })
-}
-
 test "the JSON ends with the changes and the second scores" with scenarios {
   var exam = exam_out_of_50([("Ann", 0), ("Bo", 30)], 0, [
     ("Ann", 20),
@@ -382,7 +200,7 @@ test "the JSON ends with the changes and the second scores" with scenarios {
 }
 
 test "a reading that was handed to the student's teacher is refused" with scenarios {
-  var exam = json.decode<Exam>(example())
+  var exam = history_exam()
   hand_out(edit exam, "H01", "Cy")
   hand_out(edit exam, "H06", "Ann")
   hand_out(edit exam, "H07", "Cy")
@@ -392,7 +210,7 @@ test "a reading that was handed to the student's teacher is refused" with scenar
 }
 
 test "finished readings that exceed their reader's minutes are refused" with scenarios {
-  var exam = json.decode<Exam>(example())
+  var exam = history_exam()
   exam.spare_minutes["Cy"] = 29
   hand_out(edit exam, "H01", "Cy", 19)
   hand_out(edit exam, "H04", "Cy", 42)
@@ -443,7 +261,7 @@ test "the README's example of carrying on" with scenarios {
 
     """
 
-  expect_run(json.decode_strict<Exam>(under_way_bytes), CommandResult { stdout: report })
+  expect_report(json.decode_strict<Exam>(under_way_bytes), report)
 }
 
 test "the README's example of withdrawn essays" with scenarios {
@@ -495,7 +313,7 @@ test "withdrawn essays leave their time to safer ones" with scenarios {
 
     """
 
-  expect_run(exam, CommandResult { stdout: report })
+  expect_report(exam, report)
 }
 
 test "the bands are cut as if nothing were withdrawn" with scenarios {
@@ -526,7 +344,7 @@ test "the bands are cut as if nothing were withdrawn" with scenarios {
 
     """
 
-  expect_run(exam, CommandResult { stdout: report })
+  expect_report(exam, report)
 }
 
 test "a withdrawn essay's appeal doesn't wait, or change the exit code" with scenarios {
@@ -548,7 +366,7 @@ test "a withdrawn essay's appeal doesn't wait, or change the exit code" with sce
 
     """
 
-  expect_run(exam, CommandResult { stdout: report })
+  expect_report(exam, report)
 }
 
 test "a withdrawn essay is taken back from its reader" with scenarios {
@@ -586,7 +404,7 @@ test "a withdrawn essay is taken back from its reader" with scenarios {
 
     """
 
-  expect_run(exam, CommandResult { stdout: report })
+  expect_report(exam, report)
 }
 
 test "withdrawn essays still count toward whose turn it is for a check" with scenarios {
@@ -618,7 +436,7 @@ test "withdrawn essays still count toward whose turn it is for a check" with sce
 
     """
 
-  expect_run(exam, CommandResult { exit_code: 1, stdout: report })
+  expect_report(exam, report, exit_code: 1)
 }
 
 test "the JSON gains no field for a withdrawn essay" with scenarios {
@@ -688,7 +506,7 @@ test "an empty withdrawn adds no line" with scenarios {
 
     """
 
-  expect_run(exam, CommandResult { stdout: report })
+  expect_report(exam, report)
 }
 
 test "a withdrawn essay that isn't there is refused" with scenarios {
@@ -754,7 +572,7 @@ test "withdrawing an unread essay leaves the checks that were handed out" with s
 
     """
 
-  expect_run(exam, CommandResult { stdout: report })
+  expect_report(exam, report)
 }
 
 test "withdrawing an unread essay misses no check once the checks are finished" {
@@ -783,7 +601,7 @@ test "a band whose essays are all withdrawn has no check, and isn't missed" with
 
     """
 
-  expect_run(exam, CommandResult { stdout: report })
+  expect_report(exam, report)
 }
 
 test "a withdrawn essay's zero doesn't take a borderline essay's reading" with scenarios {
@@ -816,7 +634,7 @@ test "a withdrawn essay's zero doesn't take a borderline essay's reading" with s
 
     """
 
-  expect_run(exam, CommandResult { stdout: report })
+  expect_report(exam, report)
 }
 
 test "only the minutes follow the order of the staff" with scenarios {
@@ -843,7 +661,7 @@ test "only the minutes follow the order of the staff" with scenarios {
 
     """
 
-  expect_run(exam, CommandResult { stdout: report })
+  expect_report(exam, report)
 }
 
 test "a half mark or a negative second score is refused by its essay's id" with scenarios {

@@ -1,7 +1,7 @@
 import ./samples { add_essay, exam_with_staff, hand_out, marked_by_ann }
 
 // Each reading's id and reasons, as in "e1: appeal grade_risk".
-fn choices(plan: Plan) -> List<Text> {
+pub fn choices(plan: Plan) -> List<Text> {
   plan.readings.map((id, reading) => "{id}: {reading.reasons.map(r => label(r)).join(" ")}")
 }
 
@@ -141,69 +141,6 @@ test "the staff's names are compared as text, whatever their order in the list" 
   add_essay(edit exam, "e4", third, 48)
   add_essay(edit exam, "e5", first, 49, teachers: [second])
   expect make_plan(exam).readings.keys() == ["e1", "e4", "e5"]
-}
-
-test "a finished reading's time is gone, even for an appeal" {
-  var exam = marked_by_ann([5, 59], readings: 1)
-  exam.appeals = ["e59"]
-  hand_out(edit exam, "e5", "Bo", 5)
-
-  plan = make_plan(exam)
-  expect choices(plan) == ["e5: grade_risk"]
-  expect plan.waiting_appeals == [WaitingAppeal { essay: "e59", obstacle: :no_time }]
-}
-
-test "a finished reading serves as a late appeal, and as its band's check" {
-  var exam = marked_by_ann([5, 10, 59, 70], readings: 2)
-  exam.checks_per_marker = 2
-  hand_out(edit exam, "e5", "Bo", 5)
-  expect choices(make_plan(exam)) == ["e5: check 1/2", "e59: check 2/2 grade_risk"]
-  exam.appeals = ["e70", "e59", "e5"]
-  expect choices(make_plan(exam)) == ["e5: appeal check 1/2", "e70: appeal check 2/2 grade_risk"]
-}
-
-test "a second score shows which way its marker errs" {
-  var exam = marked_by_ann([20, 58, 61], readings: 2)
-  hand_out(edit exam, "e20", "Bo", 26)
-  expect make_plan(exam).readings.keys() == ["e20", "e58"]
-  hand_out(edit exam, "e20", "Bo", 14)
-  expect make_plan(exam).readings.keys() == ["e20", "e61"]
-}
-
-test "an unfinished reading stays, even if a riskier essay goes unread" {
-  var exam = marked_by_ann([5, 59], readings: 1)
-  exam.checks_per_marker = each(0, 1)
-  hand_out(edit exam, "e5", "Bo")
-  expect make_plan(exam).readings.keys() == ["e5"]
-}
-
-test "a late appeal takes the time of the safest unfinished reading" {
-  var exam = marked_by_ann([5, 30, 59], readings: 2)
-  for id in ["e30", "e59"] { hand_out(edit exam, id, "Bo") }
-  exam.appeals = ["e5"]
-  expect make_plan(exam).readings.keys() == ["e5", "e59"]
-}
-
-test "an unfinished appeal gives way to an earlier one" {
-  var exam = marked_by_ann([5, 59], readings: 1)
-  hand_out(edit exam, "e59", "Bo")
-  exam.appeals = ["e5", "e59"]
-  expect make_plan(exam).readings.keys() == ["e5"]
-}
-
-test "an unfinished reading may check a different band from the one that would have been chosen" {
-  var exam = marked_by_ann([5, 30, 59], readings: 2)
-  exam.checks_per_marker = 3
-  hand_out(edit exam, "e5", "Bo")
-  expect choices(make_plan(exam)) == ["e5: check 1/3", "e59: check 3/3 grade_risk"]
-}
-
-test "a late appeal goes to whoever has the most time left after the readings that stay" {
-  var exam = marked_by_ann([5, 30, 59], readings: 3)
-  exam.spare_minutes["Cy"] = 20
-  for id in ["e30", "e59"] { hand_out(edit exam, id, "Bo") }
-  exam.appeals = ["e5"]
-  expect make_plan(exam).readings.map((_, reading) => reading.reader) == ["Bo", "Cy", "Bo"]
 }
 
 test "a withdrawn essay's appeal lapses, and leaves its time to the next" {

@@ -1,5 +1,11 @@
 // Builds the small exams that tests write out by hand.
+import json
 import ./exams { Essay, Exam, Handout }
+
+const history_bytes: [u8] = embed "../examples/history.json"
+
+// The README's first example.
+pub fn history_exam() -> Exam { json.decode<Exam>(history_bytes) }
 
 // An exam out of 100, with grades C, B and A from 40, 60 and 80, and no essays yet. A reading takes
 // 10 minutes.
