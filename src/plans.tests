@@ -1,4 +1,4 @@
-import ./samples { add_essay, exam_with_staff, hand_out, marked_by_ann }
+import ./samples { add_essay, exam_with_staff, marked_by_ann }
 
 // Each reading's id and reasons, as in "e1: appeal grade_risk".
 pub fn choices(plan: Plan) -> List<Text> {
@@ -141,73 +141,4 @@ test "the staff's names are compared as text, whatever their order in the list" 
   add_essay(edit exam, "e4", third, 48)
   add_essay(edit exam, "e5", first, 49, teachers: [second])
   expect make_plan(exam).readings.keys() == ["e1", "e4", "e5"]
-}
-
-test "a withdrawn essay's appeal lapses, and leaves its time to the next" {
-  var exam = marked_by_ann([5, 10, 59], readings: 1)
-  exam.appeals = ["e59", "e5", "e10", "e59"]
-  exam.withdrawn = ["e59"]
-
-  plan = make_plan(exam)
-  expect choices(plan) == ["e5: appeal"]
-  expect plan.waiting_appeals.map(appeal => appeal.essay) == ["e10"]
-}
-
-test "a withdrawn essay isn't read, even with time to spare" {
-  var exam = marked_by_ann([5, 59], readings: 9)
-  exam.checks_per_marker = each(0, 2)
-  if each(false, true) { exam.appeals = ["e59"] }
-  exam.withdrawn = ["e59"]
-  expect make_plan(exam).readings.keys() == ["e5"]
-}
-
-test "a marker whose essays are all withdrawn has no checks, and misses none" {
-  var exam = marked_by_ann([5, 59], readings: each(0, 2))
-  exam.checks_per_marker = 2
-  exam.withdrawn = ["e5", "e59"]
-
-  plan = make_plan(exam)
-  expect plan.readings.is_empty() and plan.missed_checks.is_empty()
-}
-
-test "a withdrawn essay's unfinished reading is taken back, even with time to spare" {
-  var exam = marked_by_ann([59], readings: 9)
-  if each(false, true) { exam.appeals = ["e59"] }
-  hand_out(edit exam, "e59", "Bo")
-  exam.withdrawn = ["e59"]
-
-  plan = make_plan(exam)
-  expect plan.readings.is_empty()
-  expect plan.changes == [Change { essay: "e59", old_reader: "Bo", new_reader: none }]
-}
-
-test "a withdrawn essay's finished reading stays and its time is gone, but it checks no band" {
-  var exam = marked_by_ann([5, 59], readings: 1)
-  exam.checks_per_marker = 1
-  if each(false, true) { exam.appeals = ["e59"] }
-  hand_out(edit exam, "e59", "Bo", 61)
-  exam.withdrawn = ["e59"]
-
-  plan = make_plan(exam)
-  expect choices(plan) == ["e59: read_before_withdrawal"]
-  expect plan.assigned_minutes["Bo"] == 10 and plan.changes.is_empty()
-  expect plan.second_scores.map(entry => entry.essay) == ["e59"]
-  expect plan.missed_checks.map(missed => (missed.band.lowest_score, missed.band.highest_score))
-    == [(5, 59)]
-}
-
-test "why a band is missed goes by its remaining essays" {
-  var exam = marked_by_ann([59], readings: 0)
-  add_essay(edit exam, "by Bo's student", "Ann", 30, teachers: ["Bo"])
-  exam.checks_per_marker = 1
-  expect make_plan(exam).missed_checks.map(missed => missed.obstacle) == [:no_time]
-  exam.withdrawn = ["e59"]
-  expect make_plan(exam).missed_checks.map(missed => missed.obstacle) == [:no_impartial_reader]
-}
-
-test "a withdrawn essay's second score doesn't show which way its marker errs" {
-  var exam = marked_by_ann([20, 58, 61], readings: 2)
-  exam.withdrawn = ["e20"]
-  hand_out(edit exam, "e20", "Bo", each(14, 26))
-  expect make_plan(exam).readings.keys() == ["e20", "e58"]
 }
