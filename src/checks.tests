@@ -1,3 +1,4 @@
+// Tests how bands are cut, and which of their essays are chosen as checks.
 import ./samples { add_essay, exam_with_staff, marked_by_ann_and_bo }
 
 // The essays that are read once the appeals and the checks are placed.

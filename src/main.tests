@@ -1,4 +1,5 @@
-// These tests run the real main on a simulated machine.
+// Tests the command, by running the real main on a simulated machine. A rule of planning is tested
+// with the module that it belongs to, even if the test reads a whole report.
 import tasks
 import server/scenarios { CommandResult, run_command, start_command }
 import ./samples {
@@ -55,6 +56,8 @@ pub fn expect_report(exam: Exam, report: Str, exit_code: u8 = 0) {
   expect_run(exam, CommandResult { exit_code, stdout: report })
 }
 
+// ## Arguments, and the README's examples
+
 test "the example's plan is printed, from a file or from standard input" with scenarios {
   with_tool(() => {
     expect run_command("exam.json") == CommandResult { stdout: example_report }
@@ -62,25 +65,65 @@ test "the example's plan is printed, from a file or from standard input" with sc
   })
 }
 
-test "--json prints the whole of the library's plan" with scenarios {
+test "the README's example of carrying on" with scenarios {
+  report = """
+    6 of 10 essays will be read again.
+
+    Changes
+    Essay  Change
+    H03    give to Cy
+    H08    take back from Ann
+
+    Readings
+    Reader  Essay  Marker  Score  Why
+    Ann     H06    Bo      40     42% risk (-1 loses A)
+    Bo      H07    Ann     22     check 1 of 2 (scores 12-22); 49% risk (+2 gains C)
+    Bo      H10    Ann     30     49% risk (+2 gains B)
+    Cy      H01    Bo      18     appeal; check 1 of 2 (scores 18-28)
+    Cy      H03    Bo      46     appeal; check 2 of 2 (scores 31-46)
+    Cy      H04    Ann     39     appeal; check 2 of 2 (scores 30-39); 65% risk (+1 gains A)
+
+    Second scores
+    Essay  Marker  Reader  First  Second  Grade
+    H04    Ann     Cy      39     42      B to A
+    H06    Bo      Ann     40     40      stays A
+
+    Minutes
+    Reader  Assigned  Spare
+    Ann     15        15
+    Bo      30        30
+    Cy      45        45
+
+    """
+
+  expect_report(json.decode_strict<Exam>(under_way_bytes), report)
+}
+
+test "the README's example of withdrawn essays" with scenarios {
+  var exam = json.decode_strict<Exam>(under_way_bytes)
+  exam.withdrawn = ["H10", "H06"]
+  beginning = """
+    5 of 10 essays will be read again.
+    Withdrawn: H06, H10
+
+    Changes
+    Essay  Change
+    H03    give to Cy
+    H08    take back from Ann
+    H10    take back from Bo
+
+    Readings
+    Reader  Essay  Marker  Score  Why
+    Ann     H06    Bo      40     read before it was withdrawn
+
+    """
+
   with_tool(() => {
-    printed = run_command("--json exam.json")
-    expect printed.exit_code == 0
-    expect json.decode_strict<plans.Plan>(printed.stdout) == plans.make_plan(history_exam())
+    expect run_command("-", input: json.encode(exam)).stdout.starts_with(beginning)
   })
 }
 
-test "a plan that leaves out an appeal or a check is printed, and exits with 1" with scenarios {
-  with_tool(() => {
-    appeal = run_changed(`"H04", "H01"`, `"H09"`)
-    expect appeal.exit_code == 1 and appeal.stdout.contains("Appeals that have no reader")
-    expect not appeal.stdout.contains("Checks that have no reader")
-
-    checks = run_changed(`"checks_per_marker": 2`, `"checks_per_marker": 4`)
-    expect checks.exit_code == 1 and checks.stdout.contains("Checks that have no reader")
-    expect not checks.stdout.contains("Appeals that have no reader")
-  })
-}
+// ## Optional fields
 
 test "each marker gets three checks, unless the exam says otherwise" with scenarios {
   with_tool(() => {
@@ -89,49 +132,42 @@ test "each marker gets three checks, unless the exam says otherwise" with scenar
   })
 }
 
-test "a faulty exam is refused, with the reason" with scenarios {
+test "an empty handed_out is the same as none, and the JSON still has both lists" with scenarios {
   with_tool(() => {
-    expect run_command("x") == refusal(`"x": no such file or folder`)
-    expect run_changed(`"appeals"`, `"apeals"`)
-      == refusal("line 23: apeals isn't allowed here. Did you mean appeals?")
-    expect run_changed(`"H02"`, `"H01"`) == refusal(`"essays.*, line 13": appears twice`)
-    expect run_changed(`"Pat": `, `"Ola": `) == refusal(`"teachers.*, line 8": appears twice`)
-    expect run_changed(`"Cy": 40`, `"Cy": -4`)
-      == refusal(`"spare_minutes.*, line 6": must be at least 0`)
-    expect run_changed(`"student": "Ola"`, `"student": " "`)
-      == refusal(`"essays.*.student, line 12": can't be blank`)
-    expect run_changed(`"score": 18`, `"score": -1`)
-      == refusal(`essay H01: "essays.*.score, line 12": must be at least 0`)
-    expect run_changed(": 15", ": 0") == refusal(`"minutes_per_reading": must be at least 1`)
-    expect run_changed(`["Cy"]`, `["Cyd"]`)
-      == refusal("student Uma: teacher Cyd isn't in spare_minutes")
+    expect run_changed(`"appeals"`, `"handed_out": {}, "appeals"`)
+      == CommandResult { stdout: example_report }
+    expect run_command("--json exam.json").stdout
+      .ends_with("  \"changes\": [],\n  \"second_scores\": []\n}\n")
   })
 }
 
-// Changes one byte of either example, or cuts it short there.
-test "damaged input is planned or refused, without a panic or a hang" (
-  position: u16,
-  new_byte: u8?,
-) {
-  var input = copy if each(false, true) { under_way_bytes } else { example_bytes }
-  index = Int(position) % input.size
-  if new_byte is some(byte) { input[index] = byte } else { input.truncate(index) }
-  tasks.isolated(limits: tasks.Limits { cpu: :total(1s), memory: 1 << 28 }, () => {
-    exam = json.decode_strict<Exam>(input) catch error {
-      _ = essay_at_fault(input, error)
-      return
-    }
+test "an empty withdrawn adds no line" with scenarios {
+  var exam = exam_out_of_50([("Ann", 0), ("Bo", 15)], 0, [("Ann", 39), ("Ann", 20)])
+  exam.withdrawn = []
+  report = """
+    1 of 2 essays will be read again.
 
-    plan = plans.make_plan(exam) catch _ { return }
-    _ = reports.report(exam, plan)
-  })
+    Readings
+    Reader  Essay  Marker  Score  Why
+    Bo      E1     Ann     39     42% risk (+1 gains A)
+
+    Minutes
+    Reader  Assigned  Spare
+    Ann     0         0
+    Bo      15        15
+
+    """
+
+  expect_report(exam, report)
 }
 
-test "a reader that goes away ends the tool with 141" with scenarios {
+// ## The plan as JSON
+
+test "--json prints the whole of the library's plan" with scenarios {
   with_tool(() => {
-    process = start_command("exam.json")
-    process.close_output()
-    expect process.wait_for_exit(1m) == 141
+    printed = run_command("--json exam.json")
+    expect printed.exit_code == 0
+    expect json.decode_strict<plans.Plan>(printed.stdout) == plans.make_plan(history_exam())
   })
 }
 
@@ -199,95 +235,6 @@ test "the JSON ends with the changes and the second scores" with scenarios {
   expect_run(exam, CommandResult { stdout: plan }, "--json -")
 }
 
-test "a reading that was handed to the student's teacher is refused" with scenarios {
-  var exam = history_exam()
-  hand_out(edit exam, "H01", "Cy")
-  hand_out(edit exam, "H06", "Ann")
-  hand_out(edit exam, "H07", "Cy")
-  hand_out(edit exam, "H08", "Ann")
-  hand_out(edit exam, "H10", "Bo")
-  expect_run(exam, refusal("essay H07: reader Cy marked it or teaches its student"))
-}
-
-test "finished readings that exceed their reader's minutes are refused" with scenarios {
-  var exam = history_exam()
-  exam.spare_minutes["Cy"] = 29
-  hand_out(edit exam, "H01", "Cy", 19)
-  hand_out(edit exam, "H04", "Cy", 42)
-  hand_out(edit exam, "H06", "Ann")
-  hand_out(edit exam, "H07", "Bo")
-  hand_out(edit exam, "H08", "Ann")
-  hand_out(edit exam, "H10", "Bo")
-  expect_run(exam, refusal("reader Cy: the finished readings take more than their spare_minutes"))
-}
-
-test "an empty handed_out is the same as none, and the JSON still has both lists" with scenarios {
-  with_tool(() => {
-    expect run_changed(`"appeals"`, `"handed_out": {}, "appeals"`)
-      == CommandResult { stdout: example_report }
-    expect run_command("--json exam.json").stdout
-      .ends_with("  \"changes\": [],\n  \"second_scores\": []\n}\n")
-  })
-}
-
-test "the README's example of carrying on" with scenarios {
-  report = """
-    6 of 10 essays will be read again.
-
-    Changes
-    Essay  Change
-    H03    give to Cy
-    H08    take back from Ann
-
-    Readings
-    Reader  Essay  Marker  Score  Why
-    Ann     H06    Bo      40     42% risk (-1 loses A)
-    Bo      H07    Ann     22     check 1 of 2 (scores 12-22); 49% risk (+2 gains C)
-    Bo      H10    Ann     30     49% risk (+2 gains B)
-    Cy      H01    Bo      18     appeal; check 1 of 2 (scores 18-28)
-    Cy      H03    Bo      46     appeal; check 2 of 2 (scores 31-46)
-    Cy      H04    Ann     39     appeal; check 2 of 2 (scores 30-39); 65% risk (+1 gains A)
-
-    Second scores
-    Essay  Marker  Reader  First  Second  Grade
-    H04    Ann     Cy      39     42      B to A
-    H06    Bo      Ann     40     40      stays A
-
-    Minutes
-    Reader  Assigned  Spare
-    Ann     15        15
-    Bo      30        30
-    Cy      45        45
-
-    """
-
-  expect_report(json.decode_strict<Exam>(under_way_bytes), report)
-}
-
-test "the README's example of withdrawn essays" with scenarios {
-  var exam = json.decode_strict<Exam>(under_way_bytes)
-  exam.withdrawn = ["H10", "H06"]
-  beginning = """
-    5 of 10 essays will be read again.
-    Withdrawn: H06, H10
-
-    Changes
-    Essay  Change
-    H03    give to Cy
-    H08    take back from Ann
-    H10    take back from Bo
-
-    Readings
-    Reader  Essay  Marker  Score  Why
-    Ann     H06    Bo      40     read before it was withdrawn
-
-    """
-
-  with_tool(() => {
-    expect run_command("-", input: json.encode(exam)).stdout.starts_with(beginning)
-  })
-}
-
 test "the JSON gains no field for a withdrawn essay" with scenarios {
   var exam = exam_out_of_50([("Ann", 0), ("Bo", 30)], 0, [("Ann", 39), ("Ann", 20)])
   exam.appeals = ["E1", "E2"]
@@ -338,32 +285,6 @@ test "the JSON gains no field for a withdrawn essay" with scenarios {
   expect_run(exam, CommandResult { stdout: plan }, "--json -")
 }
 
-test "an empty withdrawn adds no line" with scenarios {
-  var exam = exam_out_of_50([("Ann", 0), ("Bo", 15)], 0, [("Ann", 39), ("Ann", 20)])
-  exam.withdrawn = []
-  report = """
-    1 of 2 essays will be read again.
-
-    Readings
-    Reader  Essay  Marker  Score  Why
-    Bo      E1     Ann     39     42% risk (+1 gains A)
-
-    Minutes
-    Reader  Assigned  Spare
-    Ann     0         0
-    Bo      15        15
-
-    """
-
-  expect_report(exam, report)
-}
-
-test "a withdrawn essay that isn't there is refused" with scenarios {
-  var exam = exam_out_of_50([("Ann", 0), ("Bo", 15)], 0, [("Ann", 39), ("Ann", 20)])
-  exam.withdrawn = ["E1", "E9"]
-  expect_run(exam, refusal("withdrawn: essay E9 isn't in essays"))
-}
-
 test "the JSON gives a withdrawn essay's finished reading a reason" with scenarios {
   var exam = exam_out_of_50([("Ann", 0), ("Bo", 15)], 1, [("Ann", 39)])
   hand_out(edit exam, "E1", "Bo", 40)
@@ -377,6 +298,49 @@ test "the JSON gives a withdrawn essay's finished reading a reason" with scenari
       .starts_with(
         `{"readings":{"E1":{"reader":"Bo","reasons":[{"type":"read_before_withdrawal"}]}},`
       )
+  })
+}
+
+// ## Exit codes
+
+test "a plan that leaves out an appeal or a check is printed, and exits with 1" with scenarios {
+  with_tool(() => {
+    appeal = run_changed(`"H04", "H01"`, `"H09"`)
+    expect appeal.exit_code == 1 and appeal.stdout.contains("Appeals that have no reader")
+    expect not appeal.stdout.contains("Checks that have no reader")
+
+    checks = run_changed(`"checks_per_marker": 2`, `"checks_per_marker": 4`)
+    expect checks.exit_code == 1 and checks.stdout.contains("Checks that have no reader")
+    expect not checks.stdout.contains("Appeals that have no reader")
+  })
+}
+
+test "a reader that goes away ends the tool with 141" with scenarios {
+  with_tool(() => {
+    process = start_command("exam.json")
+    process.close_output()
+    expect process.wait_for_exit(1m) == 141
+  })
+}
+
+// ## Refusals
+
+test "a faulty exam is refused, with the reason" with scenarios {
+  with_tool(() => {
+    expect run_command("x") == refusal(`"x": no such file or folder`)
+    expect run_changed(`"appeals"`, `"apeals"`)
+      == refusal("line 23: apeals isn't allowed here. Did you mean appeals?")
+    expect run_changed(`"H02"`, `"H01"`) == refusal(`"essays.*, line 13": appears twice`)
+    expect run_changed(`"Pat": `, `"Ola": `) == refusal(`"teachers.*, line 8": appears twice`)
+    expect run_changed(`"Cy": 40`, `"Cy": -4`)
+      == refusal(`"spare_minutes.*, line 6": must be at least 0`)
+    expect run_changed(`"student": "Ola"`, `"student": " "`)
+      == refusal(`"essays.*.student, line 12": can't be blank`)
+    expect run_changed(`"score": 18`, `"score": -1`)
+      == refusal(`essay H01: "essays.*.score, line 12": must be at least 0`)
+    expect run_changed(": 15", ": 0") == refusal(`"minutes_per_reading": must be at least 1`)
+    expect run_changed(`["Cy"]`, `["Cyd"]`)
+      == refusal("student Uma: teacher Cyd isn't in spare_minutes")
   })
 }
 
@@ -394,31 +358,32 @@ test "somebody who's listed again with odd spaces and a hidden mark is refused" 
   )
 }
 
-test "only the minutes follow the order of the staff" with scenarios {
-  var exam = pass_or_fail_exam([("Cy", 10), ("Bo", 10), ("Ann", 10)], 1, [])
-  add_essay(edit exam, "E1", "Bo", 48)
-  add_essay(edit exam, "E2", "Ann", 90, teachers: ["Cy"])
-  add_essay(edit exam, "E3", "Cy", 48, teachers: ["Bo"])
-  add_essay(edit exam, "E4", "Cy", 48)
-  add_essay(edit exam, "E5", "Ann", 49, teachers: ["Bo"])
-  report = """
-    3 of 5 essays will be read again.
+test "a reading that was handed to the student's teacher is refused" with scenarios {
+  var exam = history_exam()
+  hand_out(edit exam, "H01", "Cy")
+  hand_out(edit exam, "H06", "Ann")
+  hand_out(edit exam, "H07", "Cy")
+  hand_out(edit exam, "H08", "Ann")
+  hand_out(edit exam, "H10", "Bo")
+  expect_run(exam, refusal("essay H07: reader Cy marked it or teaches its student"))
+}
 
-    Readings
-    Reader  Essay  Marker  Score  Why
-    Ann     E1     Bo      48     check 1 of 1 (scores 48-48); 38% risk (+2 gains Pass)
-    Bo      E4     Cy      48     check 1 of 1 (scores 48-48)
-    Cy      E5     Ann     49     check 1 of 1 (scores 49-90); 46% risk (+1 gains Pass)
+test "finished readings that exceed their reader's minutes are refused" with scenarios {
+  var exam = history_exam()
+  exam.spare_minutes["Cy"] = 29
+  hand_out(edit exam, "H01", "Cy", 19)
+  hand_out(edit exam, "H04", "Cy", 42)
+  hand_out(edit exam, "H06", "Ann")
+  hand_out(edit exam, "H07", "Bo")
+  hand_out(edit exam, "H08", "Ann")
+  hand_out(edit exam, "H10", "Bo")
+  expect_run(exam, refusal("reader Cy: the finished readings take more than their spare_minutes"))
+}
 
-    Minutes
-    Reader  Assigned  Spare
-    Cy      10        10
-    Bo      10        10
-    Ann     10        10
-
-    """
-
-  expect_report(exam, report)
+test "a withdrawn essay that isn't there is refused" with scenarios {
+  var exam = exam_out_of_50([("Ann", 0), ("Bo", 15)], 0, [("Ann", 39), ("Ann", 20)])
+  exam.withdrawn = ["E1", "E9"]
+  expect_run(exam, refusal("withdrawn: essay E9 isn't in essays"))
 }
 
 test "a half mark or a negative second score is refused by its essay's id" with scenarios {
@@ -478,5 +443,24 @@ test "any essay's faulty score is refused by its id, its field and its fault" wi
     expect refused.exit_code == 2 and refused.stdout == ""
     expect refused.stderr.starts_with(beginning)
     expect refused.stderr.contains(field) and refused.stderr.ends_with(": {fault}\n")
+  })
+}
+
+// Changes one byte of either example, or cuts it short there.
+test "damaged input is planned or refused, without a panic or a hang" (
+  position: u16,
+  new_byte: u8?,
+) {
+  var input = copy if each(false, true) { under_way_bytes } else { example_bytes }
+  index = Int(position) % input.size
+  if new_byte is some(byte) { input[index] = byte } else { input.truncate(index) }
+  tasks.isolated(limits: tasks.Limits { cpu: :total(1s), memory: 1 << 28 }, () => {
+    exam = json.decode_strict<Exam>(input) catch error {
+      _ = essay_at_fault(input, error)
+      return
+    }
+
+    plan = plans.make_plan(exam) catch _ { return }
+    _ = reports.report(exam, plan)
   })
 }

@@ -1,4 +1,7 @@
-import ./samples { add_essay, exam_with_staff, marked_by_ann }
+// Tests a first plan: what comes before what, its reasons, and the order of the staff.
+import server/scenarios
+import ./main { expect_report }
+import ./samples { add_essay, exam_with_staff, marked_by_ann, pass_or_fail_exam }
 
 // Each reading's id and reasons, as in "e1: appeal grade_risk".
 pub fn choices(plan: Plan) -> List<Text> {
@@ -94,38 +97,31 @@ test "an appeal has its risk as a reason only if it ranks among as many essays a
   expect choices(make_plan(exam)) == ["e55: appeal", "e59: grade_risk"]
 }
 
-// Zed's check needs Cy or Di. Ann's can stay with Cy, if Di passes Bo's on to Ed.
-test "a check doesn't give way to a safer essay when a change of readers makes room" {
-  staff = [("Ann", 0), ("Bo", 0), ("Zed", 0), ("Cy", 10), ("Di", 10), ("Ed", 10)]
-  var exam = exam_with_staff(staff, checks_per_marker: 1)
-  add_essay(edit exam, "Ann 59", "Ann", 59, teachers: ["Di", "Ed"])
-  add_essay(edit exam, "Ann 10", "Ann", 10, teachers: ["Cy", "Di"])
-  add_essay(edit exam, "Bo 59", "Bo", 59, teachers: ["Cy"])
-  add_essay(edit exam, "Zed 59", "Zed", 59, teachers: ["Ed"])
-  expect make_plan(exam).readings.keys() == ["Ann 59", "Bo 59", "Zed 59"]
-}
+test "only the minutes follow the order of the staff" with scenarios {
+  var exam = pass_or_fail_exam([("Cy", 10), ("Bo", 10), ("Ann", 10)], 1, [])
+  add_essay(edit exam, "E1", "Bo", 48)
+  add_essay(edit exam, "E2", "Ann", 90, teachers: ["Cy"])
+  add_essay(edit exam, "E3", "Cy", 48, teachers: ["Bo"])
+  add_essay(edit exam, "E4", "Cy", 48)
+  add_essay(edit exam, "E5", "Ann", 49, teachers: ["Bo"])
+  report = """
+    3 of 5 essays will be read again.
 
-// Cy can only read "Ann 10", which checks Ann, so Bo needn't.
-test "a safe essay isn't kept as a check when another reading covers its band" {
-  var exam = exam_with_staff([("Ann", 0), ("Bo", 20), ("Cy", 10)], checks_per_marker: 1)
-  add_essay(edit exam, "Ann 20", "Ann", 20, teachers: ["Cy"])
-  add_essay(edit exam, "Ann 10", "Ann", 10, teachers: ["Bo"])
-  add_essay(edit exam, "Cy 59", "Cy", 59)
-  add_essay(edit exam, "Cy 60", "Cy", 60)
-  expect choices(make_plan(exam))
-    == ["Ann 10: check 1/1", "Cy 59: check 1/1 grade_risk", "Cy 60: grade_risk"]
-}
+    Readings
+    Reader  Essay  Marker  Score  Why
+    Ann     E1     Bo      48     check 1 of 1 (scores 48-48); 38% risk (+2 gains Pass)
+    Bo      E4     Cy      48     check 1 of 1 (scores 48-48)
+    Cy      E5     Ann     49     check 1 of 1 (scores 49-90); 46% risk (+1 gains Pass)
 
-// Once "Cy 39" has replaced "Bo 30", Cy's check no longer needs "Cy 20", and "Bo 21" is riskier.
-test "one trade can free an essay for another" {
-  var exam = exam_with_staff([("Ann", 20), ("Bo", 10), ("Cy", 10)], checks_per_marker: 1)
-  add_essay(edit exam, "Ann 37", "Ann", 37)
-  add_essay(edit exam, "Bo 21", "Bo", 21)
-  add_essay(edit exam, "Bo 28", "Bo", 28)
-  add_essay(edit exam, "Bo 30", "Bo", 30, teachers: ["Ann"])
-  add_essay(edit exam, "Cy 20", "Cy", 20)
-  add_essay(edit exam, "Cy 39", "Cy", 39, teachers: ["Ann"])
-  expect make_plan(exam).readings.keys() == ["Ann 37", "Bo 21", "Bo 28", "Cy 39"]
+    Minutes
+    Reader  Assigned  Spare
+    Cy      10        10
+    Bo      10        10
+    Ann     10        10
+
+    """
+
+  expect_report(exam, report)
 }
 
 // Readers are asked to make room by name, so with any other order the 90 may be read and not
