@@ -1,5 +1,8 @@
 // Tests how bands are cut, and which of their essays are chosen as checks.
-import ./samples { add_essay, exam_with_staff, marked_by_ann_and_bo }
+import server/scenarios
+import ./exams { Disagreement }
+import ./main { expect_report }
+import ./samples { add_essay, exam_with_staff, marked_by_ann_and_bo, pass_or_fail_exam }
 
 // The essays that are read once the appeals and the checks are placed.
 fn chosen(exam: Exam) -> List<EssayId> {
@@ -27,6 +30,34 @@ test "a marker's work is cut into bands by score, with no more bands than essays
 test "each band is checked by its essay that's most at risk" {
   expect chosen(marked_by_ann_and_bo([10, 20, 41, 50, 79, 95], [], readings: 9))
     == ["Ann 20", "Ann 41", "Ann 79"]
+}
+
+test "a harsh marker's checks are the essays that may gain a grade" with scenarios {
+  essays: List<(Str, Int)> = [12, 30, 47, 51, 66, 71, 95].map(score => ("Ann", score))
+  var exam = pass_or_fail_exam([("Ann", 0), ("Bo", 45)], 3, essays)
+  exam.boundaries = Map.of_pairs([("U", 0), ("Pass", 50), ("Merit", 70)])
+  for (first_score, second_score) in [(40, 45), (55, 59), (62, 68), (30, 33)] {
+    exam.disagreements.push(Disagreement { marker: "Ann", first_score, second_score })
+  }
+
+  report = """
+    4 of 7 essays will be read again.
+
+    Readings
+    Reader  Essay  Marker  Score  Why
+    Bo      E2     Ann     30     check 1 of 3 (scores 12-30)
+    Bo      E3     Ann     47     check 2 of 3 (scores 47-51); 48% risk (+3 gains Pass)
+    Bo      E4     Ann     51     18% risk (-2 loses Pass)
+    Bo      E5     Ann     66     check 3 of 3 (scores 66-95); 38% risk (+4 gains Merit)
+
+    Minutes
+    Reader  Assigned  Spare
+    Ann     0         0
+    Bo      40        45
+
+    """
+
+  expect_report(exam, report)
 }
 
 test "every marker gets a check before anybody gets a second" {

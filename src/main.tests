@@ -171,6 +171,102 @@ test "--json prints the whole of the library's plan" with scenarios {
   })
 }
 
+test "the JSON gives each waiting appeal and missed check its obstacle" with scenarios {
+  essays: List<(Str, Int)> = [("Ann", 10), ("Ann", 30), ("Ann", 48)]
+  var exam = pass_or_fail_exam([("Ann", 0), ("Bo", 20)], 3, essays)
+  add_essay(edit exam, "E4", "Ann", 49, teachers: ["Bo"])
+  add_essay(edit exam, "E5", "Ann", 53, teachers: ["Bo"])
+  add_essay(edit exam, "E6", "Ann", 80)
+  exam.appeals = ["E1", "E3", "E5"]
+  hand_out(edit exam, "E6", "Bo", 0)
+  exam.withdrawn = ["E6"]
+  plan = """
+    \{
+      "readings": \{
+        "E1": \{
+          "reader": "Bo",
+          "reasons": [
+            \{
+              "type": "appeal"
+            },
+            \{
+              "type": "marker_check",
+              "marker": "Ann",
+              "number": 1,
+              "out_of": 3,
+              "lowest_score": 10,
+              "highest_score": 30
+            }
+          ]
+        },
+        "E6": \{
+          "reader": "Bo",
+          "reasons": [
+            \{
+              "type": "read_before_withdrawal"
+            }
+          ]
+        }
+      },
+      "assigned_minutes": \{
+        "Ann": 0,
+        "Bo": 20
+      },
+      "waiting_appeals": [
+        \{
+          "essay": "E3",
+          "obstacle": "no_time"
+        },
+        \{
+          "essay": "E5",
+          "obstacle": "no_impartial_reader"
+        }
+      ],
+      "missed_checks": [
+        \{
+          "band": \{
+            "marker": "Ann",
+            "number": 2,
+            "out_of": 3,
+            "lowest_score": 48,
+            "highest_score": 49
+          },
+          "obstacle": "no_time"
+        },
+        \{
+          "band": \{
+            "marker": "Ann",
+            "number": 3,
+            "out_of": 3,
+            "lowest_score": 53,
+            "highest_score": 80
+          },
+          "obstacle": "no_impartial_reader"
+        }
+      ],
+      "changes": [
+        \{
+          "essay": "E1",
+          "old_reader": null,
+          "new_reader": "Bo"
+        }
+      ],
+      "second_scores": [
+        \{
+          "essay": "E6",
+          "first_score": 80,
+          "second_score": 0,
+          "first_grade": "Pass",
+          "second_grade": null
+        }
+      ]
+    }
+
+    """
+
+  expect_run(exam, CommandResult { exit_code: 1, stdout: plan }, "--json -")
+}
+
 test "the JSON ends with the changes and the second scores" with scenarios {
   var exam = exam_out_of_50([("Ann", 0), ("Bo", 30)], 0, [
     ("Ann", 20),
@@ -344,9 +440,23 @@ test "a faulty exam is refused, with the reason" with scenarios {
   })
 }
 
+test "a misspelled field is refused by name when the exam is on one line" with scenarios {
+  var exam = pass_or_fail_exam([("Ann", 0), ("Bo", 10)], 3, [("Ann", 49)])
+  exam.appeals = ["E1"]
+  with_tool(() => {
+    expect run_command("-", input: json.encode(exam).replace("appeals", "apeals"))
+      == refusal("line 1: apeals isn't allowed here. Did you mean appeals?")
+  })
+}
+
 test "somebody who's listed again in capitals is refused" with scenarios {
   exam = pass_or_fail_exam([("Ann", 0), ("Bo", 0), ("ANN", 10)], 0, [("Ann", 49)])
   expect_run(exam, refusal("spare_minutes: Ann and ANN look like the same person"))
+}
+
+test "somebody who's listed again in Turkish capitals is refused" with scenarios {
+  exam = pass_or_fail_exam([("Yıldız", 0), ("Bo", 0), ("YILDIZ", 10)], 3, [("Yıldız", 49)])
+  expect_run(exam, refusal(`spare_minutes: "Yıldız" and YILDIZ look like the same person`))
 }
 
 test "somebody who's listed again with odd spaces and a hidden mark is refused" with scenarios {

@@ -46,6 +46,38 @@ test "when appeals don't all fit, the earliest win and the rest are listed once"
     == [("by Bo's student", :no_impartial_reader), ("e59", :no_time), ("e10", :no_time)]
 }
 
+test "earlier appeals change readers to make room for a later one" with scenarios {
+  var exam = pass_or_fail_exam([("Ann", 0), ("Bo", 10), ("Cy", 10), ("Di", 10)], 0, [])
+  add_essay(edit exam, "E1", "Ann", 20, teachers: ["Di"])
+  add_essay(edit exam, "E2", "Ann", 30, teachers: ["Bo"])
+  add_essay(edit exam, "E3", "Ann", 40, teachers: ["Cy", "Di"])
+  add_essay(edit exam, "E4", "Ann", 49)
+  exam.appeals = ["E1", "E2", "E3", "E4", "E1"]
+  report = """
+    3 of 4 essays will be read again.
+
+    Appeals that have no reader
+    Essay  Why
+    E4     nobody who may read it has time left
+
+    Readings
+    Reader  Essay  Marker  Score  Why
+    Bo      E3     Ann     40     appeal; 3% risk (+10 gains Pass)
+    Cy      E1     Ann     20     appeal
+    Di      E2     Ann     30     appeal; 0% risk (+20 gains Pass)
+
+    Minutes
+    Reader  Assigned  Spare
+    Ann     0         0
+    Bo      10        10
+    Cy      10        10
+    Di      10        10
+
+    """
+
+  expect_report(exam, report, exit_code: 1)
+}
+
 test "time that no waiting appeal can use is still spent" {
   var exam = marked_by_ann([5], readings: 0)
   add_essay(edit exam, "Bo's", "Bo", 59)
@@ -87,6 +119,38 @@ test "appeals come before checks, and the checks that are missed are listed" {
   expect choices(plan) == ["e10: appeal check 1/2", "e5: appeal"]
   expect plan.missed_checks.map(missed => (missed.band.marker, missed.band.number, missed.obstacle))
     == [("Ann", 2, :no_time), ("Bo", 1, :no_impartial_reader)]
+}
+
+test "an essay that nobody may read is listed as an appeal and as a check" with scenarios {
+  var exam = pass_or_fail_exam([("Ann", 10), ("Bo", 20)], 2, [])
+  add_essay(edit exam, "E1", "Ann", 20, teachers: ["Bo"])
+  add_essay(edit exam, "E2", "Ann", 49)
+  add_essay(edit exam, "E3", "Bo", 60)
+  exam.appeals = ["E1"]
+  report = """
+    2 of 3 essays will be read again.
+
+    Appeals that have no reader
+    Essay  Why
+    E1     everybody is the marker or a teacher of the student
+
+    Checks that have no reader
+    Marker  Band                   Why
+    Ann     1 of 2 (scores 20-20)  everybody is the marker or a teacher of the student
+
+    Readings
+    Reader  Essay  Marker  Score  Why
+    Ann     E3     Bo      60     check 1 of 1 (scores 60-60); 2% risk (-11 loses Pass)
+    Bo      E2     Ann     49     check 2 of 2 (scores 49-49); 46% risk (+1 gains Pass)
+
+    Minutes
+    Reader  Assigned  Spare
+    Ann     10        10
+    Bo      10        20
+
+    """
+
+  expect_report(exam, report, exit_code: 1)
 }
 
 test "an appeal has its risk as a reason only if it ranks among as many essays as are read" {

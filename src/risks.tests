@@ -1,7 +1,9 @@
 import random
+import server/scenarios
 import ./exams { Disagreement }
+import ./main { expect_report }
 import ./plain_risks
-import ./samples { add_essay, exam_with_staff, marked_by_ann_and_bo }
+import ./samples { add_essay, exam_with_staff, marked_by_ann_and_bo, pass_or_fail_exam }
 
 fn add_record(edit exam: Exam, marker: Str, shifts: [Int]) {
   for shift in shifts {
@@ -26,6 +28,27 @@ test "a score on a boundary has that grade, and can only lose it" {
   exam.boundaries["U"] = 0
   risk = rank_essays(exam)["Ann {score}"]
   expect risk.nearest_boundary == boundary and risk.marks_to_cross == marks
+}
+
+test "a tie goes to the lower id as text, and names the boundary above" with scenarios {
+  essays: List<(Str, Int)> = [5, 54, 5, 5, 5, 5, 5, 5, 5, 54].map(score => ("Ann", score))
+  var exam = pass_or_fail_exam([("Ann", 0), ("Bo", 10)], 0, essays)
+  exam.boundaries["Merit"] = 59
+  report = """
+    1 of 10 essays will be read again.
+
+    Readings
+    Reader  Essay  Marker  Score  Why
+    Bo      E10    Ann     54     37% risk (+5 gains Merit)
+
+    Minutes
+    Reader  Assigned  Spare
+    Ann     0         0
+    Bo      10        10
+
+    """
+
+  expect_report(exam, report)
 }
 
 test "a harsh marker's essays are most at risk below a boundary, and a generous one's above" {

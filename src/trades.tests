@@ -1,6 +1,8 @@
 // Tests that a check doesn't keep a riskier essay from being read, when a trade would allow both.
+import server/scenarios
+import ./main { expect_report }
 import ./plans { choices, make_plan }
-import ./samples { add_essay, exam_with_staff }
+import ./samples { add_essay, exam_with_staff, pass_or_fail_exam }
 
 // Zed's check needs Cy or Di. Ann's can stay with Cy, if Di passes Bo's on to Ed.
 test "a check doesn't give way to a safer essay when a change of readers makes room" {
@@ -22,6 +24,32 @@ test "a safe essay isn't kept as a check when another reading covers its band" {
   add_essay(edit exam, "Cy 60", "Cy", 60)
   expect choices(make_plan(exam))
     == ["Ann 10: check 1/1", "Cy 59: check 1/1 grade_risk", "Cy 60: grade_risk"]
+}
+
+test "a safer essay is the check, if that frees a reader for one that's at risk" with scenarios {
+  var exam = pass_or_fail_exam([("Ann", 0), ("Bo", 20), ("Cy", 10)], 1, [])
+  add_essay(edit exam, "E1", "Ann", 30, teachers: ["Cy"])
+  add_essay(edit exam, "E2", "Ann", 20, teachers: ["Bo"])
+  add_essay(edit exam, "E3", "Cy", 49)
+  add_essay(edit exam, "E4", "Cy", 52)
+  report = """
+    3 of 4 essays will be read again.
+
+    Readings
+    Reader  Essay  Marker  Score  Why
+    Bo      E3     Cy      49     check 1 of 1 (scores 49-52); 46% risk (+1 gains Pass)
+    Bo      E4     Cy      52     31% risk (-3 loses Pass)
+    Cy      E2     Ann     20     check 1 of 1 (scores 20-30)
+
+    Minutes
+    Reader  Assigned  Spare
+    Ann     0         0
+    Bo      20        20
+    Cy      10        10
+
+    """
+
+  expect_report(exam, report)
 }
 
 // Once "Cy 39" has replaced "Bo 30", Cy's check no longer needs "Cy 20", and "Bo 21" is riskier.
