@@ -1,87 +1,14 @@
 // Compares plans for small exams with a search through every way to hand out the essays.
 import random
 import ./checks { Band }
-import ./exams { Disagreement, EssayId, Exam, Name }
+import ./drawn_exams {
+  any_exam, crowded_exam, exam_under_way_with_withdrawals, fresh_exam, small_exam, under_way,
+  with_withdrawals,
+}
+import ./exams { EssayId, Exam, Name }
 import ./plain_risks
 import ./plans { MissedCheck, Obstacle, Plan }
-import ./samples { add_essay, exam_with_staff, hand_out }
-
-// Time is short and conflicts are common, so that the choice of readers matters.
-fn small_exam(seed: Int) -> Exam {
-  var rng = random.new(seed)
-  staff: List<Str> = ["Ann", "Bo", "Cy", "Di", "Ed"]
-  var exam = exam_with_staff(staff.map(name => (name, rng.below(28))), rng.below(4))
-  marker_count = 1 + rng.below(4)
-  conflict_chance = rng.float() * 0.8
-  appeal_chance = rng.float() * 0.7
-  for number in 0..3 + rng.below(6) {
-    teachers = staff.filter(_ => rng.chance(conflict_chance))
-    add_essay(edit exam, "e{number}", staff[rng.below(marker_count)], 35 + rng.below(30), teachers)
-    if rng.chance(appeal_chance) { exam.appeals.push("e{number}") }
-  }
-
-  rng.shuffle(edit exam.appeals)
-  for _ in 0..rng.below(4) {
-    marker = staff[rng.below(marker_count)]
-    exam.disagreements.push(Disagreement { marker, first_score: 9, second_score: rng.below(19) })
-  }
-
-  if exam.appeals.size > 0 and rng.chance(0.3) {
-    repeated = exam.appeals[rng.below(exam.appeals.size)]
-    exam.appeals.insert(rng.below(exam.appeals.size + 1), repeated)
-  }
-
-  exam
-}
-
-// Most essays have only one or two possible readers, and there's little more time than the checks
-// need, so that the choice of a check decides what else can be read.
-fn crowded_exam(seed: Int) -> Exam {
-  var rng = random.new(seed)
-  staff: List<Str> = ["Ann", "Bo", "Cy", "Di"]
-  var exam = exam_with_staff(staff.map(name => (name, 10 + rng.below(14))), 1 + rng.below(2))
-  marker_count = 2 + rng.below(3)
-  for number in 0..6 + rng.below(4) {
-    teachers = staff.filter(_ => rng.chance(0.5))
-    add_essay(edit exam, "e{number}", staff[rng.below(marker_count)], 35 + rng.below(30), teachers)
-    if rng.chance(0.05) { exam.appeals.push("e{number}") }
-  }
-
-  exam
-}
-
-// Hands out some of an exam's essays, with no regard to its plan.
-fn under_way(take exam: Exam, seed: Int) -> Exam {
-  var rng = random.new(seed)
-  handout_chance = rng.float()
-  finished_chance = rng.float().powi(2)
-  var ids = exam.essays.keys(), minutes_left = copy exam.spare_minutes
-  rng.shuffle(edit ids)
-  for id in ids {
-    readers = exam.spare_minutes.keys().filter(name => not has_conflict(exam, name, id))
-    if readers.is_empty() or not rng.chance(handout_chance) { continue }
-
-    reader = readers[rng.below(readers.size)]
-    hand_out(edit exam, id, reader)
-    if rng.chance(finished_chance) and minutes_left[reader] >= exam.minutes_per_reading {
-      minutes_left[reader] -= exam.minutes_per_reading
-      hand_out(edit exam, id, reader, exam.essays[id].score - 9 + rng.below(19))
-    }
-  }
-
-  exam
-}
-
-// Withdraws some of an exam's essays, in any order, and now and then twice.
-fn with_withdrawals(take exam: Exam, seed: Int) -> Exam {
-  var rng = random.new(seed)
-  ids = exam.essays.keys()
-  for _ in 0..1 + rng.below(1 + rng.below(ids.size)) {
-    exam.withdrawn.push(ids[rng.below(ids.size)])
-  }
-
-  exam
-}
+import ./samples { hand_out }
 
 fn remaining_essays(exam: Exam) -> List<EssayId> {
   exam.essays.keys().filter(id => not exam.withdrawn.has(id))
@@ -103,7 +30,7 @@ fn finished_readings(exam: Exam) -> Pins {
   pins
 }
 
-fn has_conflict(exam: Exam, reader: Str, id: Str) -> Bool {
+pub fn has_conflict(exam: Exam, reader: Str, id: Str) -> Bool {
   essay = exam.essays[id]
   essay.marker == reader or exam.teachers[essay.student].any(teacher => teacher == reader)
 }
@@ -394,10 +321,7 @@ test "the same holds when handed-out readings compete with the checks" {
 
 test "the same holds when essays are withdrawn" {
   set_time_limit(120s)
-  for seed in 0..2000 {
-    exam = if seed % 2 == 0 { small_exam(seed) } else { crowded_exam(seed) }
-    expect_right_plan(with_withdrawals(under_way(exam, seed + 1), seed + 2))
-  }
+  for seed in 0..2000 { expect_right_plan(exam_under_way_with_withdrawals(seed)) }
 }
 
 test "the same holds for exams that change from run to run" (seed: Int) {
@@ -423,8 +347,7 @@ test "the same holds for withdrawals that change from run to run" (
 test "with no checks, withdrawing an essay that's unread gives the plan that deleting it would" {
   set_time_limit(120s)
   for seed in 0..2000 {
-    drawn = if seed % 2 == 0 { small_exam(seed) } else { crowded_exam(seed) }
-    var exam = with_withdrawals(under_way(drawn, seed + 1), seed + 2)
+    var exam = exam_under_way_with_withdrawals(seed)
     finished = finished_readings(exam)
     exam.withdrawn.retain(id => not finished.has(id))
     exam.checks_per_marker = 0
@@ -446,7 +369,7 @@ test "a plan that's handed out whole stays the same, whatever second scores come
   has_withdrawals = each(false, true)
   for seed in 0..2000 {
     var rng = random.new(seed + 1)
-    var exam = if seed % 2 == 0 { small_exam(seed) } else { crowded_exam(seed) }
+    var exam = fresh_exam(seed)
     if has_withdrawals { exam = with_withdrawals(exam, seed + 3) }
     first = plans.make_plan(under_way(exam, seed + 2))
     finished_chance = rng.float()
@@ -490,15 +413,6 @@ fn expect_harmless_withdrawals(take exam: Exam, seed: Int) {
   }
 }
 
-// Any of the kinds above: new or under way, and with or without withdrawals.
-fn any_exam(seed: Int) -> Exam {
-  var rng = random.new(seed)
-  var exam = if rng.chance(0.5) { small_exam(seed + 1) } else { crowded_exam(seed + 1) }
-  if rng.chance(0.5) { exam = under_way(exam, seed + 2) }
-  if rng.chance(0.5) { exam = with_withdrawals(exam, seed + 3) }
-  exam
-}
-
 test "once a plan is handed out, withdrawing unread essays changes no reading and misses no check" {
   set_time_limit(120s)
   for seed in 0..4000 { expect_harmless_withdrawals(any_exam(seed), seed + 4) }
@@ -508,8 +422,7 @@ test "a withdrawn essay's second score affects nothing but the list of second sc
   set_time_limit(120s)
   for seed in 0..2000 {
     var rng = random.new(seed)
-    drawn = if seed % 2 == 0 { small_exam(seed) } else { crowded_exam(seed) }
-    var exam = with_withdrawals(under_way(drawn, seed + 1), seed + 2)
+    var exam = exam_under_way_with_withdrawals(seed)
     first = plans.make_plan(exam)
     for id, reader in finished_readings(exam) {
       if exam.withdrawn.has(id) { hand_out(edit exam, id, reader, rng.below(101)) }
