@@ -1,27 +1,24 @@
 // Compares plans for small exams with a search through every way to hand out the essays.
-import random
 import ./checks { Band }
 import ./drawn_exams {
-  any_exam, crowded_exam, exam_under_way_with_withdrawals, fresh_exam, small_exam, under_way,
-  with_withdrawals,
+  crowded_exam, exam_under_way_with_withdrawals, small_exam, under_way, with_withdrawals,
 }
 import ./exams { EssayId, Exam, Name }
 import ./plain_risks
 import ./plans { MissedCheck, Obstacle, Plan }
-import ./samples { hand_out }
 
 fn remaining_essays(exam: Exam) -> List<EssayId> {
   exam.essays.keys().filter(id => not exam.withdrawn.has(id))
 }
 
-fn standing_appeals(exam: Exam) -> List<EssayId> {
+pub fn standing_appeals(exam: Exam) -> List<EssayId> {
   exam.appeals.filter(id => not exam.withdrawn.has(id))
 }
 
 // The essays that have to be read by one particular person, and who that is.
-type Pins = Map<EssayId, Name>
+pub type Pins = Map<EssayId, Name>
 
-fn finished_readings(exam: Exam) -> Pins {
+pub fn finished_readings(exam: Exam) -> Pins {
   var pins = Pins()
   for id, handout in exam.handed_out {
     if handout.second_score is not none { pins[id] = handout.reader }
@@ -341,112 +338,4 @@ test "the same holds for withdrawals that change from run to run" (
 ) {
   expect_right_plan(with_withdrawals(under_way(small_exam(seed), handout_seed), withdrawal_seed))
   expect_right_plan(with_withdrawals(crowded_exam(seed), withdrawal_seed))
-}
-
-// Deleting an essay would cut the bands again, and withdrawing it doesn't.
-test "with no checks, withdrawing an essay that's unread gives the plan that deleting it would" {
-  set_time_limit(120s)
-  for seed in 0..2000 {
-    var exam = exam_under_way_with_withdrawals(seed)
-    finished = finished_readings(exam)
-    exam.withdrawn.retain(id => not finished.has(id))
-    exam.checks_per_marker = 0
-    deleted = Exam {
-      ..exam,
-      essays: exam.essays.filter((id, _) => not exam.withdrawn.has(id)),
-      appeals: standing_appeals(exam),
-      handed_out: exam.handed_out.filter((id, _) => not exam.withdrawn.has(id)),
-      withdrawn: [],
-    }
-
-    expect Plan { ..plans.make_plan(exam), changes: [] }
-      == Plan { ..plans.make_plan(deleted), changes: [] }
-  }
-}
-
-test "a plan that's handed out whole stays the same, whatever second scores come back" {
-  set_time_limit(120s)
-  has_withdrawals = each(false, true)
-  for seed in 0..2000 {
-    var rng = random.new(seed + 1)
-    var exam = fresh_exam(seed)
-    if has_withdrawals { exam = with_withdrawals(exam, seed + 3) }
-    first = plans.make_plan(under_way(exam, seed + 2))
-    finished_chance = rng.float()
-    for id, reading in first.readings {
-      is_finished =
-        first.second_scores.any(entry => entry.essay == id) or rng.chance(finished_chance)
-      hand_out(edit exam, id, reading.reader, if is_finished { rng.below(101) } else { none })
-    }
-
-    again = plans.make_plan(exam)
-    expect again.readings.map((id, reading) => (id, reading.reader))
-      == first.readings.map((id, reading) => (id, reading.reader))
-    expect again.changes.is_empty()
-    expect again.waiting_appeals == first.waiting_appeals
-    expect again.missed_checks == first.missed_checks
-  }
-}
-
-// Hands out a whole plan, with some second scores back, and then withdraws essays that it left out.
-fn expect_harmless_withdrawals(take exam: Exam, seed: Int) {
-  var rng = random.new(seed)
-  first = plans.make_plan(exam)
-  finished = finished_readings(exam)
-  finished_chance = rng.float()
-  exam.handed_out.clear()
-  for id, reading in first.readings {
-    is_finished = finished.has(id) or rng.chance(finished_chance)
-    hand_out(edit exam, id, reading.reader, if is_finished { rng.below(101) } else { none })
-  }
-
-  withdrawal_chance = rng.float()
-  unread = exam.essays.keys().filter(id => not first.readings.has(id))
-  exam.withdrawn += unread.filter(_ => rng.chance(withdrawal_chance))
-
-  again = plans.make_plan(exam)
-  expect again.readings.map((id, reading) => (id, reading.reader))
-    == first.readings.map((id, reading) => (id, reading.reader))
-  expect again.changes.is_empty()
-  for missed in again.missed_checks {
-    expect first.missed_checks.any(earlier => earlier.band == missed.band)
-  }
-}
-
-test "once a plan is handed out, withdrawing unread essays changes no reading and misses no check" {
-  set_time_limit(120s)
-  for seed in 0..4000 { expect_harmless_withdrawals(any_exam(seed), seed + 4) }
-}
-
-test "a withdrawn essay's second score affects nothing but the list of second scores" {
-  set_time_limit(120s)
-  for seed in 0..2000 {
-    var rng = random.new(seed)
-    var exam = exam_under_way_with_withdrawals(seed)
-    first = plans.make_plan(exam)
-    for id, reader in finished_readings(exam) {
-      if exam.withdrawn.has(id) { hand_out(edit exam, id, reader, rng.below(101)) }
-    }
-
-    expect Plan { ..plans.make_plan(exam), second_scores: [] }
-      == Plan { ..first, second_scores: [] }
-  }
-}
-
-test "the order of the staff affects nothing but the order of their minutes" {
-  set_time_limit(120s)
-  for seed in 0..10_000 {
-    var exam = any_exam(seed), rng = random.new(seed + 4)
-    expect exam.spare_minutes.keys().is_sorted()
-    by_name = plans.make_plan(exam)
-
-    var staff = exam.spare_minutes.map((name, minutes) => (name, minutes))
-    rng.shuffle(edit staff)
-    exam.spare_minutes = Map.of_pairs(staff)
-    plan = plans.make_plan(exam)
-
-    // Comparing two Maps ignores their order.
-    expect plan == by_name and plan.readings.keys() == by_name.readings.keys()
-    expect plan.assigned_minutes.keys() == exam.spare_minutes.keys()
-  }
 }
