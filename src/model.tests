@@ -52,18 +52,18 @@ fn add_greedily(exam: Exam, pins: Pins, take chosen: List<Text>, wanted: [Text])
   chosen
 }
 
-// The finished readings, and the appeals that can be read besides.
-fn first_claims(exam: Exam) -> List<Text> {
+// What every plan has to read: the finished readings, and the appeals that fit besides.
+fn required_essays(exam: Exam) -> List<Text> {
   finished = finished_readings(exam)
   add_greedily(exam, finished, finished.keys(), standing_appeals(exam))
 }
 
 // Every choice of essays that has those in it, and fits around the finished readings.
 fn alternatives(exam: Exam) -> List<List<Text>> {
-  first = first_claims(exam)
+  required = required_essays(exam)
   finished = finished_readings(exam)
-  subsets(remaining_essays(exam).filter(id => not first.has(id)))
-    .map(others => first + others)
+  subsets(remaining_essays(exam).filter(id => not required.has(id)))
+    .map(others => required + others)
     .filter(chosen => fits(exam, finished, chosen))
 }
 
@@ -86,13 +86,6 @@ fn bands_of(exam: Exam, marker: Str) -> List<List<Text>> {
   whole_bands_of(exam, marker).map(band => band.filter(id => not exam.withdrawn.has(id)))
 }
 
-// How many bands each marker has checked, fewest first. So the greater list is the fairer one.
-fn coverage(exam: Exam, chosen: [Text]) -> List<Int> {
-  exam.spare_minutes
-    .map((marker, _) => bands_of(exam, marker).count(band => band.any(id => chosen.has(id))))
-    .sorted()
-}
-
 fn expect_rules(exam: Exam, plan: Plan) {
   for id, reading in plan.readings {
     expect exam.spare_minutes.has(reading.reader) and not has_conflict(exam, reading.reader, id)
@@ -111,22 +104,23 @@ fn expect_rules(exam: Exam, plan: Plan) {
 }
 
 fn expect_best_choices(exam: Exam, pins: Pins, plan: Plan) {
-  appeals = first_claims(exam).filter(id => standing_appeals(exam).has(id))
+  appeals = required_essays(exam).filter(id => standing_appeals(exam).has(id))
   expect plan.waiting_appeals.map(appeal => appeal.essay)
     == Set.of(standing_appeals(exam)).keys().filter(id => not appeals.has(id))
 
   reserved = plan.readings
     .filter((_, reading) => reading.reasons.any(reason => reason is :appeal | :marker_check(_)))
     .keys()
-  checked = coverage(exam, reserved)
+  checked = checks_in_turn(exam, reserved)
   for chosen in alternatives(exam) {
-    rival = coverage(exam, chosen)
-    expect checked >= rival and checked.sum() >= rival.sum()
+    // With the fewest checks first, the greater list is the fairer one.
+    rival = checks_in_turn(exam, chosen)
+    expect checked.sorted() >= rival.sorted() and checked.sum() >= rival.sum()
   }
 
   // No reading is reserved beyond those that check another band.
-  expect reserved.size == appeals.size + checked.sum() - coverage(exam, appeals).sum()
-  expect plan.missed_checks.size == coverage(exam, exam.essays.keys()).sum() - checked.sum()
+  expect reserved.size == appeals.size + checked.sum() - checks_in_turn(exam, appeals).sum()
+  expect plan.missed_checks.size == checks_in_turn(exam, exam.essays.keys()).sum() - checked.sum()
   settled = reserved + pins.keys().filter(id => not reserved.has(id))
   expect plan.readings.keys()
     == add_greedily(exam, pins, settled, plain_risks.order_of_risk(exam)).sorted()
@@ -158,7 +152,7 @@ fn checks_in_turn(exam: Exam, chosen: [Text]) -> List<Int> {
 // top of those that were granted before.
 fn fair_turns(exam: Exam) -> List<Int> {
   possible = alternatives(exam).map(chosen => checks_in_turn(exam, chosen))
-  var granted = checks_in_turn(exam, first_claims(exam))
+  var granted = checks_in_turn(exam, required_essays(exam))
   for round in 1..=exam.checks_per_marker {
     for turn in 0..granted.size {
       var wanted = copy granted
@@ -281,6 +275,7 @@ fn expect_true_changes(exam: Exam, plan: Plan) {
   expect ids == Set.of(ids).keys().sorted()
 }
 
+// The plan keeps the rules and gives true reasons, and no other choice is better.
 fn expect_right_plan(exam: Exam) {
   plan = plans.make_plan(exam)
   expect_rules(exam, plan)
@@ -296,42 +291,45 @@ fn expect_right_plan(exam: Exam) {
   for appeal in plan.waiting_appeals { expect appeal.obstacle == obstacle_to(exam, [appeal.essay]) }
 }
 
-test "a plan keeps the rules, gives true reasons, and no other choice is better" {
+test "a first plan agrees with the slow model" {
   set_time_limit(120s)
   for seed in 0..3000 { expect_right_plan(small_exam(seed)) }
 }
 
-test "the same holds when checks compete for the few who may read them" {
+test "a first plan agrees with the slow model when checks compete for a few readers" {
   set_time_limit(120s)
   for seed in 0..1000 { expect_right_plan(crowded_exam(seed)) }
 }
 
-test "the same holds when readings have been handed out" {
+test "a plan that's under way agrees with the slow model" {
   set_time_limit(120s)
   for seed in 0..2000 { expect_right_plan(under_way(small_exam(seed), seed + 1)) }
 }
 
-test "the same holds when handed-out readings compete with the checks" {
+test "a plan that's under way agrees with the slow model when its readings compete with the checks" {
   set_time_limit(120s)
   for seed in 0..2000 { expect_right_plan(under_way(crowded_exam(seed), seed + 1)) }
 }
 
-test "the same holds when essays are withdrawn" {
+test "a plan with withdrawn essays agrees with the slow model" {
   set_time_limit(120s)
   for seed in 0..2000 { expect_right_plan(exam_under_way_with_withdrawals(seed)) }
 }
 
-test "the same holds for exams that change from run to run" (seed: Int) {
+test "a first plan agrees with the slow model, on new exams in each run" (seed: Int) {
   expect_right_plan(small_exam(seed))
   expect_right_plan(crowded_exam(seed))
 }
 
-test "the same holds for handouts that change from run to run" (seed: Int, handout_seed: Int) {
+test "a plan that's under way agrees with the slow model, on new exams in each run" (
+  seed: Int,
+  handout_seed: Int,
+) {
   expect_right_plan(under_way(small_exam(seed), handout_seed))
   expect_right_plan(under_way(crowded_exam(seed), handout_seed))
 }
 
-test "the same holds for withdrawals that change from run to run" (
+test "a plan with withdrawn essays agrees with the slow model, on new exams in each run" (
   seed: Int,
   handout_seed: Int,
   withdrawal_seed: Int,

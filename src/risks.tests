@@ -171,6 +171,6 @@ test "the chances and their order match a plain calculation" {
   for seed in 0..2000 { expect_plain_risks(varied_exam(seed)) }
 }
 
-test "they match for exams that change from run to run" (seed: Int) {
+test "the chances and their order match a plain calculation, on new exams in each run" (seed: Int) {
   expect_plain_risks(varied_exam(seed))
 }
