@@ -1,7 +1,7 @@
 // Draws exams that are small enough to search through. A seed always gives the same exam.
 import random
 import ./exams { Disagreement, Exam }
-import ./model { has_conflict }
+import ./plain_plans { has_conflict }
 import ./samples { add_essay, exam_with_staff, hand_out }
 
 // Time is short and conflicts are common, so that the choice of readers matters.

@@ -4,7 +4,7 @@ import ./drawn_exams {
   any_exam, exam_under_way_with_withdrawals, fresh_exam, under_way, with_withdrawals,
 }
 import ./exams { Exam }
-import ./model { finished_readings, standing_appeals }
+import ./plain_plans { finished_readings, standing_appeals }
 import ./plans { Plan }
 import ./samples { hand_out }
 
