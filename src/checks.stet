@@ -110,11 +110,13 @@ pub type Checks { pub readonly exam: read Exam, by_marker: Map<Name, Spread> }
 // essays count, so that withdrawing one changes nobody's turn.
 pub fn Checks.new(exam: Exam, ranking: Map<EssayId, Risk>) -> Checks {
   proved require every id: EssayId { ranking.has(id) == exam.is_in_play(id) }
+  proved require every id in exam.withdrawn { exam.essays.has(id) }
   claim identical(result.exam, exam)
 
   if exam.checks_per_marker == 0 { return Checks { exam, by_marker: Map() } }
 
-  by_risk = all_by_risk(exam, ranking)
+  withdrawn = Set.of(exam.withdrawn)
+  by_risk = all_by_risk(exam, ranking, withdrawn)
   var work = by_risk.group_by(id => exam.essays[id].marker).into_list()
   prove every entry in work { entry.1.all_distinct(id => id) }
   prove every entry in work { is_work_of(exam, entry.0, entry.1) }
@@ -133,24 +135,25 @@ pub fn Checks.new(exam: Exam, ranking: Map<EssayId, Risk>) -> Checks {
     invariant every name, spread in by_marker { spread.is_of(exam, name) }
     invariant every entry in work[..at] { by_marker.has(entry.0) }
 
-    by_marker[marker] = Spread(exam, marker, ids, ranking)
+    by_marker[marker] = Spread(exam, marker, ids, withdrawn)
   }
 
   Checks { exam, by_marker }
 }
 
-// Every essay in order of rank, and then the withdrawn ones, which have none.
-fn all_by_risk(exam: Exam, ranking: Map<EssayId, Risk>) -> List<EssayId> {
+// The remaining essays in order of rank, and then the withdrawn ones.
+fn all_by_risk(exam: Exam, ranking: Map<EssayId, Risk>, withdrawn: Set<EssayId>) -> List<EssayId> {
   proved require every id: EssayId { ranking.has(id) == exam.is_in_play(id) }
+  proved require exam.withdraws_exactly(withdrawn) and every id in withdrawn { exam.essays.has(id) }
   claim result.all_distinct(id => id) and every id in result { exam.essays.has(id) }
   claim every id, _ in exam.essays { result.has(id) }
 
-  ranking.keys() + exam.essays.keys().filter(id => not ranking.has(id))
+  ranking.keys() + withdrawn.keys()
 }
 
-fn Spread.new(exam: Exam, marker: Name, by_risk: [EssayId], ranking: Map<EssayId, Risk>) -> Spread {
+fn Spread.new(exam: Exam, marker: Name, by_risk: [EssayId], withdrawn: Set<EssayId>) -> Spread {
   proved require exam.checks_per_marker > 0 and is_work_of(exam, marker, by_risk)
-  proved require every id: EssayId { ranking.has(id) == exam.is_in_play(id) }
+  proved require exam.withdraws_exactly(withdrawn)
   claim result.is_of(exam, marker)
 
   prove every id in by_risk { is_marked_by(exam, id, marker) }
@@ -193,7 +196,7 @@ fn Spread.new(exam: Exam, marker: Name, by_risk: [EssayId], ranking: Map<EssayId
   }
 
   // Now that the bands are cut, the withdrawn essays have no more part to play.
-  band_of.retain((id, _) => ranking.has(id))
+  band_of.retain((id, _) => not withdrawn.has(id))
   Spread { bands, band_of, members: members_by_band(band_of, out_of) }
 }
 

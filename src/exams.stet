@@ -135,6 +135,12 @@ pub spec fn Exam.is_finished(self, id: Str) -> Bool {
 // It's one of the exam's essays, and hasn't been withdrawn.
 pub spec fn Exam.is_in_play(self, id: Str) -> Bool { @essays.has(id) and not @withdrawn.has(id) }
 
+// These are just the withdrawn essays. Code that asks about many essays makes a set of them first,
+// as the list is slow to search.
+pub spec fn Exam.withdraws_exactly(self, ids: Set<EssayId>) -> Bool {
+  every id: EssayId { ids.has(id) == @withdrawn.has(id) }
+}
+
 // It has an appeal that hasn't lapsed.
 pub spec fn Exam.has_appeal(self, id: Str) -> Bool { @appeals.has(id) and not @withdrawn.has(id) }
 

@@ -435,9 +435,10 @@ fn explain_readings(
         == entries[..at].count(other => other.value == name)
     }
 
-    reasons: List<Reason> = match ranking.get(entry.key) {
-      some(risk) => reasons_for(entry.key, rota, band_checked_by.get(entry.key), risk)
-      none => [:read_before_withdrawal]
+    reasons: List<Reason> = if rota.withdrawn.has(entry.key) {
+      [:read_before_withdrawal]
+    } else {
+      reasons_for(entry.key, rota, band_checked_by.get(entry.key), ranking[entry.key])
     }
 
     readings[entry.key] = Reading { reader: entry.value, reasons }
@@ -447,6 +448,7 @@ fn explain_readings(
 }
 
 fn reasons_for(id: EssayId, rota: Rota, checked_band: Band?, risk: Risk) -> List<Reason> {
+  proved require not rota.exam.withdrawn.has(id)
   claim explains(result, id, rota, checked_band, risk)
 
   var reasons = List<Reason>()

@@ -5,6 +5,7 @@ import ./exams { EssayId, Exam, Name }
 
 pub type Rota {
   pub readonly exam: read Exam,
+  pub readonly withdrawn: Set<EssayId>,
   pub readonly appealed: Set<EssayId>,  // Earliest first, without the withdrawn essays.
   pub readonly reader_of: Map<EssayId, Name>,
 
@@ -22,6 +23,7 @@ pub type Rota {
   // reading is traded or the rota is reopened.
   pub readonly flexible: Set<Name>,
 }
+  claim @exam.withdraws_exactly(@withdrawn)
   claim every id: EssayId { @appealed.has(id) == @exam.has_appeal(id) }
   claim every id, reader in @reader_of { @exam.is_impartial(reader, id) }
   claim every id, _ in @reader_of { @exam.may_have_reading(id) }
@@ -178,6 +180,7 @@ pub fn Rota.new(exam: Exam) -> Rota {
   flexible = in_asking_order(openings.keys())
   var rota = Rota {
     exam,
+    withdrawn,
     appealed,
     reader_of: Map(),
     staying: Set(),

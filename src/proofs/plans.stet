@@ -16,7 +16,7 @@ spec fn records_band(reasons: [Reason], checked_band: Band?) -> Bool {
   } and if checked_band is some(band) { reasons.has(:marker_check(band)) }
 }
 
-// All that `explain_readings` says of one essay's reasons. Only a withdrawn essay has no risk.
+// All that `explain_readings` says of one essay's reasons.
 spec fn explains(
   reasons: [Reason],
   id: EssayId,
@@ -24,8 +24,12 @@ spec fn explains(
   checked_band: Band?,
   ranked: Risk?,
 ) -> Bool {
-  risk = ranked else return reasons.size == 1 and reasons[0] is :read_before_withdrawal
-  reasons.size > 0
+  if rota.exam.withdrawn.has(id) {
+    return reasons.size == 1 and reasons[0] is :read_before_withdrawal
+  }
+
+  ranked is some(risk)
+    and reasons.size > 0
     and not reasons.has(:read_before_withdrawal)
     and reasons.has(:appeal) == rota.appealed.has(id)
     and records_band(reasons, checked_band)
