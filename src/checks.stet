@@ -55,14 +55,13 @@ pub spec fn band_number(exam: Exam, id: Str) -> Int {
   (place_by_score(exam, id) * band_count(exam, essay.marker)).ceil_div(size)
 }
 
-// The essay was cut into this band, though it may have been withdrawn.
-pub spec fn Band.spans(self, exam: Exam, id: Str) -> Bool {
+// The essay was cut into this band.
+pub spec fn Band.has_even_if_withdrawn(self, exam: Exam, id: Str) -> Bool {
   is_marked_by(exam, id, @marker) and band_number(exam, id) == @number
 }
 
-// It's one of the band's remaining essays.
-pub spec fn Band.holds(self, exam: Exam, id: Str) -> Bool {
-  @spans(exam, id) and not exam.withdrawn.has(id)
+pub spec fn Band.has_remaining(self, exam: Exam, id: Str) -> Bool {
+  @has_even_if_withdrawn(exam, id) and not exam.withdrawn.has(id)
 }
 
 // It's one of the exam's bands, and its scores run from its lowest essay's to its highest's.
@@ -72,14 +71,18 @@ pub spec fn Band.is_of(self, exam: Exam) -> Bool {
   1 <= @number <= @out_of
     and @out_of == band_count(exam, @marker)
     and every id, essay in exam.essays {
-      if @spans(exam, id) { @lowest_score <= essay.score <= @highest_score }
+      if @has_even_if_withdrawn(exam, id) { @lowest_score <= essay.score <= @highest_score }
     }
-    and any id, essay in exam.essays { @spans(exam, id) and essay.score == @lowest_score }
-    and any id, essay in exam.essays { @spans(exam, id) and essay.score == @highest_score }
+    and any id, essay in exam.essays {
+      @has_even_if_withdrawn(exam, id) and essay.score == @lowest_score
+    }
+    and any id, essay in exam.essays {
+      @has_even_if_withdrawn(exam, id) and essay.score == @highest_score
+    }
 }
 
 pub spec fn Band.has_members(self, exam: Exam, ids: [EssayId]) -> Bool {
-  @is_of(exam) and ids.size > 0 and every id: EssayId { ids.has(id) == @holds(exam, id) }
+  @is_of(exam) and ids.size > 0 and every id: EssayId { ids.has(id) == @has_remaining(exam, id) }
 }
 
 // One marker's work. `band_of` has each essay's position in `bands`, and `members` has each band's
@@ -407,7 +410,7 @@ pub fn Checks.bands(self) -> List<(Band, List<EssayId>)> {
   claim every id, _ in @exam.essays {
     @exam.checks_per_marker == 0
       or @exam.withdrawn.has(id)
-      or any entry in result { entry.0.holds(@exam, id) }
+      or any entry in result { entry.0.has_remaining(@exam, id) }
   }
 
   var all = List<(Band, List<EssayId>)>()
@@ -416,7 +419,7 @@ pub fn Checks.bands(self) -> List<(Band, List<EssayId>)> {
       @exam.checks_per_marker == 0
         or @exam.withdrawn.has(id)
         or _rest.has(essay.marker)
-        or any entry in all { entry.0.holds(@exam, id) }
+        or any entry in all { entry.0.has_remaining(@exam, id) }
     }
 
     all.append(spread.bands_with_members(@exam, marker))
@@ -429,10 +432,10 @@ fn Spread.bands_with_members(self, exam: Exam, marker: Name) -> List<(Band, List
   proved require @is_of(exam, marker)
   claim every entry in result { entry.0.has_members(exam, entry.1) }
   claim every id, _ in exam.essays {
-    not can_check(exam, id, marker) or any entry in result { entry.0.holds(exam, id) }
+    not can_check(exam, id, marker) or any entry in result { entry.0.has_remaining(exam, id) }
   }
 
   bands = List.filled_by(@bands.size, index => (@bands[index], @members[index]))
-  prove every id, index in @band_of { bands[index].0.holds(exam, id) }
+  prove every id, index in @band_of { bands[index].0.has_remaining(exam, id) }
   bands.filter(((_, ids)) => not ids.is_empty())
 }

@@ -69,7 +69,7 @@ pub spec fn records_risk(reasons: [Reason], risk: Risk, reading_count: Int) -> B
 // Any band that the reasons give is one of the exam's, and has this essay in it.
 pub spec fn records_own_band(exam: Exam, id: Str, reasons: [Reason]) -> Bool {
   every reason in reasons {
-    if reason is :marker_check(band) { band.is_of(exam) and band.holds(exam, id) }
+    if reason is :marker_check(band) { band.is_of(exam) and band.has_remaining(exam, id) }
   }
 }
 
@@ -90,14 +90,17 @@ pub spec fn WaitingAppeal.has_true_obstacle(self, exam: Exam) -> Bool {
 }
 
 pub spec fn MissedCheck.has_true_obstacle(self, exam: Exam) -> Bool {
-  (@obstacle == :no_time)
-    == any id, _ in exam.essays { @band.holds(exam, id) and has_impartial_reader(exam, id) }
+  (@obstacle == :no_time) == any id, _ in exam.essays {
+    @band.has_remaining(exam, id) and has_impartial_reader(exam, id)
+  }
 }
 
 // One of the readings is given as the check of this essay's band.
 pub spec fn has_check_for(exam: Exam, readings: Map<EssayId, Reading>, id: Str) -> Bool {
   any _, reading in readings {
-    any reason in reading.reasons { reason is :marker_check(band) and band.holds(exam, id) }
+    any reason in reading.reasons {
+      reason is :marker_check(band) and band.has_remaining(exam, id)
+    }
   }
 }
 
@@ -220,7 +223,7 @@ pub fn make_plan(exam: Exam) -> Plan fails exams.Problem {
     every id, _ in exam.essays {
       exam.withdrawn.has(id)
         or has_check_for(exam, result.readings, id)
-        or any missed in result.missed_checks { missed.band.holds(exam, id) }
+        or any missed in result.missed_checks { missed.band.has_remaining(exam, id) }
     }
   }
 
@@ -229,9 +232,9 @@ pub fn make_plan(exam: Exam) -> Plan fails exams.Problem {
   claim if succeeds {
     every missed in result.missed_checks {
       missed.band.is_of(exam)
-        and any id, _ in exam.essays { missed.band.holds(exam, id) }
+        and any id, _ in exam.essays { missed.band.has_remaining(exam, id) }
         and missed.has_true_obstacle(exam)
-        and every id, _ in result.readings { not missed.band.holds(exam, id) }
+        and every id, _ in result.readings { not missed.band.has_remaining(exam, id) }
     }
   }
 
@@ -374,7 +377,7 @@ fn place_by_risk(
 fn review_checks(rota: Rota, marker_checks: Checks) -> (Map<EssayId, Band>, List<MissedCheck>) {
   proved require identical(marker_checks.exam, rota.exam)
   claim every id, band in result.0 {
-    band.is_of(rota.exam) and band.holds(rota.exam, id) and rota.reader_of.has(id)
+    band.is_of(rota.exam) and band.has_remaining(rota.exam, id) and rota.reader_of.has(id)
   }
 
   claim every missed in result.1 { is_missed(rota, missed) }
@@ -388,13 +391,13 @@ fn review_checks(rota: Rota, marker_checks: Checks) -> (Map<EssayId, Band>, List
   bands = marker_checks.bands()
   for at, (band, ids) in bands {
     invariant every id, checked in made {
-      checked.is_of(rota.exam) and checked.holds(rota.exam, id) and rota.reader_of.has(id)
+      checked.is_of(rota.exam) and checked.has_remaining(rota.exam, id) and rota.reader_of.has(id)
     }
 
     invariant every check in missed { is_missed(rota, check) }
     invariant every entry in bands[..at] {
       every id, _ in rota.exam.essays {
-        if entry.0.holds(rota.exam, id) { is_accounted_for(rota.exam, id, made, missed) }
+        if entry.0.has_remaining(rota.exam, id) { is_accounted_for(rota.exam, id, made, missed) }
       }
     }
 

@@ -121,9 +121,9 @@ proof fn appeals_came_first(after_appeals: Rota, rota: Rota, readings: Map<Essay
 
 spec fn is_missed(rota: Rota, missed: MissedCheck) -> Bool {
   missed.band.is_of(rota.exam)
-    and any id, _ in rota.exam.essays { missed.band.holds(rota.exam, id) }
+    and any id, _ in rota.exam.essays { missed.band.has_remaining(rota.exam, id) }
     and missed.has_true_obstacle(rota.exam)
-    and every id, _ in rota.reader_of { not missed.band.holds(rota.exam, id) }
+    and every id, _ in rota.reader_of { not missed.band.has_remaining(rota.exam, id) }
 }
 
 spec fn is_accounted_for(
@@ -132,5 +132,6 @@ spec fn is_accounted_for(
   made: Map<EssayId, Band>,
   missed: [MissedCheck],
 ) -> Bool {
-  any _, band in made { band.holds(exam, id) } or any check in missed { check.band.holds(exam, id) }
+  any _, band in made { band.has_remaining(exam, id) }
+    or any check in missed { check.band.has_remaining(exam, id) }
 }
