@@ -85,9 +85,17 @@ pub spec fn Band.has_members(self, exam: Exam, ids: [EssayId]) -> Bool {
   @is_of(exam) and ids.size > 0 and every id: EssayId { ids.has(id) == @has_remaining(exam, id) }
 }
 
-// One marker's work. `band_of` has each essay's position in `bands`, and `members` has each band's
-// essays. Both are in order of risk, and leave out the withdrawn essays.
-type Spread { bands: List<Band>, band_of: Map<EssayId, Int>, members: List<List<EssayId>> }
+// One marker's work, without the withdrawn essays.
+type Spread {
+  bands: List<Band>,
+
+  // Every essay, in order of risk, with its band's position in `bands`.
+  band_of: Map<EssayId, Int>,
+
+  // An index of `band_of` by band, which is where a band's essays are always read from. Without it,
+  // listing one band would mean going through all of the marker's essays.
+  by_band: List<List<EssayId>>,
+}
 
 spec fn Spread.is_of(self, exam: Exam, marker: Str) -> Bool {
   every index, band in @bands {
@@ -97,8 +105,8 @@ spec fn Spread.is_of(self, exam: Exam, marker: Str) -> Bool {
     and every id, index in @band_of {
       0 <= index < @bands.size and band_number(exam, id) == index + 1
     }
-    and @members.size == @bands.size
-    and every index, ids in @members {
+    and @by_band.size == @bands.size
+    and every index, ids in @by_band {
       every id: EssayId { ids.has(id) == (@band_of.get(id) == index) }
     }
 }
@@ -200,28 +208,28 @@ fn Spread.new(exam: Exam, marker: Name, by_risk: [EssayId], withdrawn: Set<Essay
 
   // Now that the bands are cut, the withdrawn essays have no more part to play.
   band_of.retain((id, _) => not withdrawn.has(id))
-  Spread { bands, band_of, members: members_by_band(band_of, out_of) }
+  Spread { bands, band_of, by_band: index_by_band(band_of, out_of) }
 }
 
-fn members_by_band(band_of: Map<EssayId, Int>, out_of: Size) -> List<List<EssayId>> {
+fn index_by_band(band_of: Map<EssayId, Int>, out_of: Size) -> List<List<EssayId>> {
   proved require every _, index in band_of { 0 <= index < out_of }
   claim result.size == out_of
   claim every index, ids in result {
     every id: EssayId { ids.has(id) == (band_of.get(id) == index) }
   }
 
-  var members = List.filled(out_of, List<EssayId>())
+  var by_band = List.filled(out_of, List<EssayId>())
   for id, index in band_of {
-    invariant every at, ids in members {
+    invariant every at, ids in by_band {
       every other: EssayId {
         ids.has(other) == (band_of.get(other) == at and not _rest.has(other))
       }
     }
 
-    members[index].push(id)
+    by_band[index].push(id)
   }
 
-  members
+  by_band
 }
 
 // How many of `size` essays are in the first `count` of `out_of` bands.
@@ -335,10 +343,7 @@ pub fn Checks.depends_on(self, rota: Rota, id: EssayId) -> Bool {
   claim if result { @exam.checks_per_marker > 0 }
 
   spread = @by_marker.get(@exam.essays[id].marker) else return false
-  own_band = spread.band_of[id]
-  not spread.band_of.any((other, band) => {
-    band == own_band and other != id and rota.reader_of.has(other)
-  })
+  not spread.band_around(id).any(other => other != id and rota.reader_of.has(other))
 }
 
 // The essays of the band that `id` is in.
@@ -346,7 +351,7 @@ pub fn Checks.band_around(self, id: EssayId) -> List<EssayId> {
   proved require @exam.is_in_play(id)
 
   spread = @by_marker.get(@exam.essays[id].marker) else return []
-  spread.members[spread.band_of[id]]
+  spread.band_around(id)
 }
 
 // A check that could be given up if `id` were read, and leave its marker with as many bands
@@ -374,7 +379,7 @@ pub fn Checks.substitutes(self, rota: Rota, id: EssayId, is_repeat: Bool = false
   essay = @exam.essays.get(id) else return []
   spread = @by_marker.get(essay.marker) else return []
   own_band = spread.band_of.get(id) else return []
-  if is_repeat { return spread.members[own_band] }
+  if is_repeat { return spread.band_around(id) }
 
   var checked = spread.checked_bands(rota)
   checked.swap_remove(own_band)
@@ -386,6 +391,12 @@ pub fn Checks.substitutes(self, rota: Rota, id: EssayId, is_repeat: Bool = false
   }
 
   spread.essays_outside(checked)
+}
+
+fn Spread.band_around(self, id: EssayId) -> [EssayId] {
+  proved require @band_of.get(id) is some(index) and 0 <= index < @by_band.size
+
+  @by_band[@band_of[id]]
 }
 
 fn Spread.checked_bands(self, rota: Rota) -> Set<Int> {
@@ -435,7 +446,7 @@ fn Spread.bands_with_members(self, exam: Exam, marker: Name) -> List<(Band, List
     not can_check(exam, id, marker) or any entry in result { entry.0.has_remaining(exam, id) }
   }
 
-  bands = List.filled_by(@bands.size, index => (@bands[index], @members[index]))
+  bands = List.filled_by(@bands.size, index => (@bands[index], @by_band[index]))
   prove every id, index in @band_of { bands[index].0.has_remaining(exam, id) }
   bands.filter(((_, ids)) => not ids.is_empty())
 }
