@@ -49,7 +49,11 @@ pub spec fn is_full(exam: Exam, readings: Map<EssayId, Reading>, name: Str) -> B
 }
 
 // All of their time goes on appeals, or has gone on finished readings.
-pub spec fn is_full_of_appeals(exam: Exam, readings: Map<EssayId, Reading>, name: Str) -> Bool {
+pub spec fn is_full_of_appeals_or_finished(
+  exam: Exam,
+  readings: Map<EssayId, Reading>,
+  name: Str,
+) -> Bool {
   is_full(exam, readings, name) and every id, reading in readings {
     if reading.reader == name { exam.has_appeal(id) or exam.is_finished(id) }
   }
@@ -178,7 +182,9 @@ pub fn make_plan(exam: Exam) -> Plan fails exams.Problem {
   claim if succeeds {
     every id in exam.appeals {
       exam.withdrawn.has(id) or result.readings.has(id) or every name: Name {
-        if exam.is_impartial(name, id) { is_full_of_appeals(exam, result.readings, name) }
+        if exam.is_impartial(name, id) {
+          is_full_of_appeals_or_finished(exam, result.readings, name)
+        }
       }
     }
   }
@@ -300,9 +306,9 @@ pub fn make_plan(exam: Exam) -> Plan fails exams.Problem {
 fn place_appeals(edit rota: Rota, marker_checks: Checks, ranking: Map<EssayId, Risk>) {
   proved require identical(marker_checks.exam, rota.exam) and rota.exam.has_sound_handouts()
   proved require risks.ranks_all_of(ranking, rota.exam)
-  proved require rota.is_open() and rota.has_added_only_appeals()
+  proved require rota.is_open() and rota.has_only_appeals_or_staying()
   proved require every id: EssayId { rota.staying.has(id) == rota.exam.is_finished(id) }
-  claim identical(rota.exam, (old rota).exam) and rota.has_added_only_appeals()
+  claim identical(rota.exam, (old rota).exam) and rota.has_only_appeals_or_staying()
   claim every id in (old rota).staying { rota.staying.has(id) }
   claim puts_appeals_first(rota)
 
@@ -331,8 +337,8 @@ fn place_appeals(edit rota: Rota, marker_checks: Checks, ranking: Map<EssayId, R
 fn place_all(edit rota: Rota, ids: [EssayId]) {
   proved require every id in ids { not rota.exam.withdrawn.has(id) }
   claim rota.builds_on(old rota) and rota.keeps_readings_of(old rota)
-  claim if (old rota).has_added_only_appeals() and ids.all(id => rota.exam.has_appeal(id)) {
-    rota.has_added_only_appeals()
+  claim if (old rota).has_only_appeals_or_staying() and ids.all(id => rota.exam.has_appeal(id)) {
+    rota.has_only_appeals_or_staying()
   }
 
   claim every id in ids { rota.reader_of.has(id) or rota.has_ruled_out(id) }

@@ -135,7 +135,7 @@ pub spec fn Rota.has_ruled_out(self, id: Str) -> Bool {
   every reader in @flexible { not @exam.is_impartial(reader, id) }
 }
 
-pub spec fn Rota.has_added_only_appeals(self) -> Bool {
+pub spec fn Rota.has_only_appeals_or_staying(self) -> Bool {
   every id, _ in @reader_of { @exam.has_appeal(id) or @staying.has(id) }
 }
 
@@ -153,7 +153,7 @@ pub spec fn Rota.is_open(self) -> Bool {
 
 // It has every appeal that could be added to the readings that stay, and nothing else.
 pub spec fn Rota.has_placed_appeals(self) -> Bool {
-  @has_added_only_appeals()
+  @has_only_appeals_or_staying()
     and @is_sealed()
     and every id in @appealed { @reader_of.has(id) or @has_ruled_out(id) }
 }
@@ -161,7 +161,7 @@ pub spec fn Rota.has_placed_appeals(self) -> Bool {
 // It starts with the finished readings.
 pub fn Rota.new(exam: Exam) -> Rota {
   proved require exam.has_sound_handouts()
-  claim identical(result.exam, exam) and result.is_open() and result.has_added_only_appeals()
+  claim identical(result.exam, exam) and result.is_open() and result.has_only_appeals_or_staying()
   claim every id: EssayId { result.staying.has(id) == exam.is_finished(id) }
 
   var openings = Map<Name, Int>()
@@ -222,8 +222,8 @@ pub fn Rota.place(edit self, id: EssayId) -> Bool {
   claim @builds_on(old self) and @keeps_readings_of(old self)
   claim if result { @reader_of.has(id) } else { @has_ruled_out(id) }
   claim if (old self).is_sealed() { @is_sealed() }
-  claim if (old self).has_added_only_appeals() and @exam.has_appeal(id) {
-    @has_added_only_appeals()
+  claim if (old self).has_only_appeals_or_staying() and @exam.has_appeal(id) {
+    @has_only_appeals_or_staying()
   }
 
   @reader_of.has(id) or @place_one_of([id], (_, _, _) => [])
@@ -256,8 +256,8 @@ pub fn Rota.place_one_of(
       and every id in choices { @reader_of.has(id) or @has_ruled_out(id) }
   }
 
-  claim if (old self).has_added_only_appeals() and choices.all(id => @exam.has_appeal(id)) {
-    @has_added_only_appeals()
+  claim if (old self).has_only_appeals_or_staying() and choices.all(id => @exam.has_appeal(id)) {
+    @has_only_appeals_or_staying()
   }
 
   var search = Search { unasked: @flexible, offered: Set() }
@@ -378,7 +378,7 @@ pub fn Rota.keep(
 pub fn Rota.start_again(edit self) {
   proved require @is_open()
   claim identical(@exam, old @exam) and identical(@staying, old @staying)
-  claim @is_open() and @has_added_only_appeals()
+  claim @is_open() and @has_only_appeals_or_staying()
 
   ids = @reader_of.keys()
   for at, id in ids {
@@ -439,7 +439,7 @@ spec fn Rota.respects(self, earlier: Rota, search: Search, giver: Name?) -> Bool
   @builds_on(earlier)
     and @reader_of.size == earlier.reader_of.size
     and identical(@flexible, earlier.flexible)
-    and (@has_added_only_appeals() or not earlier.has_added_only_appeals())
+    and (@has_only_appeals_or_staying() or not earlier.has_only_appeals_or_staying())
     and every id, reader in earlier.reader_of {
       search.unasked.has(reader) or giver == reader or @reader_of.get(id) == reader
     }
@@ -595,7 +595,7 @@ fn Rota.free_time_of(
     prove @reader_of.has(opening.essay) and (old @reader_of).has(held)
     prove @makes_up_for_losses(old self, substitutes)
     prove @openings.has(reader)
-    prove if (old self).has_added_only_appeals() { @has_added_only_appeals() }
+    prove if (old self).has_only_appeals_or_staying() { @has_only_appeals_or_staying() }
     prove every id in (old search).offered { (old @reader_of).has(id) or not @reader_of.has(id) }
     prove @respects(old self, old search, reader)
     return true

@@ -105,7 +105,7 @@ proof fn appeals_came_first(after_appeals: Rota, rota: Rota, readings: Map<Essay
 
   claim every id in rota.appealed {
     readings.has(id) or every name: Name {
-      if exam.is_impartial(name, id) { is_full_of_appeals(exam, readings, name) }
+      if exam.is_impartial(name, id) { is_full_of_appeals_or_finished(exam, readings, name) }
     }
   }
 
