@@ -37,6 +37,10 @@ pub data Exam {
 
 pub Exam is Json
 
+pub fn Exam.has_unfinished_reading(self) -> Bool {
+  @handed_out.any((_, handout) => not handout.is_finished())
+}
+
 pub type Problem =
   | no_boundaries
   | boundary_too_high(grade: Name)

@@ -108,9 +108,12 @@ pub spec fn has_check_for(exam: Exam, readings: Map<EssayId, Reading>, id: Str) 
   }
 }
 
-// Around the readings that stay, it places the appeals, earliest first, then the checks on each
-// marker, and then the essays whose grades are likeliest to change. One that doesn't fit is passed
-// over, since a later one may suit other readers.
+// Makes a plan in these steps, and then gives each reading its reasons.
+// 1. Start from the finished readings, and decide which of the unfinished ones stay.
+// 2. Place the appeals around those, earliest first.
+// 3. Place the checks on each marker.
+// 4. Spend the time that's left on the essays whose grades are likeliest to change.
+// 5. Trade safer essays for riskier ones, wherever the appeals and the checks allow it.
 pub fn make_plan(exam: Exam) -> Plan fails exams.Problem {
   // A sound exam is never refused, and a faulty one always is, for a fault that it really has.
   claim succeeds == exam.is_sound()
@@ -270,11 +273,15 @@ pub fn make_plan(exam: Exam) -> Plan fails exams.Problem {
   marker_checks = Checks(exam, ranking)
 
   var rota = Rota(exam)
-  place_appeals(edit rota, marker_checks, ranking)
+  proof rotas.finished_readings_cost_no_appeal(rota)
+  if exam.has_unfinished_reading() { handouts.keep_unfinished(edit rota, marker_checks, ranking) }
+  rota.place_appeals()
   spec after_appeals = rota
+  prove after_appeals.puts_appeals_first()
   readers = copy rota.flexible  // Everybody else is taken up for good.
   marker_checks.place(edit rota)
-  place_by_risk(edit rota, marker_checks, ranking, readers)
+  place_by_risk(edit rota, ranking)
+  trades.trade_up(edit rota, marker_checks, ranking, readers)
 
   (band_checked_by, missed_checks) = review_checks(rota, marker_checks)
   readings = explain_readings(rota, band_checked_by, ranking)
@@ -302,80 +309,18 @@ pub fn make_plan(exam: Exam) -> Plan fails exams.Problem {
   }
 }
 
-// Settles which unfinished readings stay, and places the appeals around them.
-fn place_appeals(edit rota: Rota, marker_checks: Checks, ranking: Map<EssayId, Risk>) {
-  proved require identical(marker_checks.exam, rota.exam) and rota.exam.has_sound_handouts()
+// Offers every essay the time that's left, riskiest first.
+fn place_by_risk(edit rota: Rota, ranking: Map<EssayId, Risk>) {
   proved require risks.ranks_all_of(ranking, rota.exam)
-  proved require rota.is_open() and rota.has_only_appeals_or_staying()
-  proved require every id: EssayId { rota.staying.has(id) == rota.exam.is_finished(id) }
-  claim identical(rota.exam, (old rota).exam) and rota.has_only_appeals_or_staying()
-  claim every id in (old rota).staying { rota.staying.has(id) }
-  claim puts_appeals_first(rota)
-
-  exam = marker_checks.exam
-  appeals = rota.appealed.keys()
-  place_all(edit rota, appeals)
-  spec first = rota
-  if exam.handed_out.all((_, handout) => handout.is_finished()) {
-    proof no_appeal_is_lost(first, rota)
-    return
-  }
-
-  marker_checks.place(edit rota)
-  handouts.keep_unfinished(edit rota, marker_checks, ranking)
-
-  // That was a trial, whose readers and checks were chosen before it was known what would stay.
-  // What stays leaves room for the same appeals and as many checks, so they're found again.
-  spec trial = rota
-  rota.start_again()
-  place_all(edit rota, appeals)
-  proof rotas.keeps_appeal_count(first, trial)
-  proof rotas.reads_most_appeals(rota, trial.reader_of)
-  proof no_appeal_is_lost(first, rota)
-}
-
-fn place_all(edit rota: Rota, ids: [EssayId]) {
-  proved require every id in ids { not rota.exam.withdrawn.has(id) }
-  claim rota.builds_on(old rota) and rota.keeps_readings_of(old rota)
-  claim if (old rota).has_only_appeals_or_staying() and ids.all(id => rota.exam.has_appeal(id)) {
-    rota.has_only_appeals_or_staying()
-  }
-
-  claim every id in ids { rota.reader_of.has(id) or rota.has_ruled_out(id) }
-  claim if (old rota).is_sealed() { rota.is_sealed() }
-
-  for at, id in ids {
-    invariant rota.builds_on(old rota) and rota.keeps_readings_of(old rota)
-    invariant if (old rota).is_sealed() { rota.is_sealed() }
-    invariant every other in ids[..at] { rota.reader_of.has(other) or rota.has_ruled_out(other) }
-
-    _ = rota.place(id)
-  }
-}
-
-// Spends the time that the appeals and the checks have left `readers`.
-fn place_by_risk(
-  edit rota: Rota,
-  marker_checks: Checks,
-  ranking: Map<EssayId, Risk>,
-  readers: Set<Name>,
-) {
-  proved require identical(marker_checks.exam, rota.exam) and risks.ranks_all_of(ranking, rota.exam)
-  proved require rota.may_trade_among(readers)
 
   // No time goes to a risk until every check that fits has had its own.
   proved require every _, essay in rota.exam.essays {
     rota.exam.checks_per_marker == 0 or checks.is_settled(rota, essay.marker)
   }
 
-  claim rota.changes_only(readers, old rota)
-  claim every id, _ in ranking { rota.reader_of.has(id) or rota.has_ruled_out(id) }
+  claim rota.builds_on(old rota)
 
-  place_all(edit rota, ranking.keys())
-  trades.trade_up(edit rota, marker_checks, ranking, readers)
-
-  // A trade shouldn't leave time over. Offering every essay again is what proves that none is.
-  place_all(edit rota, ranking.keys())
+  rota.place_all(ranking.keys())
 }
 
 // Returns the one essay that stands as each band's check, and the bands that have none. Of a band's

@@ -158,6 +158,34 @@ pub spec fn Rota.has_placed_appeals(self) -> Bool {
     and every id in @appealed { @reader_of.has(id) or @has_ruled_out(id) }
 }
 
+// No allowed plan reads more appeals. Whoever could read one that waits isn't flexible, and has
+// only appeals and finished readings.
+pub spec fn Rota.puts_appeals_first(self) -> Bool {
+  every rival: Map<EssayId, Name> {
+    if is_allowed(@exam, rival) {
+      appeals_read(@exam, id => rival.has(id)) <= appeals_read(@exam, id => @reader_of.has(id))
+    }
+  }
+    and every id in @appealed {
+      @reader_of.has(id)
+        or @has_ruled_out(id) and every other, reader in @reader_of {
+          if @exam.is_impartial(reader, id) { @exam.has_appeal(other) or @exam.is_finished(other) }
+        }
+    }
+}
+
+// The readings that stay cost no appeal: any rota that places the appeals around them puts those
+// first.
+pub spec fn Rota.leaves_room_for_appeals(self) -> Bool {
+  every later: Rota {
+    if later.places_appeals_around(self) { later.puts_appeals_first() }
+  }
+}
+
+pub spec fn Rota.places_appeals_around(self, earlier: Rota) -> Bool {
+  identical(@exam, earlier.exam) and identical(@staying, earlier.staying) and @has_placed_appeals()
+}
+
 // It starts with the finished readings.
 pub fn Rota.new(exam: Exam) -> Rota {
   proved require exam.has_sound_handouts()
@@ -227,6 +255,35 @@ pub fn Rota.place(edit self, id: EssayId) -> Bool {
   }
 
   @reader_of.has(id) or @place_one_of([id], (_, _, _) => [])
+}
+
+// Places each essay in turn. One that doesn't fit is passed over, since a later one may suit other
+// readers.
+pub fn Rota.place_all(edit self, ids: [EssayId]) {
+  proved require every id in ids { not @exam.withdrawn.has(id) }
+  claim @builds_on(old self) and @keeps_readings_of(old self)
+  claim if (old self).has_only_appeals_or_staying() and ids.all(id => @exam.has_appeal(id)) {
+    @has_only_appeals_or_staying()
+  }
+
+  claim every id in ids { @reader_of.has(id) or @has_ruled_out(id) }
+  claim if (old self).is_sealed() { @is_sealed() }
+
+  for at, id in ids {
+    invariant @builds_on(old self) and @keeps_readings_of(old self)
+    invariant if (old self).is_sealed() { @is_sealed() }
+    invariant every other in ids[..at] { @reader_of.has(other) or @has_ruled_out(other) }
+
+    _ = @place(id)
+  }
+}
+
+// Places as many appeals as fit around the readings that stay, earliest first.
+pub fn Rota.place_appeals(edit self) {
+  proved require @is_open() and @has_only_appeals_or_staying()
+  claim @builds_on(old self) and @has_placed_appeals()
+
+  @place_all(@appealed.keys())
 }
 
 // Adds a reading of the first of `choices` that's unread and can be made to fit, and returns

@@ -20,14 +20,18 @@ pub fn trade_up(
   proved require identical(marker_checks.exam, rota.exam) and ranks_all_of(ranking, rota.exam)
   proved require rota.may_trade_among(readers)
   claim rota.changes_only(readers, old rota)
+  claim every id, _ in ranking { rota.reader_of.has(id) or rota.has_ruled_out(id) }
 
   // One trade may open the way to another.
   loop {
     decreases unread_weight(rota, ranking)
     invariant rota.changes_only(readers, old rota)
 
-    if not try_each_reading(edit rota, marker_checks, ranking, readers) { return }
+    if not try_each_reading(edit rota, marker_checks, ranking, readers) { break }
   }
+
+  // A trade shouldn't leave time over. Offering every essay again is what proves that none is.
+  rota.place_all(ranking.keys())
 }
 
 // Offers each reading, safest first, to the riskier essays. Returns whether any was traded.

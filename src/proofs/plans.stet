@@ -47,60 +47,11 @@ proof fn minutes_fit(rota: Rota, readings: Map<EssayId, Reading>) {
   }
 }
 
-// No allowed plan reads more appeals. Whoever could read one that waits isn't flexible, and has
-// only appeals and finished readings.
-spec fn puts_appeals_first(rota: Rota) -> Bool {
-  exam = rota.exam
-  every rival: Map<EssayId, Name> {
-    if rotas.is_allowed(exam, rival) {
-      rotas.appeals_read(exam, id => rival.has(id))
-        <= rotas.appeals_read(exam, id => rota.reader_of.has(id))
-    }
-  }
-    and every id in rota.appealed {
-      rota.reader_of.has(id)
-        or rota.has_ruled_out(id) and every other, reader in rota.reader_of {
-          if exam.is_impartial(reader, id) { exam.has_appeal(other) or exam.is_finished(other) }
-        }
-    }
-}
-
-// `first` took no notice of the unfinished readings, so a rota with as many appeals has lost none
-// to them.
-proof fn no_appeal_is_lost(first: Rota, rota: Rota) {
-  spec exam = first.exam
-
-  require identical(rota.exam, exam) and first.has_placed_appeals() and rota.has_placed_appeals()
-  require every id: EssayId { first.staying.has(id) == exam.is_finished(id) }
-  require every id in first.staying { rota.staying.has(id) }
-  require rotas.appeals_read(exam, id => first.reader_of.has(id))
-    <= rotas.appeals_read(exam, id => rota.reader_of.has(id))
-
-  claim puts_appeals_first(rota)
-
-  prove every rival: Map<EssayId, Name> {
-    if rotas.is_allowed(exam, rival) {
-      rotas.appeals_read(exam, id => rival.has(id))
-        <= rotas.appeals_read(exam, id => first.reader_of.has(id))
-    }
-  } by {
-    rotas.reads_most_appeals(first, rival)
-  }
-
-  rotas.is_rival(rota, first)
-  rotas.reads_most_appeals(first, rota.reader_of)
-  prove every id, _ in exam.essays { not first.is_wasted_by(rota.reader_of, id) }
-  prove every id in rota.appealed { rota.reader_of.has(id) or first.has_ruled_out(id) }
-  prove every id, reader in rota.reader_of {
-    first.flexible.has(reader) or exam.has_appeal(id) or exam.is_finished(id)
-  }
-}
-
 // Once the appeals were placed, those who could read one that waits were given nothing else.
 proof fn appeals_came_first(after_appeals: Rota, rota: Rota, readings: Map<EssayId, Reading>) {
   spec exam = rota.exam
 
-  require puts_appeals_first(after_appeals), rota.builds_on(after_appeals)
+  require after_appeals.puts_appeals_first(), rota.builds_on(after_appeals)
   require has_same_readers(rota, readings)
 
   claim every id in rota.appealed {

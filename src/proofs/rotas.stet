@@ -32,12 +32,12 @@ pub spec fn Rota.has_rival(self, rival: Map<EssayId, Name>) -> Bool {
     and every id in @staying { rival.get(id) == @reader_of.get(id) }
 }
 
-pub proof fn is_rival(rival: Rota, rota: Rota) {
+proof fn is_rival(rival: Rota, rota: Rota) {
   require identical(rival.exam, rota.exam), every id in rota.staying { rival.staying.has(id) }
   claim rota.has_rival(rival.reader_of)
 }
 
-pub proof fn keeps_appeal_count(earlier: Rota, rota: Rota) {
+proof fn keeps_appeal_count(earlier: Rota, rota: Rota) {
   require rota.keeps_appeals_of(earlier)
   claim appeals_read(rota.exam, id => earlier.reader_of.has(id))
     <= appeals_read(rota.exam, id => rota.reader_of.has(id))
@@ -59,7 +59,7 @@ pub spec fn is_held_outside(readers: Set<Name>, reader_of: Map<EssayId, Name>, i
 
 // Hall's argument. Those who aren't flexible are full, of essays that nobody else could take, and
 // every other appeal is read. So a rival reads no more appeals, and fewer if it wastes anything.
-pub proof fn reads_most_appeals(rota: Rota, rival: Map<EssayId, Name>) {
+proof fn reads_most_appeals(rota: Rota, rival: Map<EssayId, Name>) {
   spec exam = rota.exam
   spec ours = appeals_read(exam, id => rota.reader_of.has(id))
   spec theirs = appeals_read(exam, id => rival.has(id))
@@ -93,6 +93,64 @@ pub proof fn reads_most_appeals(rota: Rota, rival: Map<EssayId, Name>) {
     id => is_held_outside(rota.flexible, rival, id),
   )
   count_range(ids, id => rota.is_wasted_by(rival, id))
+}
+
+// `first` took no notice of the unfinished readings, so a rota with as many appeals has lost none
+// to them.
+proof fn no_appeal_is_lost(first: Rota, rota: Rota) {
+  spec exam = first.exam
+
+  require identical(rota.exam, exam) and first.has_placed_appeals() and rota.has_placed_appeals()
+  require every id: EssayId { first.staying.has(id) == exam.is_finished(id) }
+  require every id in first.staying { rota.staying.has(id) }
+  require appeals_read(exam, id => first.reader_of.has(id))
+    <= appeals_read(exam, id => rota.reader_of.has(id))
+
+  claim rota.puts_appeals_first()
+
+  prove every rival: Map<EssayId, Name> {
+    if is_allowed(exam, rival) {
+      appeals_read(exam, id => rival.has(id)) <= appeals_read(exam, id => first.reader_of.has(id))
+    }
+  } by {
+    reads_most_appeals(first, rival)
+  }
+
+  is_rival(rota, first)
+  reads_most_appeals(first, rota.reader_of)
+  prove every id, _ in exam.essays { not first.is_wasted_by(rota.reader_of, id) }
+  prove every id in rota.appealed { rota.reader_of.has(id) or first.has_ruled_out(id) }
+  prove every id, reader in rota.reader_of {
+    first.flexible.has(reader) or exam.has_appeal(id) or exam.is_finished(id)
+  }
+}
+
+pub proof fn finished_readings_cost_no_appeal(rota: Rota) {
+  require every id: EssayId { rota.staying.has(id) == rota.exam.is_finished(id) }
+  claim rota.leaves_room_for_appeals()
+
+  prove every later: Rota {
+    if later.places_appeals_around(rota) { later.puts_appeals_first() }
+  } by {
+    no_appeal_is_lost(later, later)
+  }
+}
+
+// The trial has all of the appeals that `first` placed, so what stays in it leaves room for as
+// many.
+pub proof fn trial_costs_no_appeal(first: Rota, trial: Rota) {
+  require first.has_placed_appeals() and trial.keeps_appeals_of(first)
+  require every id: EssayId { first.staying.has(id) == first.exam.is_finished(id) }
+  require every id in first.staying { trial.staying.has(id) }
+  claim trial.leaves_room_for_appeals()
+
+  keeps_appeal_count(first, trial)
+  prove every later: Rota {
+    if later.places_appeals_around(trial) { later.puts_appeals_first() }
+  } by {
+    reads_most_appeals(later, trial.reader_of)
+    no_appeal_is_lost(first, later)
+  }
 }
 
 proof fn counts_add_up(
