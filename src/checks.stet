@@ -8,7 +8,7 @@ part proofs/checks
 import json { Json }
 import ./exams { EssayId, Exam, Name, Score }
 import ./risks { Risk }
-import ./rotas { Rota }
+import ./rotas { Request, Rota }
 
 // Band `number` of a marker's `out_of`, counting from 1 at their lowest scores.
 pub data Band { marker: Name, number: Int, out_of: Int, lowest_score: Score, highest_score: Score }
@@ -319,7 +319,7 @@ fn Checks.take_turn(self, marker: Name, round: Int, edit rota: Rota) -> Bool {
     if can_check(@exam, id, marker) { choices.has(id) == not is_covered(before, id) }
   }
 
-  is_placed = rota.place_one_of(choices, (now, id, is_repeat) => @substitutes(now, id, is_repeat))
+  is_placed = rota.place_one_of(choices, (now, id, request) => @substitutes(now, id, request))
   prove every id, _ in before.reader_of {
     rota.reader_of.has(id) or any other, _ in rota.reader_of {
       not before.reader_of.has(other) and may_replace(before, other, id)
@@ -369,7 +369,7 @@ pub fn Checks.spared_by(self, rota: Rota, id: EssayId) -> EssayId? {
 // The essays that could be read instead of `id`, and leave its marker with as many bands checked.
 // They're in order of risk. A repeat leaves out the unchecked bands, which are the same for all of
 // a marker's essays, so that a search goes through them only once.
-pub fn Checks.substitutes(self, rota: Rota, id: EssayId, is_repeat: Bool = false) -> List<EssayId> {
+pub fn Checks.substitutes(self, rota: Rota, id: EssayId, request: Request) -> List<EssayId> {
   claim every other in result { @exam.is_in_play(other) }
   claim if identical(@exam, rota.exam) {
     every other in result { may_replace(rota, other, id) }
@@ -379,7 +379,7 @@ pub fn Checks.substitutes(self, rota: Rota, id: EssayId, is_repeat: Bool = false
   essay = @exam.essays.get(id) else return []
   spread = @by_marker.get(essay.marker) else return []
   own_band = spread.band_of.get(id) else return []
-  if is_repeat { return spread.band_around(id) }
+  if request is :repeat_for_marker { return spread.band_around(id) }
 
   var checked = spread.checked_bands(rota)
   checked.swap_remove(own_band)

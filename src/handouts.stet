@@ -54,8 +54,8 @@ fn keep_each_that_fits(edit trial: Rota, marker_checks: Checks, ranking: Map<Ess
 
     // This reading will cover its band, so no other check may move there.
     covered = marker_checks.band_around(id)
-    stays = trial.keep(id, spared, covered, (now, held, is_repeat) => {
-      marker_checks.substitutes(now, held, is_repeat)
+    stays = trial.keep(id, spared, covered, (now, held, request) => {
+      marker_checks.substitutes(now, held, request)
     })
 
     if not stays and spared is none { full.add(handout.reader) }

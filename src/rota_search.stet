@@ -1,8 +1,24 @@
 // Searches a rota for room for another reading, by passing essays from reader to reader.
 part of rotas
 
+// Lists the essays that would serve as well as one that's being read, in a rota as it stands.
+pub type Substitutes = pure fn(Rota, EssayId, Request) -> List<EssayId>
+
+// Whether this search has asked for substitutes for any of the same marker's essays before. The
+// answer to a repeat may leave out the essays that were given then.
+pub type Request = first_for_marker | repeat_for_marker
+
+fn no_substitutes(_rota: Rota, _id: EssayId, _request: Request) -> List<EssayId> { [] }
+
 // What one search has been through, so that it doesn't go round in circles.
-type Search { unasked: Set<Name>, offered: Set<EssayId>, markers: Set<Name> = Set() }
+type Search {
+  unasked: Set<Name>,     // The readers who have yet to be asked to make room.
+  offered: Set<EssayId>,  // The unread essays that have been tried, or that mustn't be.
+
+  // The markers whose essays it has requested substitutes for. It tells a first request from a
+  // repeat, so that one marker's many essays aren't listed over and over.
+  requested_markers: Set<Name> = Set(),
+}
 
 // Returns those of `ids` that are unread and new to this search.
 fn Search.offer(edit self, ids: [EssayId], reader_of: Map<EssayId, Name>) -> List<EssayId> {
@@ -20,6 +36,7 @@ fn Search.offer(edit self, ids: [EssayId], reader_of: Map<EssayId, Name>) -> Lis
   fresh
 }
 
+// A reader who has room for an essay, and may reread it.
 data Opening { essay: EssayId, reader: Name }
 
 // Returns one of `choices`, and a reader who may reread it and has time to. If all who may are
@@ -29,7 +46,7 @@ fn Rota.make_room(
   edit self,
   choices: [EssayId],
   edit search: Search,
-  substitutes: pure fn(Rota, EssayId, Bool) -> List<EssayId>,
+  substitutes: Substitutes,
 ) -> Opening? {
   proved require every reader in search.unasked { @flexible.has(reader) }
   proved require offers_none_withdrawn(@exam, substitutes)
@@ -95,7 +112,7 @@ fn Rota.free_time_of(
   edit self,
   reader: Name,
   edit search: Search,
-  substitutes: pure fn(Rota, EssayId, Bool) -> List<EssayId>,
+  substitutes: Substitutes,
 ) -> Bool {
   proved require every other in search.unasked { @flexible.has(other) }
   proved require @flexible.has(reader) and not search.unasked.has(reader)
@@ -126,8 +143,9 @@ fn Rota.free_time_of(
     prove @reader_of.get(held) == reader and @exam.essays.has(held)
     var choices: List<EssayId> = [held]
     if not @appealed.has(held) {
-      is_repeat = not search.markers.add(@exam.essays[held].marker)
-      choices += search.offer(substitutes(self, held, is_repeat), @reader_of)
+      is_first = search.requested_markers.add(@exam.essays[held].marker)
+      request: Request = if is_first { :first_for_marker } else { :repeat_for_marker }
+      choices += search.offer(substitutes(self, held, request), @reader_of)
     }
 
     prove every id in choices {

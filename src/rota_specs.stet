@@ -132,17 +132,14 @@ pub spec fn Rota.has_substitute(
   self,
   id: EssayId,
   other: EssayId,
-  substitutes: fn(Rota, EssayId, Bool) -> List<EssayId>,
+  substitutes: Substitutes,
 ) -> Bool {
-  substitutes(self, id, false).has(other) or substitutes(self, id, true).has(other)
+  substitutes(self, id, :first_for_marker).has(other)
+    or substitutes(self, id, :repeat_for_marker).has(other)
 }
 
 // An essay has lost its reading only if one of its substitutes has gained one.
-pub spec fn Rota.makes_up_for_losses(
-  self,
-  earlier: Rota,
-  substitutes: fn(Rota, EssayId, Bool) -> List<EssayId>,
-) -> Bool {
+pub spec fn Rota.makes_up_for_losses(self, earlier: Rota, substitutes: Substitutes) -> Bool {
   every id, _ in earlier.reader_of {
     @reader_of.has(id) or any other, _ in @reader_of {
       not earlier.reader_of.has(other) and earlier.has_substitute(id, other, substitutes)
@@ -150,10 +147,7 @@ pub spec fn Rota.makes_up_for_losses(
   }
 }
 
-pub spec fn offers_none_withdrawn(
-  exam: Exam,
-  substitutes: fn(Rota, EssayId, Bool) -> List<EssayId>,
-) -> Bool {
+pub spec fn offers_none_withdrawn(exam: Exam, substitutes: Substitutes) -> Bool {
   every rota: Rota {
     every id: EssayId {
       every other in exam.withdrawn { not rota.has_substitute(id, other, substitutes) }

@@ -111,7 +111,7 @@ pub fn Rota.place(edit self, id: EssayId) -> Bool {
     @has_only_appeals_or_staying()
   }
 
-  @reader_of.has(id) or @place_one_of([id], (_, _, _) => [])
+  @reader_of.has(id) or @place_one_of([id], no_substitutes)
 }
 
 // Places each essay in turn. One that doesn't fit is passed over, since a later one may suit other
@@ -145,17 +145,10 @@ pub fn Rota.place_appeals(edit self) {
 
 // Adds a reading of the first of `choices` that's unread and can be made to fit, and returns
 // whether there was one. To make room, an essay that has no appeal and isn't staying may give way
-// to one of its `substitutes`, which are the essays that would serve as well.
-//
-// `substitutes` is told whether this search has asked it about the same marker before. If so, it
-// needn't repeat the essays that it gave then.
+// to one of its `substitutes`.
 //
 // A failure is remembered in `flexible`, so a later call shouldn't allow more substitutes than it.
-pub fn Rota.place_one_of(
-  edit self,
-  choices: [EssayId],
-  substitutes: pure fn(Rota, EssayId, Bool) -> List<EssayId>,
-) -> Bool {
+pub fn Rota.place_one_of(edit self, choices: [EssayId], substitutes: Substitutes) -> Bool {
   proved require every id in choices { not @exam.withdrawn.has(id) }
   proved require offers_none_withdrawn(@exam, substitutes)
   claim @builds_on(old self) and @makes_up_for_losses(old self, substitutes)
@@ -205,7 +198,7 @@ pub fn Rota.trade(edit self, id: EssayId, choices: [EssayId], readers: Set<Name>
   @flexible = readers
   @release(id)
   spec released = self
-  is_placed = @place_one_of(choices, (_, _, _) => [])
+  is_placed = @place_one_of(choices, no_substitutes)
   prove @keeps_readings_of(released)
   if is_placed { return true }
 
@@ -234,7 +227,7 @@ pub fn Rota.keep(
   id: EssayId,
   spared: EssayId?,
   excluded: [EssayId],
-  substitutes: pure fn(Rota, EssayId, Bool) -> List<EssayId>,
+  substitutes: Substitutes,
 ) -> Bool {
   proved require @is_open() and not @staying.has(id)
   proved require not @exam.withdrawn.has(id) and offers_none_withdrawn(@exam, substitutes)
@@ -254,8 +247,8 @@ pub fn Rota.keep(
   reader = copy @exam.handed_out[id].reader
   if not @flexible.has(reader) { return false }
 
-  given_up = spared.map(essay => Opening { essay, reader: @reader_of[essay] })
-  if given_up is some(opening) { @release(opening.essay) }
+  given_up = spared.map(essay => (essay, copy @reader_of[essay]))
+  if given_up is some((essay, _)) { @release(essay) }
   spec released = self
   prove @is_open() and not @reader_of.has(id)
 
@@ -264,7 +257,7 @@ pub fn Rota.keep(
     search.unasked.swap_remove(reader)
     search.offered.add(id)
     if not @free_time_of(reader, edit search, substitutes) {
-      if given_up is some(opening) { @assign(opening.essay, opening.reader) }
+      if given_up is some((essay, old_reader)) { @assign(essay, old_reader) }
       prove every other: EssayId { @reader_of.get(other) == (old @reader_of).get(other) }
       return false
     }

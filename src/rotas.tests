@@ -64,7 +64,7 @@ test "of several choices, only the first that fits is read" {
   for id in ["e2", "e3"] { add_essay(edit exam, id, "Ann", 50) }
 
   var rota = Rota(exam)
-  expect rota.place_one_of(["e1", "e2", "e3"], (_, _, _) => [])
+  expect rota.place_one_of(["e1", "e2", "e3"], no_substitutes)
   expect rota.reader_of.keys() == ["e2"]
 }
 

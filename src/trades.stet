@@ -62,7 +62,7 @@ fn try_each_reading(
 
     is_needed = marker_checks.depends_on(rota, id)
     choices = if is_needed {
-      riskier_than(id, marker_checks.substitutes(rota, id), ranking)
+      riskier_than(id, marker_checks.substitutes(rota, id, :first_for_marker), ranking)
     } else {
       riskier_than(id, unread, ranking)
     }
