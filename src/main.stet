@@ -2,7 +2,8 @@
 import cli
 import io
 import json
-import ./exams { Exam, Score }
+import ./exam_json
+import ./exams { Exam }
 import ./plans
 import ./reports
 
@@ -19,42 +20,8 @@ const incomplete_plan: u8 = 1
 const bad_input: u8 = 2
 const lost_output: u8 = 3
 
-const score_fields: List<(Text, Text)> = [("essays", "score"), ("handed_out", "second_score")]
-
-data FaultyScore { essay: Text, error: json.Error }
-
-FaultyScore is Shown {
-  fn text(self) -> LogLine { "essay {@essay}: {@error}" }
-}
-
-// It's strict, since a misspelled "appeals" would otherwise drop every appeal.
 fn read_exam(file: cli.FileOrDash) -> Exam {
-  source = io.reader_or_stdin(file.path()).read_all()
-  json.decode_strict<Exam>(source) catch error {
-    essay = essay_at_fault(source, error) else fail error
-    fail FaultyScore { essay, error }
-  }
-}
-
-// If the error is about an essay's score or second score, returns the essay's id. The error's
-// message hides that, and its path cuts a long one short, so it's looked up in the source.
-fn essay_at_fault(source: [u8], error: json.Error) -> Text? {
-  (section, field) = try score_fields.first_where(((section, field)) => {
-    error.logged_path().starts_with("{section}.*.{field}")
-  })
-
-  // The decoder stopped at this error, so the rest of the source may have other faults.
-  options = json.Options { allow_duplicates: true, keep_deeper_raw: true }
-  document = json.parse_with(source, options) catch _ { return none }
-  for entry in try document.at(section).as_object() {
-    score = entry.value.at(field)
-    if not score.has_value() { continue }
-    _ = score.decode_strict<Score>() catch fault {
-      return if fault.reason == error.reason { entry.name } else { none }
-    }
-  }
-
-  none
+  exam_json.decode(io.reader_or_stdin(file.path()).read_all())
 }
 
 fn main() -> u8 {

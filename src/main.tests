@@ -565,11 +565,7 @@ test "damaged input is planned or refused, without a panic or a hang" (
   index = Int(position) % input.size
   if new_byte is some(byte) { input[index] = byte } else { input.truncate(index) }
   tasks.isolated(limits: tasks.Limits { cpu: :total(1s), memory: 1 << 28 }, () => {
-    exam = json.decode_strict<Exam>(input) catch error {
-      _ = essay_at_fault(input, error)
-      return
-    }
-
+    exam = exam_json.decode(input) catch _ { return }
     plan = plans.make_plan(exam) catch _ { return }
     _ = reports.report(exam, plan)
   })
