@@ -119,14 +119,14 @@ pub type Checks { pub readonly exam: read Exam, by_marker: Map<Name, Spread> }
 
 // The markers with the most essays come first, as their errors reach the most students. Withdrawn
 // essays count, so that withdrawing one changes nobody's turn.
-pub fn Checks.new(exam: Exam, ranking: Map<EssayId, Risk>) -> Checks {
+pub fn Checks.new(exam: Exam, ranking: Map<EssayId, Risk>, withdrawn: Set<EssayId>) -> Checks {
+  from exam
   proved require every id: EssayId { ranking.has(id) == exam.is_in_play(id) }
-  proved require every id in exam.withdrawn { exam.essays.has(id) }
+  proved require exam.withdraws_exactly(withdrawn) and every id in withdrawn { exam.essays.has(id) }
   claim identical(result.exam, exam)
 
   if exam.checks_per_marker == 0 { return Checks { exam, by_marker: Map() } }
 
-  withdrawn = Set.of(exam.withdrawn)
   by_risk = all_by_risk(exam, ranking, withdrawn)
   var work = by_risk.group_by(id => exam.essays[id].marker).into_list()
   prove every entry in work { entry.1.all_distinct(id => id) }
@@ -347,7 +347,7 @@ pub fn Checks.depends_on(self, rota: Rota, id: EssayId) -> Bool {
 }
 
 // The essays of the band that `id` is in.
-pub fn Checks.band_around(self, id: EssayId) -> List<EssayId> {
+pub fn Checks.band_around(self, id: EssayId) -> [EssayId] {
   proved require @exam.is_in_play(id)
 
   spread = @by_marker.get(@exam.essays[id].marker) else return []
@@ -362,7 +362,12 @@ pub fn Checks.spared_by(self, rota: Rota, id: EssayId) -> EssayId? {
 
   spread = try @by_marker.get(@exam.essays[id].marker)
   band = @band_around(id)
-  rivals = if band.any(other => rota.reader_of.has(other)) { band } else { spread.band_of.keys() }
+  rivals = if band.any(other => rota.reader_of.has(other)) {
+    copy band
+  } else {
+    spread.band_of.keys()
+  }
+
   rivals.first_where(other => rota.reader_of.has(other) and rota.may_give_way(other))
 }
 

@@ -8,13 +8,13 @@ import ./samples { add_essay, exam_with_staff, marked_by_ann_and_bo, pass_or_fai
 fn chosen(exam: Exam) -> List<EssayId> {
   var rota = Rota(exam)
   for id in exam.appeals { _ = rota.place(id) }
-  Checks(exam, risks.rank_essays(exam)).place(edit rota)
+  Checks(exam, risks.rank_essays(exam), rota.withdrawn).place(edit rota)
   rota.reader_of.keys().sorted()
 }
 
 test "a marker's work is cut into bands by score, with no more bands than essays" {
   exam = marked_by_ann_and_bo([90, 10, 50, 30, 70, 20, 60], [44, 33], readings: 0)
-  bands = Checks(exam, risks.rank_essays(exam)).bands().map(((band, ids)) => {
+  bands = Checks(exam, risks.rank_essays(exam), withdrawn: Set()).bands().map(((band, ids)) => {
     "{band.marker} {band.number}/{band.out_of}: {ids.size} in {band.lowest_score}-{band.highest_score}"
   })
 

@@ -270,9 +270,9 @@ pub fn make_plan(exam: Exam) -> Plan fails exams.Problem {
 
   exam.validate()
   ranking = risks.rank_essays(exam)
-  marker_checks = Checks(exam, ranking)
-
   var rota = Rota(exam)
+  marker_checks = Checks(exam, ranking, rota.withdrawn)
+
   proof rotas.finished_readings_cost_no_appeal(rota)
   if exam.has_unfinished_reading() { handouts.keep_unfinished(edit rota, marker_checks, ranking) }
   rota.place_appeals()
