@@ -46,7 +46,7 @@ prints
 
 The first row asks Ann to reread essay H06, which Bo scored 40. It checks the second of Bo's two bands,
 whose scores run from 31 to 46. There's a 44% chance that its grade will change, and one mark less
-would lose it its A. The boundary that's named is the nearest one, which for a very harsh or generous
+would cost it the A. The boundary that's named is the nearest one, which for a very harsh or generous
 marker may not be the likeliest to be crossed. "Spare" is the time that a reader offered, before any was
 assigned. If an appeal or a check gets no reader, the report lists it first and says why.
 
