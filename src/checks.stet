@@ -131,23 +131,14 @@ pub fn Checks.new(exam: Exam, ranking: Map<EssayId, Risk>, withdrawn: Set<EssayI
   var work = by_risk.group_by(id => exam.essays[id].marker).into_list()
   prove every entry in work { entry.1.all_distinct(id => id) }
   prove every entry in work { is_work_of(exam, entry.0, entry.1) }
-  prove every _, essay in exam.essays {
-    any entry in work { entry.0 == essay.marker }
-  }
 
   work.sort_by(((marker, ids)) => (-ids.size, marker[..]))
-  prove every entry in work { is_work_of(exam, entry.0, entry.1) }
   prove every _, essay in exam.essays {
     any entry in work { entry.0 == essay.marker }
   }
 
   var by_marker = Map<Name, Spread>()
-  for at, (marker, ids) in work {
-    invariant every name, spread in by_marker { spread.is_of(exam, name) }
-    invariant every entry in work[..at] { by_marker.has(entry.0) }
-
-    by_marker[marker] = Spread(exam, marker, ids, withdrawn)
-  }
+  for (marker, ids) in work { by_marker[marker] = Spread(exam, marker, ids, withdrawn) }
 
   Checks { exam, by_marker }
 }

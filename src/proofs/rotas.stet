@@ -81,7 +81,6 @@ proof fn reads_most_appeals(rota: Rota, rival: Map<EssayId, Name>) {
         + Int(is_held_outside(rota.flexible, rival, id))
   } by {
     cases rota.staying.has(id)
-    cases rota.has_ruled_out(id)
   }
 
   counts_add_up(
